@@ -1,0 +1,22 @@
+# Notes
+
+## Open questions about the spec
+- **What about a part that both jobs use, but in different slots?** The spec says that such parts
+  "stay where they are", and also that every slot ends with the right part. The new job's slot wins:
+  the operator picks a spare reel for it, or picks the one on the line, which is then moved.
+- **What if a reel has to move against the walk?** No single walk can carry a reel to the left
+  within a bank, or both ways between two banks. The program gives no order then, and names the
+  reel. The operator picks a spare, or takes that reel off and scans it before the order is made.
+- **Should a shared reel that's too short for the run be replaced?** The spec says that it's never
+  removed, so it stays, with a warning.
+- **Where do the reels and jobs come from?** The spec doesn't say. They're two CSV files, and the old
+  job is whatever the reels file says is on the line.
+
+## Rules that must always hold
+1. I visit each bank once, and within a bank I go from left to right.
+2. A feeder whose part and slot are the same in both jobs is never removed or moved.
+3. When I finish the order, every slot that the new job needs holds one reel, with the right part.
+4. A reel is never assigned to two slots.
+5. I can do each step when I reach it: I never load a full slot, or a reel that's still on the line.
+6. A step is ticked off only when I scan its reel.
+7. I'm warned of every reel that holds too few parts for the run.
