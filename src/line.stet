@@ -1,0 +1,87 @@
+// The assembly line as it stands: its slots, what the new job needs in them, and where each reel
+// is.
+import idmap { Id, NamedIdMap, Pairs }
+
+// A bank's name, a reel's label or a part number.
+pub type Name = Text where not it.is_empty(), "can't be blank"
+
+// Where a slot is. Within a bank, the numbers rise from left to right.
+pub data Place { bank: Name, number: Size }
+
+Place is Shown {
+  fn text(self) -> Text { "{@bank}-{@number}" }
+}
+
+// What the new job takes from one slot. `count` is for the whole run.
+pub data Need { part: Name, count: Size }
+
+// A slot that the new job doesn't use has no need.
+pub data Slot { need: Need? = none }
+
+pub data Reel { part: Name, quantity: Size }
+
+pub type Conflict = slot_listed_twice(Place) | reel_listed_twice(Text) | slot_is_full(Place)
+
+// Slots are named by their places, and reels by their labels. A reel that isn't mounted is on the
+// shelf.
+pub type Line {
+  pub readonly slots: NamedIdMap<Place, Slot> = NamedIdMap.new(),
+  pub readonly reels: NamedIdMap<Text, Reel> = NamedIdMap.new(),
+  pub readonly mounted: Pairs<Slot, Reel> = Pairs.new(),
+}
+  claim @mounted.joins(@slots.by_id, @reels.by_id)
+
+pub fn Line.new() -> Line { Line {} }
+
+pub fn Line.add_need(edit self, place: Place, need: Need) {
+  slot = @slots.find_or_add_by(place, _ => Slot {})
+  if @slots.at(slot).need is not none { fail Conflict.slot_listed_twice(place) }
+  @slots.at(slot).need = need
+}
+
+// Adds a reel that's mounted at `place`, or that's on the shelf if that's none.
+pub fn Line.add_reel(edit self, label: Name, reel: Reel, place: Place?) {
+  if place is some(wanted) and @slots.find(wanted) is some(slot) and @reel_in(slot) is not none {
+    fail Conflict.slot_is_full(wanted)
+  }
+
+  added = @reels.add(label, reel) else fail Conflict.reel_listed_twice(label)
+  if place is some(free) {
+    @mounted.put(@slots.find_or_add_by(free, _ => Slot {}), added)
+  }
+}
+
+pub fn Line.place(self, slot: Id<Slot>) -> read Place { @slots.name_of(slot) }
+
+pub fn Line.label(self, reel: Id<Reel>) -> Str { @reels.name_of(reel) }
+
+pub fn Line.reel_in(self, slot: Id<Slot>) -> Id<Reel>? { @mounted.right_of(slot) }
+
+pub fn Line.slot_of(self, reel: Id<Reel>) -> Id<Slot>? { @mounted.left_of(reel) }
+
+// Returns whether the reel has the part that the new job needs in the slot.
+pub fn Line.fits(self, slot: Id<Slot>, reel: Id<Reel>) -> Bool {
+  @slots.has(slot)
+    and @reels.has(reel)
+    and @slots.at(slot).need is some(need)
+    and need.part == @reels.at(reel).part
+}
+
+// Returns whether the slot already holds the part that the new job needs there.
+pub fn Line.is_ready(self, slot: Id<Slot>) -> Bool {
+  @reel_in(slot) is some(reel) and @fits(slot, reel)
+}
+
+// Returns how many parts the run would lack with this reel in this slot, or none if it has enough.
+pub fn Line.shortfall(self, slot: Id<Slot>, reel: Id<Reel>) -> Int? {
+  require @fits(slot, reel)
+
+  claim @slots.at(slot).need is some(need) and match result {
+    some(lacking) => lacking > 0 and @reels.at(reel).quantity + lacking == need.count
+    none => @reels.at(reel).quantity >= need.count
+  }
+
+  need = @slots.at(slot).need else panic("a reel only fits a slot that has a need")
+  lacking = need.count - @reels.at(reel).quantity
+  if lacking > 0 { lacking } else { none }
+}
