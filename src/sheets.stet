@@ -1,0 +1,86 @@
+// Reads the two CSV files: the reels, and the new job.
+import csv
+import ./line { Conflict, Line, Name, Need, Place, Reel }
+
+pub type Positive = Size where it >= 1, "must be at least 1"
+
+// A reel on the shelf has neither a bank nor a slot.
+data ReelRow { reel: Name, part: Name, quantity: Size, bank: Name?, slot: Size? }
+ReelRow is csv.Csv
+
+data JobRow { bank: Name, slot: Size, part: Name, per_board: Positive }
+JobRow is csv.Csv
+
+pub data InvalidSheet { message: Text }
+
+InvalidSheet is Shown {
+  fn text(self) -> Text { @message }
+}
+
+fn invalid_row(line_number: Int, problem: Str) -> InvalidSheet {
+  InvalidSheet { message: "{problem}, on line {line_number}" }
+}
+
+fn describe(conflict: Conflict) -> Text {
+  match conflict {
+    :slot_listed_twice(place) => "slot {place} is listed twice"
+    :reel_listed_twice(label) => "reel {label} is listed twice"
+    :slot_is_full(place) => "another reel is already in slot {place}"
+  }
+}
+
+// Bank a and bank A are the same bank. Otherwise one real slot could be given two reels.
+fn place_at(bank: Name, number: Size) -> Place { Place { bank: bank.upper_ascii(), number } }
+
+// Returns a reader whose header has all of these columns.
+fn open_sheet(text: Str, columns: [Text]) -> csv.Reader {
+  var reader = csv.named_reader(text, ',')
+  reader.rename_columns(name => name.trim().lower_ascii())
+  for column in columns {
+    if not reader.names.has(column) { fail InvalidSheet { message: "there's no {column} column" } }
+  }
+
+  reader
+}
+
+// Calls `visit` with each row and its line number.
+fn each_row<T: csv.Csv + Owned>(text: Str, visit: fn(T, Int) fails InvalidSheet) {
+  {
+    var reader = open_sheet(text, csv.column_names<T>())
+    while reader.next() {
+      visit(reader.decode<T>(csv.RecordOptions { trim_cells: true }), reader.line)
+    }
+  } catch e {
+    fail InvalidSheet { message: "{e}" }
+  }
+}
+
+// Returns a line that has these reels, and no job yet.
+pub fn read_reels(text: Str) -> Line {
+  var line = Line.new()
+  each_row<ReelRow>(text, (row, line_number) => {
+    place: Place? = match (row.bank, row.slot) {
+      (some(bank), some(number)) => place_at(bank, number)
+      (none, none) => none
+      else => fail invalid_row(line_number, "give both a bank and a slot, or neither")
+    }
+
+    line.add_reel(row.reel, Reel { part: row.part, quantity: row.quantity }, place) catch conflict {
+      fail invalid_row(line_number, describe(conflict))
+    }
+  })
+
+  line
+}
+
+// Adds what the job needs for a run of this many boards.
+pub fn read_job(edit line: Line, text: Str, boards: Positive) {
+  each_row<JobRow>(text, (row, line_number) => {
+    count = Size.of(i128(row.per_board) * boards)
+      else fail invalid_row(line_number, "the run would take too many parts to count")
+
+    line.add_need(place_at(row.bank, row.slot), Need { part: row.part, count }) catch conflict {
+      fail invalid_row(line_number, describe(conflict))
+    }
+  })
+}
