@@ -1,0 +1,40 @@
+// Helpers that the tests share.
+import idmap { Id }
+import ./kit { Kit }
+import ./line { Line, Reel, Slot }
+import ./sheets
+
+// Reads a line for a run of 10 boards. The rows are separated by spaces, and have no header.
+pub fn line_of(reels: Str, job: Str) -> Line {
+  var line = sheets.read_reels("reel,part,quantity,bank,slot\n" + reels.replace(" ", "\n"))
+  sheets.read_job(edit line, "bank,slot,part,per_board\n" + job.replace(" ", "\n"), 10)
+  line
+}
+
+pub fn slot_named(line: Line, name: Str) -> Id<Slot> {
+  line.slots.by_id.ids().first_where(slot => "{line.place(slot)}" == name)
+    else panic("there's no slot {name}")
+}
+
+pub fn reel_named(line: Line, label: Str) -> Id<Reel> {
+  line.reels.find(label) else panic("there's no reel {label}")
+}
+
+// Like `line_of`, with picks such as "A-1=r1 A-2=r2".
+pub fn kit_of(reels: Str, job: Str, picks: Str = "") -> Kit {
+  var kit = Kit.new(line_of(reels, job))
+  for pick in picks.words() {
+    (place, some(label)) = pick.cut('=') else panic("{pick} isn't a pick")
+    kit.pick(slot_named(kit.line, place), reel_named(kit.line, label))
+  }
+
+  kit
+}
+
+// Lists the picks as `kit_of` takes them.
+pub fn picks_of(kit: Kit) -> Text {
+  kit.line.slots.by_id.ids()
+    .filter_map(slot => "{kit.line.place(slot)}={kit.line.label(try kit.reel_for(slot))}")
+    .sorted()
+    .join(" ")
+}

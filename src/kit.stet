@@ -1,0 +1,83 @@
+// The operator's selection: which reel each of the new job's slots is to end up with.
+import idmap { Id, Pairs }
+import ./line { Line, Reel, Slot }
+
+pub type Kit { pub readonly line: Line, pub readonly picks: Pairs<Slot, Reel> }
+  // A reel is never assigned to two slots.
+  claim every a: Id<Slot> {
+    every b: Id<Slot> {
+      if @picks.right_of(a) is some(reel) and @picks.right_of(b) == reel { a == b }
+    }
+  }
+
+  // A slot is only ever assigned the part that the new job needs there.
+  claim every slot: Id<Slot> {
+    if @picks.right_of(slot) is some(reel) { @line.fits(slot, reel) }
+  }
+
+  // A slot that already has the right part is assigned the reel that it has.
+  claim every slot: Id<Slot> {
+    if @line.is_ready(slot) { @picks.right_of(slot) == @line.reel_in(slot) }
+  }
+
+// Why a reel can't be picked for a slot.
+pub type Refusal = wrong_part | slot_is_ready | reel_stays
+
+// Starts with the feeders that both jobs share, and nothing else.
+pub fn Kit.new(take line: Line) -> Kit {
+  var picks = Pairs.new<Slot, Reel>()
+  slots = line.slots.by_id.ids()
+  for at, slot in slots {
+    invariant every any_slot: Id<Slot> {
+      if picks.right_of(any_slot) is some(reel) {
+        line.reel_in(any_slot) == reel and line.fits(any_slot, reel)
+      }
+    }
+
+    invariant every done in slots[..at] {
+      if line.is_ready(done) { picks.right_of(done) == line.reel_in(done) }
+    }
+
+    if line.reel_in(slot) is some(reel) and line.fits(slot, reel) { picks.put(slot, reel) }
+  }
+
+  Kit { line, picks }
+}
+
+pub fn Kit.reel_for(self, slot: Id<Slot>) -> Id<Reel>? { @picks.right_of(slot) }
+
+pub fn Kit.slot_for(self, reel: Id<Reel>) -> Id<Slot>? { @picks.left_of(reel) }
+
+// Returns whether the reel is already in a slot where the new job needs its part.
+pub fn Kit.stays(self, reel: Id<Reel>) -> Bool {
+  @line.slot_of(reel) is some(slot) and @line.fits(slot, reel)
+}
+
+// Returns whether the new job needs the slot, and no reel is picked for it.
+pub fn Kit.is_open(self, slot: Id<Slot>) -> Bool {
+  @line.slots.at(slot).need is not none and @reel_for(slot) is none
+}
+
+pub fn Kit.refusal(self, slot: Id<Slot>, reel: Id<Reel>) -> Refusal? {
+  if not @line.fits(slot, reel) { return :wrong_part }
+  if @stays(reel) { return :reel_stays }
+  if @line.is_ready(slot) { return :slot_is_ready }
+  none
+}
+
+// Assigns the reel to the slot, in place of any earlier pick that has either.
+pub fn Kit.pick(edit self, slot: Id<Slot>, reel: Id<Reel>) {
+  require @refusal(slot, reel) is none
+
+  claim @reel_for(slot) == reel and identical(@line, old @line)
+
+  @picks.put(slot, reel)
+}
+
+pub fn Kit.unpick(edit self, reel: Id<Reel>) {
+  require not @stays(reel)
+
+  claim @slot_for(reel) is none and identical(@line, old @line)
+
+  _ = @picks.remove_right(reel)
+}

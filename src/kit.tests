@@ -1,0 +1,35 @@
+import ./fixtures { kit_of, picks_of, reel_named, slot_named }
+
+const reels = "shared,R,50,A,1 old,X,50,A,2 r2,R,50,, r3,R,50,, c1,C,50,,"
+const job = "A,1,R,1 A,2,R,1 A,3,R,1"
+
+test "only a feeder with the same part in the same slot starts out picked" {
+  kit = kit_of(reels, job)
+  expect picks_of(kit) == "A-1=shared"
+  expect not kit.is_open(slot_named(kit.line, "A-1")) and kit.is_open(slot_named(kit.line, "A-2"))
+}
+
+test "a reel that's picked for another slot leaves the first" {
+  expect picks_of(kit_of(reels, job, "A-2=r2 A-3=r2")) == "A-1=shared A-3=r2"
+}
+
+test "a second pick for a slot replaces the first" {
+  expect picks_of(kit_of(reels, job, "A-2=r2 A-2=r3")) == "A-1=shared A-2=r3"
+}
+
+test "a pick can be taken back" {
+  var kit = kit_of(reels, job, "A-2=r2 A-3=r3")
+  kit.unpick(reel_named(kit.line, "r2"))
+  expect picks_of(kit) == "A-1=shared A-3=r3"
+}
+
+test "a wrong part is refused, and so is a pick that would disturb a shared feeder" {
+  kit = kit_of(reels, job)
+  (place, label, refusal): (Str, Str, Refusal?) = each(
+    ("A-2", "c1", :wrong_part),
+    ("A-1", "r2", :slot_is_ready),
+    ("A-2", "shared", :reel_stays),
+    ("A-2", "r2", none),
+  )
+  expect kit.refusal(slot_named(kit.line, place), reel_named(kit.line, label)) == refusal
+}
