@@ -16,7 +16,7 @@ Place is Shown {
 pub data Need { part: Name, count: Size }
 
 // A slot that the new job doesn't use has no need.
-pub data Slot { need: Need? = none }
+pub data Slot { place: Place, need: Need? = none }
 
 pub data Reel { part: Name, quantity: Size }
 
@@ -34,7 +34,7 @@ pub type Line {
 pub fn Line.new() -> Line { Line {} }
 
 pub fn Line.add_need(edit self, place: Place, need: Need) {
-  slot = @slots.find_or_add_by(place, _ => Slot {})
+  slot = @slots.find_or_add_by(place, _ => Slot { place })
   if @slots.at(slot).need is not none { fail Conflict.slot_listed_twice(place) }
   @slots.at(slot).need = need
 }
@@ -47,11 +47,11 @@ pub fn Line.add_reel(edit self, label: Name, reel: Reel, place: Place?) {
 
   added = @reels.add(label, reel) else fail Conflict.reel_listed_twice(label)
   if place is some(free) {
-    @mounted.put(@slots.find_or_add_by(free, _ => Slot {}), added)
+    @mounted.put(@slots.find_or_add_by(free, _ => Slot { place: free }), added)
   }
 }
 
-pub fn Line.place(self, slot: Id<Slot>) -> read Place { @slots.name_of(slot) }
+pub fn Line.place(self, slot: Id<Slot>) -> read Place { @slots.at(slot).place }
 
 pub fn Line.label(self, reel: Id<Reel>) -> Str { @reels.name_of(reel) }
 

@@ -1,0 +1,20 @@
+import ./fixtures { kit_of }
+
+fn places(kit: Kit) -> Text { route(kit).map(slot => "{kit.line.place(slot)}").join(" ") }
+
+test "banks go by name and slots by number, whatever the files' order" {
+  kit = kit_of("r1,R,50,T2,9", "T10,1,R,1 T2,10,R,1 REAR,1,R,1 T2,2,R,1 FRONT,5,R,1")
+  expect places(kit) == "FRONT-5 REAR-1 T2-2 T2-9 T2-10 T10-1"
+}
+
+test "a bank comes before those that it gives reels to" {
+  kit = kit_of("r1,R,50,C,1 c1,C,50,B,2", "A,1,C,1 B,1,R,1 D,1,X,1", "A-1=c1 B-1=r1")
+  expect places(kit) == "C-1 B-1 B-2 A-1 D-1"
+}
+
+test "banks that swap reels are still visited once each" {
+  kit = kit_of("r1,R,50,A,1 c1,C,50,B,1", "A,2,C,1 B,2,R,1", "A-2=c1 B-2=r1")
+  expect places(kit) == "B-1 B-2 A-1 A-2"
+}
+
+test "a line with no slots has an empty route" { expect places(kit_of("r1,R,50,,", "")) == "" }
