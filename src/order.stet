@@ -1,0 +1,120 @@
+// Turns a kit into the steps of a changeover, or says what stands in the way.
+import idmap { Id }
+import ./kit { Kit }
+import ./line { Line, Reel, Slot }
+import ./route { is_one_walk, route }
+
+pub type Action = take_off | load
+pub data Step { action: Action, slot: Id<Slot>, reel: Id<Reel> }
+
+pub type Obstacle =
+  // Nothing is picked for this slot.
+  | no_reel(Id<Slot>)
+  // The reel for this slot is on the line, further along the walk.
+  | out_of_reach(Id<Slot>, Id<Reel>)
+
+// Returns what keeps the kit from being loaded in one walk, in the order of that walk.
+pub fn obstacles(kit: Kit) -> List<Obstacle> {
+  claim if result.is_empty() {
+    every slot: Id<Slot> {
+      if kit.line.slots.has(slot) { not kit.is_open(slot) }
+    }
+  }
+
+  var found = List<Obstacle>(), reached = Set<Id<Slot>>()
+  stops = route(kit)
+  for at, slot in stops {
+    invariant if found.is_empty() {
+      every done in stops[..at] { not kit.is_open(done) }
+    }
+
+    _ = reached.add(slot)
+    if kit.is_open(slot) { found.push(:no_reel(slot)) }
+    reel = kit.reel_for(slot) else continue
+    if kit.line.slot_of(reel) is some(source) and not reached.has(source) {
+      found.push(:out_of_reach(slot, reel))
+    }
+  }
+
+  found
+}
+
+// The step leaves alone each feeder that has the same part and slot in both jobs, and if it loads a
+// reel, that's the one that was picked.
+pub spec fn is_needed(kit: Kit, step: Step) -> Bool {
+  not kit.line.is_ready(step.slot)
+    and not kit.stays(step.reel)
+    and if step.action is :load { kit.reel_for(step.slot) == step.reel }
+}
+
+// If a reel is picked for the slot, it's there already or one of these steps loads it.
+pub spec fn is_covered(kit: Kit, slot: Id<Slot>, steps: [Step]) -> Bool {
+  if kit.reel_for(slot) is some(reel) {
+    kit.line.is_ready(slot) or steps.has(Step { action: :load, slot, reel })
+  }
+}
+
+// Returns what has to be done at one slot. A reel that's neither in the way nor wanted elsewhere is
+// left in place, since taking it off would only keep the line idle for longer.
+fn steps_at(kit: Kit, slot: Id<Slot>) -> List<Step> {
+  claim every step in result { step.slot == slot and is_needed(kit, step) }
+  claim is_covered(kit, slot, result)
+
+  var steps = List<Step>()
+  if kit.line.is_ready(slot) { return steps }
+
+  incoming = kit.reel_for(slot)
+  if kit.line.reel_in(slot) is some(reel)
+      and (incoming is not none or kit.slot_for(reel) is not none) {
+    steps.push(Step { action: :take_off, slot, reel })
+  }
+
+  if incoming is some(reel) { steps.push(Step { action: :load, slot, reel }) }
+  steps
+}
+
+// Returns the changeover order. It can be followed only if the kit has no obstacles.
+pub fn order(kit: Kit) -> List<Step> {
+  // It visits each bank once, from left to right.
+  claim is_one_walk(kit.line, result.map(step => step.slot))
+
+  claim every step in result { is_needed(kit, step) }
+  claim every slot: Id<Slot> { is_covered(kit, slot, result) }
+
+  stops = route(kit)
+  var steps = List<Step>()
+  spec var positions = List<Int>()  // Where each step's slot is in `stops`.
+  for at, slot in stops {
+    invariant positions.size == steps.size and every i in 0..steps.size {
+      0 <= positions[i] < at and steps[i].slot == stops[positions[i]]
+    }
+
+    invariant every k in 0..positions.size {
+      every i in 0..k { positions[i] <= positions[k] }
+    }
+
+    invariant every step in steps { is_needed(kit, step) }
+    invariant every done in stops[..at] { is_covered(kit, done, steps) }
+
+    here = steps_at(kit, slot)
+    steps.extend(here)
+    spec positions += here.map(_ => at)
+  }
+
+  proof part_of_walk(kit.line, stops, positions, steps.map(step => step.slot))
+  steps
+}
+
+// A walk is still one walk if some stops are skipped and others are repeated.
+proof fn part_of_walk(line: Line, stops: [Id<Slot>], positions: [Int], made: [Id<Slot>]) {
+  require is_one_walk(line, stops), positions.size == made.size
+  require every i in 0..made.size {
+    0 <= positions[i] < stops.size and made[i] == stops[positions[i]]
+  }
+
+  require every k in 0..positions.size {
+    every i in 0..k { positions[i] <= positions[k] }
+  }
+
+  claim is_one_walk(line, made)
+}
