@@ -81,3 +81,17 @@ pub fn Kit.unpick(edit self, reel: Id<Reel>) {
 
   _ = @picks.remove_right(reel)
 }
+
+// Moves the slot's reel to the shelf. A slot that has the right part is never emptied.
+pub fn Kit.take_off(edit self, slot: Id<Slot>, reel: Id<Reel>) {
+  require @line.reel_in(slot) == reel, not @line.is_ready(slot)
+
+  @line.unmount(slot)
+}
+
+// Puts a reel from the shelf in the empty slot that it was picked for.
+pub fn Kit.load(edit self, slot: Id<Slot>, reel: Id<Reel>) {
+  require @reel_for(slot) == reel
+
+  @line.mount(slot, reel)
+}

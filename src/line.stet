@@ -51,6 +51,15 @@ pub fn Line.add_reel(edit self, label: Name, reel: Reel, place: Place?) {
   }
 }
 
+pub fn Line.mount(edit self, slot: Id<Slot>, reel: Id<Reel>) {
+  require @slots.has(slot), @reels.has(reel)
+  require @reel_in(slot) is none, @slot_of(reel) is none
+
+  @mounted.put(slot, reel)
+}
+
+pub fn Line.unmount(edit self, slot: Id<Slot>) { _ = @mounted.remove_left(slot) }
+
 pub fn Line.place(self, slot: Id<Slot>) -> read Place { @slots.at(slot).place }
 
 pub fn Line.label(self, reel: Id<Reel>) -> Str { @reels.name_of(reel) }

@@ -1,0 +1,78 @@
+// An order that's being followed, and the line as its scanned steps have left it.
+import idmap { Id }
+import ./kit { Kit }
+import ./line { Slot }
+import ./order { Step, is_covered, is_needed, obstacles, order }
+import ./route { is_one_walk }
+
+// The first `done` steps have been ticked off.
+pub type Changeover {
+  pub readonly kit: Kit,
+  pub readonly steps: List<Step>,
+  pub readonly done: Size = 0,
+}
+  claim @done <= @steps.size
+  claim every slot: Id<Slot> {
+    if @kit.line.slots.has(slot) { not @kit.is_open(slot) }
+  }
+  claim every slot: Id<Slot> { is_covered(@kit, slot, @steps[@done..]) }
+
+// Returns none if the kit has obstacles.
+pub fn Changeover.start(kit: Kit) -> Changeover? {
+  claim if result is some(started) {
+    started.done == 0
+      and identical(started.kit, kit)
+      and is_one_walk(kit.line, started.steps.map(step => step.slot))
+      and every step in started.steps { is_needed(kit, step) }
+  }
+
+  if not obstacles(kit).is_empty() { return none }
+  Changeover { kit, steps: order(kit) }
+}
+
+pub fn Changeover.next_step(self) -> Step? { @steps.get(@done) }
+
+pub fn Changeover.is_finished(self) -> Bool {
+  // When the order is finished, every slot that the new job needs holds a reel with the right part.
+  claim result == (@done == @steps.size)
+  claim if result {
+    every slot: Id<Slot> {
+      if @kit.line.slots.has(slot) and @kit.line.slots.at(slot).need is some(need) {
+        @kit.line.reel_in(slot) is some(reel) and @kit.line.reels.at(reel).part == need.part
+      }
+    }
+  }
+
+  @done == @steps.size
+}
+
+// Ticks off the next step and returns it, if this is its reel's label. Otherwise it returns none.
+pub fn Changeover.scan(edit self, label: Str) -> Step? {
+  claim match (old self).next_step() {
+    some(step) if (old self).kit.line.label(step.reel) == label => result == step
+    else => result is none
+  }
+
+  claim if result is none { identical(self, old self) } else { @done == old @done + 1 }
+  claim @steps == old @steps and identical(@kit.picks, old @kit.picks)
+  claim identical(@kit.line.slots, old @kit.line.slots)
+  claim identical(@kit.line.reels, old @kit.line.reels)
+
+  // No scan takes a reel out of a slot where the new job needs it.
+  claim every slot: Id<Slot> {
+    if (old self).kit.line.is_ready(slot) {
+      @kit.line.reel_in(slot) == (old self).kit.line.reel_in(slot)
+    }
+  }
+
+  step = try @next_step()
+  if @kit.line.label(step.reel) != label { return none }
+
+  match step.action {
+    :take_off => @kit.take_off(step.slot, step.reel)
+    :load => @kit.load(step.slot, step.reel)
+  }
+
+  @done += 1
+  step
+}

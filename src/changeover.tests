@@ -1,0 +1,131 @@
+import ./fixtures { kit_of, reel_named, slot_named }
+import ./line { Line, Need, Place, Reel }
+
+fn one_swap() -> Changeover {
+  Changeover.start(kit_of("old,X,50,A,1 new,R,50,, spare,R,50,,", "A,1,R,1", "A-1=new"))
+    else panic("the kit is complete")
+}
+
+test "there's no order while a slot is open or a reel is out of reach" {
+  expect Changeover.start(kit_of("r1,R,50,A,2", "A,1,R,1", each("", "A-1=r1"))) is none
+}
+
+test "each scan ticks off a step and updates the line" {
+  var walk = one_swap()
+  slot = slot_named(walk.kit.line, "A-1")
+  expect walk.scan("old") is not none and walk.kit.line.reel_in(slot) is none
+  expect not walk.is_finished()
+  expect walk.scan("new") is not none and walk.is_finished()
+  expect walk.kit.line.reel_in(slot) == reel_named(walk.kit.line, "new")
+  expect walk.scan("new") is none and walk.done == 2
+}
+
+test "a later step's reel, another reel or an unknown label ticks off nothing" {
+  var walk = one_swap()
+  expect walk.scan(each("new", "spare", "OLD", "ol", "")) is none and walk.done == 0
+}
+
+type Part = resistor | capacitor | diode
+
+// One slot of a generated line, in its old job and its new one.
+data SlotPlan { before: Part?, after: Part?, takes_spare: Bool }
+
+// The slots are dealt out to three banks, from the right, so no file order matches the walk's.
+fn place_of(index: Size) -> Place {
+  Place { bank: ["B", "C", "A"][index % 3], number: 1000 - index / 3 }
+}
+
+// Returns a kit in which each slot gets a spare reel, or one that's elsewhere on the line.
+fn generated_kit(plans: [SlotPlan]) -> Kit {
+  var line = Line.new()
+  for index, plan in plans {
+    if plan.before is some(part) {
+      line.add_reel("old{index}", Reel { part: part.name, quantity: 9 }, place_of(index))
+    }
+
+    if plan.after is some(part) {
+      line.add_need(place_of(index), Need { part: part.name, count: 5 })
+      line.add_reel("spare{index}", Reel { part: part.name, quantity: 9 }, none)
+    }
+  }
+
+  var kit = Kit.new(line)
+  for index, plan in plans {
+    if plan.after is none or plan.after == plan.before { continue }
+    slot = slot_named(kit.line, "{place_of(index)}")
+    mounted = kit.line.reels.by_id.ids().first_where(reel => {
+      kit.line.slot_of(reel) is not none
+        and kit.line.fits(slot, reel)
+        and kit.slot_for(reel) is none
+    })
+
+    spare = reel_named(kit.line, "spare{index}")
+    kit.pick(slot, if plan.takes_spare { spare } else { mounted else spare })
+  }
+
+  kit
+}
+
+// Acts out the order on a plain table of slots, and checks it against the spec's words.
+fn check_changeover(plans: [SlotPlan]) {
+  var kit = generated_kit(plans), held = Map<Place, Text>(), parts = Map<Text, Part>()
+  var shared_places = Set<Place>()
+  for index, plan in plans {
+    if plan.after is some(part) { parts["spare{index}"] = part }
+    part = plan.before else continue
+    (held[place_of(index)], parts["old{index}"]) = ("old{index}", part)
+    if plan.after == part { _ = shared_places.add(place_of(index)) }
+  }
+
+  while obstacles(kit).first() is some(obstacle) {
+    :out_of_reach(_, reel) = obstacle else panic("every slot has a pick")
+    source = kit.line.slot_of(reel) else panic("a reel on the shelf is within reach")
+    expect not shared_places.has(kit.line.place(source))
+    _ = held.swap_remove(kit.line.place(source))
+    kit.take_off(source, reel)
+  }
+
+  var walk = Changeover.start(kit) else panic("no obstacle is left")
+  var banks_left = Set<Text>(), last: Place? = none
+  while walk.next_step() is some(step) {
+    (place, label) = (copy kit.line.place(step.slot), copy kit.line.label(step.reel))
+    if last is some(before) {
+      if before.bank != place.bank { _ = banks_left.add(before.bank) }
+      expect before.bank != place.bank or before.number <= place.number
+    }
+
+    expect not banks_left.has(place.bank) and not shared_places.has(place)
+    match step.action {
+      :take_off => { expect held.swap_remove(place) == label }
+      :load => {
+        expect not held.has(place) and not held.values().has(label)
+        held[place] = label
+      }
+    }
+
+    expect walk.scan(label) == step
+    last = place
+  }
+
+  expect walk.is_finished()
+  for index, plan in plans {
+    if plan.after is some(part) { expect parts[held[place_of(index)]] == part }
+  }
+}
+
+test "any order can be carried out, and leaves the line set up for the new job" (
+  plans: List<SlotPlan>,
+) {
+  check_changeover(plans)
+}
+
+test "so can the order for every pair of jobs on two slots in each of two banks" {
+  unused = SlotPlan { before: none, after: none, takes_spare: false }
+  var plans = List.filled(5, unused)
+  for index in [0, 1, 3, 4] {
+    plans[index].before = each(none, some(Part.resistor), some(Part.capacitor))
+    plans[index].after = each(none, some(Part.resistor), some(Part.capacitor))
+  }
+
+  check_changeover(plans)
+}
