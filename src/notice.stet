@@ -1,0 +1,14 @@
+// What the screen says in answer to the operator's last action.
+import idmap { Id }
+import ./line { Line, Reel, Slot }
+
+pub type Tone = good | warning | refusal
+pub data Notice { tone: Tone, text: Text }
+
+pub fn refusal(take text: Text) -> Notice { Notice { tone: :refusal, text } }
+
+// Confirms that a reel is meant for a slot, with a warning if it's too short for the run.
+pub fn for_reel(line: Line, slot: Id<Slot>, reel: Id<Reel>, done: Str) -> Notice {
+  lacking = line.shortfall(slot, reel) else return Notice { tone: :good, text: "{done}." }
+  Notice { tone: :warning, text: "{done}, but it's {lacking.with_commas()} short for the run." }
+}
