@@ -1,0 +1,122 @@
+// The screen on which reels are found and picked.
+import idmap { Id }
+import extra/term_ui as ui
+import extra/tui { Run, Style }
+import ./kit { Kit }
+import ./line { Reel }
+import ./picker { Picker }
+import ./search
+import ./widgets { column, muted, plain, quantity_column, style_of }
+
+const open_slots_shown = 4
+
+pub fn show(edit picker: Picker) {
+  ui.panel("Find reels", height: :fill, padding: (1, 0), () => {
+    var typed = copy picker.typed
+    is_entered = ui.text_input("search", edit typed, placeholder: "Type pieces of a part number")
+    picker.search(typed)
+    reel_table(edit picker)
+    if is_entered or ui.is_pressed(:enter, help: "pick or put back") { picker.toggle_selected() }
+    if ui.is_pressed(:escape, help: "clear") { picker.search("") }
+  })
+
+  open_slots(picker.kit)
+  widgets.notice_line(picker.notice)
+  slot_dialog(edit picker)
+}
+
+fn reel_table(edit picker: Picker) {
+  columns = [
+    column("", :fixed(1)),
+    column("Part", :fill),
+    column("Reel"),
+    quantity_column,
+    column("For slot"),
+    column("Now"),
+  ]
+  picker.selected = ui.table_list(
+    "reels",
+    columns,
+    picker.matches.size,
+    picker.selected,
+    takes_focus: false,
+    (row, field) => reel_cell(picker, picker.matches[row], field),
+  )
+}
+
+fn reel_cell(picker: Picker, reel: Id<Reel>, field: Size) {
+  line = picker.kit.line
+  slot = picker.likely_slot(reel)
+  is_picked = picker.kit.slot_for(reel) is not none
+  is_usable = slot is some(wanted) and not line.is_ready(wanted)
+  style = if not is_usable { muted } else if is_picked { style_of(:good) } else { plain }
+  match field {
+    0 => ui.label(if is_picked { "✓" } else { "" }, style: style)
+    1 => ui.styled_text(highlighted(line.reels.at(reel).part, picker.typed, style), wraps: false)
+    2 => ui.label(line.label(reel), style: style)
+    3 => widgets.quantity_cell(line, reel, style)
+    4 => ui.label(slots_text(picker, reel), style: style)
+    _ if slot is some(wanted) and (is_usable or is_picked) =>
+      widgets.source_cell(line, wanted, reel, style)
+    _ if line.slot_of(reel) is some(current) => ui.label("in {line.place(current)}", style: style)
+    else => ui.label("shelf", style: style)
+  }
+}
+
+// Names the reel's slot, and counts the others that it could go to.
+fn slots_text(picker: Picker, reel: Id<Reel>) -> Text {
+  slot = picker.likely_slot(reel) else return "none"
+  place = picker.kit.line.place(slot)
+  others = picker.slots_wanting(reel).size - 1
+  if others == 0 or picker.kit.slot_for(reel) is not none { "{place}" } else { "{place} +{others}" }
+}
+
+// Underlines the characters that matched, since part numbers often differ by only one.
+fn highlighted(part: Str, typed: Str, style: Style) -> List<Run> {
+  offsets = search.query(typed).match_offsets(part)
+  var runs = List<Run>(), offset = 0
+  for char in part.chars {
+    is_match = offsets.has(offset)
+    runs.push(Run { text: "{char}", style: Style { ..style, bold: is_match, underline: is_match } })
+    offset += char.utf8_size()
+  }
+
+  runs
+}
+
+// Tells the operator what to look for next.
+fn open_slots(kit: Kit) {
+  open = kit.line.slots.by_id.ids().filter(slot => kit.is_open(slot))
+  ui.panel("{open.size.with_noun("slot", "slots")} still to pick", padding: (1, 0), () => {
+    if open.is_empty() { ui.label("Every slot has a reel.", style: style_of(:good)) }
+    for slot in open.first_items(open_slots_shown) {
+      need = kit.line.slots.at(slot).need else panic("an open slot has a need")
+      ui.label("{kit.line.place(slot)}  {need.part}  needs {need.count.with_commas()}")
+    }
+  })
+}
+
+fn slot_dialog(edit picker: Picker) {
+  choice = copy picker.choice else return
+  line = picker.kit.line
+  var is_accepted = false
+  ui.dialog("slot", "Which slot is {line.label(choice.reel)} for?", () => {
+    height: ui.Length = :fixed(min(choice.slots.size, 10))
+    selected = ui.list("slots", choice.slots.size, choice.selected, height: height, row => {
+      slot = choice.slots[row]
+      var text = "{line.place(slot)}"
+      if picker.kit.reel_for(slot) is some(other) { text += ", in place of {line.label(other)}" }
+      if line.shortfall(slot, choice.reel) is some(lacking) {
+        text += ", {lacking.with_commas()} short"
+      }
+
+      ui.label(text)
+    })
+
+    if edit picker.choice is some(open) { open.selected = selected }
+    is_accepted = ui.is_pressed(:enter, help: "pick")
+    if ui.is_pressed(:escape, help: "cancel") { picker.choice = none }
+  })
+
+  if is_accepted { picker.accept_choice() }
+}

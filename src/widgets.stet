@@ -1,0 +1,49 @@
+// Pieces of the screen that the stages share.
+import idmap { Id }
+import extra/term_ui as ui
+import extra/tui { Style }
+import ./line { Line, Reel, Slot }
+import ./notice { Notice, Tone }
+
+pub const plain = Style {}
+pub const muted = Style { dim: true }
+
+pub table style_of(tone: Tone) -> Style {
+  :good    => Style { color: :green }
+  :warning => Style { color: :yellow, bold: true }
+  :refusal => Style { color: :red, bold: true }
+}
+
+// It keeps its row when there's no notice, so that the lists above it don't jump.
+pub fn notice_line(notice: Notice?) {
+  if notice is some(shown) {
+    ui.text(shown.text, style: style_of(shown.tone))
+  } else {
+    ui.label("")
+  }
+}
+
+pub fn column(title: Str, width: ui.Length = :fit) -> ui.TableColumn {
+  ui.TableColumn { title, width }
+}
+
+pub const quantity_column = ui.TableColumn { title: "Qty", width: :fit, align: :right }
+
+pub fn quantity_cell(line: Line, reel: Id<Reel>, style: Style) {
+  ui.label(line.reels.at(reel).quantity.with_commas(), style: style, align: :right)
+}
+
+// Says where a reel comes from to fill this slot, and warns if it's too short for the run.
+pub fn source_cell(line: Line, slot: Id<Slot>, reel: Id<Reel>, style: Style) {
+  source = match line.slot_of(reel) {
+    none => "shelf"
+    some(current) if current == slot => "stays"
+    some(current) => "in {line.place(current)}"
+  }
+
+  if line.shortfall(slot, reel) is some(lacking) {
+    ui.label("{source}, {lacking.with_commas()} short", style: style_of(:warning))
+  } else {
+    ui.label(source, style: style)
+  }
+}

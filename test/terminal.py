@@ -1,0 +1,43 @@
+"""Runs the built program, $PROGRAM, on a pseudo-terminal."""
+import fcntl
+import os
+import pty
+import re
+import select
+import struct
+import subprocess
+import termios
+
+ESCAPE_SEQUENCE = re.compile(rb"\x1b\[[0-9;?]*[A-Za-z]")
+REDRAW = "\x0c"
+QUIT = "\x11"
+
+
+class Terminal:
+    def __init__(self, *arguments):
+        self.keyboard, terminal = pty.openpty()
+        fcntl.ioctl(terminal, termios.TIOCSWINSZ, struct.pack("4H", 24, 80, 0, 0))
+        command = [os.environ["PROGRAM"], *arguments]
+        self.program = subprocess.Popen(command, stdin=terminal, stdout=terminal)
+        os.close(terminal)
+        self.wait_for("Find reels")
+
+    def wait_for(self, text):
+        output = b""
+        while text.encode() not in ESCAPE_SEQUENCE.sub(b"", output):
+            assert select.select([self.keyboard], [], [], 30)[0], f"no {text!r} in {output!r}"
+            output += os.read(self.keyboard, 65536)
+
+    def type(self, keys, until):
+        """Only changes are drawn, so this asks for the whole screen after the keys."""
+        os.write(self.keyboard, (keys + REDRAW).encode())
+        self.wait_for(until)
+
+    def quit(self):
+        os.write(self.keyboard, QUIT.encode())
+        try:
+            while os.read(self.keyboard, 65536):
+                pass
+        except OSError:
+            pass  # On Linux, this is how a read says that the program has closed the terminal.
+        assert self.program.wait(30) == 0
