@@ -58,6 +58,11 @@ pub fn Kit.is_open(self, slot: Id<Slot>) -> Bool {
   @line.slots.at(slot).need is not none and @reel_for(slot) is none
 }
 
+// Returns whether the reel that's picked for the slot holds too few parts for the run.
+pub fn Kit.is_short(self, slot: Id<Slot>) -> Bool {
+  @reel_for(slot) is some(reel) and @line.shortfall(slot, reel) is not none
+}
+
 pub fn Kit.refusal(self, slot: Id<Slot>, reel: Id<Reel>) -> Refusal? {
   if not @line.fits(slot, reel) { return :wrong_part }
   if @stays(reel) { return :reel_stays }

@@ -7,9 +7,9 @@ import screen_io { ScreenIo }
 import system
 import terminal
 import extra/term_ui as ui
+import ./app { App }
 import ./kit { Kit }
 import ./line { Line }
-import ./picker { Picker }
 import ./sheets { Positive }
 import ./view
 
@@ -39,9 +39,9 @@ fn read_line(options: Options) -> Line {
 }
 
 // `ui.run` would copy the whole stock of reels for every key, so this runs without its undo.
-fn run_on_screen(edit picker: Picker) -> ui.Ending {
+fn run_on_screen(edit app: App) -> ui.Ending {
   (ending, received) = terminal.full_screen(time_to_stop, screen => with ScreenIo = screen.io() {
-    ui.run_without_undo((edit provider) => with ui.View = edit provider { view.show(edit picker) })
+    ui.run_without_undo((edit provider) => with ui.View = edit provider { view.show(edit app) })
   })
 
   // If a signal stopped the program, it exits by that signal once main has returned.
@@ -55,8 +55,8 @@ fn main() -> u8 {
     return io.report(1, "kitting: {system.unquoted_line(e.message)}")
   }
 
-  var picker = Picker.new(Kit.new(line))
-  ending = run_on_screen(edit picker) catch e {
+  var app = App.new(Kit.new(line))
+  ending = run_on_screen(edit app) catch e {
     return io.report(1, "kitting: can't use the terminal: {e}")
   }
 

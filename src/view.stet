@@ -1,10 +1,21 @@
-// The whole screen.
+// The whole screen, and the keys that move between its stages.
 import extra/term_ui as ui
+import ./app { App }
 import ./pick_view
-import ./picker { Picker }
+import ./review_view
 
-pub fn show(edit picker: Picker) {
-  pick_view.show(edit picker)
+pub fn show(edit app: App) {
+  match edit app.stage {
+    :picking(picker) => pick_view.show(edit picker)
+    :checking(review) => review_view.show(edit review, edit app.scanned)
+  }
+
+  if app.stage is :picking(_) {
+    if ui.is_pressed(:tab, help: "check") { app.go_to_checking() }
+  } else if ui.is_pressed(:escape, help: "back to picking") {
+    app.go_to_picking()
+  }
+
   if ui.is_pressed(:char('q'), mods: :ctrl, help: "quit") { ui.quit() }
   ui.key_help()
 }

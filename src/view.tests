@@ -5,16 +5,16 @@ import ./kit { Kit }
 const down = "\x1b[B"
 const escape = "\x1b"
 
-type Bench { picker: Picker, session: ui.Session }
+type Bench { app: App, session: ui.Session }
 
 fn Bench.new(take kit: Kit, size: (Int, Int) = (80, 24)) -> Bench {
-  Bench { picker: Picker.new(kit), session: ui.Session.new(size) }
+  Bench { app: App.new(kit), session: ui.Session.new(size) }
 }
 
 // Returns the screen after these keys, with its borders dropped and its spaces squeezed.
 fn Bench.press(edit self, keys: Str) -> Text {
   @session.send_keys(keys)
-  frame = @session.render((edit provider) => with ui.View = edit provider { show(edit @picker) })
+  frame = @session.render((edit provider) => with ui.View = edit provider { show(edit @app) })
   frame.text().lines().map(row => row.replace("│", "").words().list().join(" ")).join("\n")
 }
 
@@ -48,5 +48,26 @@ test "a dialog asks which slot a reel is for, and can be canceled" {
   expect not bench.press(escape).contains("Which slot")
   expect bench.press("\r{down}\r{down}\r").contains("A-3, in place of r1, 3 short")
   _ = bench.press("\r")
-  expect picks_of(bench.picker.kit) == "A-1=k1 A-2=r2 A-3=r1"
+  expect picks_of(bench.app.kit()) == "A-1=k1 A-2=r2 A-3=r1"
+}
+
+test "Tab shows every slot of the job, and what's missing, and Esc goes back" {
+  var bench = Bench.new(sample())
+  screen = bench.press("cap\r\t")
+  expect screen.contains(
+    "A-1 LED-GRN k1 5 stays, 5 short\nA-2 RES-10K no reel\nA-3 RES-10K no reel\n"
+      + "B-1 CAP-100N o1 50 in A-2\n"
+  )
+  expect screen.contains("1 reel holds too few parts for the run.")
+  expect screen.contains("A-2 has no reel. Go back and pick one. (1 more to settle)")
+  expect bench.press(escape).contains("✓ CAP-100N o1")
+}
+
+test "a reel that the walk reaches too late has to be scanned off first" {
+  var bench = Bench.new(kit_of("r1,RES,50,A,2 x1,X,50,A,3", "A,1,RES,1", "A-1=r1"))
+  expect bench.press("\t").contains("A-1 needs r1, but the walk only gets to it later, in A-2.")
+  expect bench.press("x1\r").contains("x1 isn't a reel that has to come off first.")
+  screen = bench.press("r1\r")
+  expect screen.contains("Took r1 off A-2.") and screen.contains("A-1 RES r1 50 shelf")
+  expect screen.contains("Ready.")
 }

@@ -47,3 +47,19 @@ pub fn source_cell(line: Line, slot: Id<Slot>, reel: Id<Reel>, style: Style) {
     ui.label(source, style: style)
   }
 }
+
+pub fn short_reels_warning(count: Size) {
+  if count == 0 { return }
+  reels = count.with_noun("reel holds", "reels hold")
+  ui.label("{reels} too few parts for the run.", style: style_of(:warning))
+}
+
+// Returns a label once it has been entered. A barcode scanner types the label and then Enter.
+pub fn scan_input(edit scanned: Text) -> Text? {
+  if not ui.text_input("scan", edit scanned, placeholder: "Scan or type the reel's label") {
+    return none
+  }
+
+  entered = replace(edit scanned, "")
+  if entered.is_blank() { none } else { entered.trim() }
+}

@@ -1,0 +1,22 @@
+// The stages that the operator goes through, and the moves between them.
+import ./kit { Kit }
+import ./picker { Picker }
+import ./review { Review }
+
+pub type Stage = picking(Picker) | checking(Review)
+
+// `scanned` is the part of a label that has arrived so far.
+pub data App { stage: Stage, scanned: Text = "" }
+
+pub fn App.new(take kit: Kit) -> App { App { stage: :picking(Picker.new(kit)) } }
+
+pub fn App.kit(self) -> read Kit {
+  match @stage {
+    :picking(picker) => picker.kit
+    :checking(review) => review.kit
+  }
+}
+
+pub fn App.go_to_picking(edit self) { self = App.new(@kit()) }
+
+pub fn App.go_to_checking(edit self) { self = App { stage: :checking(Review.new(@kit())) } }

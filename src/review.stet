@@ -1,0 +1,46 @@
+// The second stage, in which the operator checks the selection before the order is made.
+import idmap { Id }
+import ./kit { Kit }
+import ./line { Reel, Slot }
+import ./notice { Notice }
+import ./order { Obstacle, obstacles }
+import ./route { route }
+
+pub type Review {
+  pub readonly kit: Kit,
+  // The slots that the new job needs, in the order of the walk.
+  pub readonly slots: List<Id<Slot>>,
+  pub readonly obstacles: List<Obstacle>,
+  pub readonly short_count: Size,
+  pub selected: Size = 0,
+  pub notice: Notice? = none,
+}
+
+pub fn Review.new(take kit: Kit) -> Review {
+  slots = route(kit).filter(slot => kit.line.slots.at(slot).need is not none)
+  short_count = slots.count(slot => kit.is_short(slot))
+  Review { slots, obstacles: obstacles(kit), short_count, kit }
+}
+
+pub fn Review.is_out_of_reach(self, reel: Id<Reel>) -> Bool {
+  @obstacles.any(obstacle => obstacle is :out_of_reach(_, late) and late == reel)
+}
+
+// Records that the operator has taken off a reel which the walk would have reached too late.
+pub fn Review.scan(edit self, label: Str) {
+  if @kit.line.reels.find(label) is some(reel) and @is_out_of_reach(reel) {
+    @take_off(reel)
+  } else {
+    @notice = notice.refusal("{label} isn't a reel that has to come off first.")
+  }
+}
+
+fn Review.take_off(edit self, reel: Id<Reel>) {
+  source = @kit.line.slot_of(reel) else panic("a reel that's out of reach is on the line")
+  @kit.take_off(source, reel)
+  self = Review.new(@kit)
+  @notice = Notice {
+    tone: :good,
+    text: "Took {@kit.line.label(reel)} off {@kit.line.place(source)}.",
+  }
+}

@@ -1,0 +1,75 @@
+// The screen on which the selection is checked.
+import idmap { Id }
+import extra/term_ui as ui
+import ./line { Slot }
+import ./order { Obstacle }
+import ./review { Review }
+import ./widgets { column, muted, plain, quantity_column, style_of }
+
+pub fn show(edit review: Review, edit scanned: Text) {
+  ui.panel("Check the selection", height: :fill, padding: (1, 0), () => {
+    slot_table(edit review)
+    ui.separator()
+    verdict(review)
+    if review.obstacles.any(obstacle => obstacle is :out_of_reach(_, _)) {
+      if widgets.scan_input(edit scanned) is some(label) { review.scan(label) }
+    }
+  })
+
+  widgets.notice_line(review.notice)
+}
+
+fn slot_table(edit review: Review) {
+  columns = [column("Slot"), column("Part", :fill), column("Reel"), quantity_column, column("Now")]
+  review.selected = ui.table_list(
+    "slots",
+    columns,
+    review.slots.size,
+    review.selected,
+    takes_focus: false,
+    (row, field) => slot_cell(review, review.slots[row], field),
+  )
+}
+
+fn slot_cell(review: Review, slot: Id<Slot>, field: Size) {
+  line = review.kit.line
+  need = line.slots.at(slot).need else panic("only the job's slots are listed")
+  picked = review.kit.reel_for(slot)
+  style = match picked {
+    some(_) if line.is_ready(slot) => muted
+    some(reel) if not review.is_out_of_reach(reel) => plain
+    else => style_of(:refusal)
+  }
+
+  match (field, picked) {
+    (0, _) => ui.label("{line.place(slot)}", style: style)
+    (1, _) => ui.label(need.part, style: style)
+    (2, some(reel)) => ui.label(line.label(reel), style: style)
+    (2, none) => ui.label("no reel", style: style)
+    (3, some(reel)) => widgets.quantity_cell(line, reel, style)
+    (_, some(reel)) => widgets.source_cell(line, slot, reel, style)
+    (_, none) => ui.label("")
+  }
+}
+
+fn verdict(review: Review) {
+  widgets.short_reels_warning(review.short_count)
+  first = review.obstacles.first()
+    else return ui.label("Ready. Press Enter for the changeover order.", style: style_of(:good))
+
+  others = review.obstacles.size - 1
+  more = if others > 0 { " ({others.with_commas()} more to settle)" } else { "" }
+  ui.text(describe(review, first) + more, style: style_of(:refusal))
+}
+
+fn describe(review: Review, obstacle: Obstacle) -> Text {
+  line = review.kit.line
+  match obstacle {
+    :no_reel(slot) => "{line.place(slot)} has no reel. Go back and pick one."
+    :out_of_reach(slot, reel) => {
+      source = line.slot_of(reel) else panic("a reel that's out of reach is on the line")
+      "{line.place(slot)} needs {line.label(reel)}, but the walk only gets to it later, in "
+        + "{line.place(source)}. Take it off now and scan it, or go back and pick another reel."
+    }
+  }
+}
