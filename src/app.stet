@@ -1,9 +1,11 @@
 // The stages that the operator goes through, and the moves between them.
+import ./changeover { Changeover }
 import ./kit { Kit }
 import ./picker { Picker }
 import ./review { Review }
+import ./walk { Walk }
 
-pub type Stage = picking(Picker) | checking(Review)
+pub type Stage = picking(Picker) | checking(Review) | walking(Walk)
 
 // `scanned` is the part of a label that has arrived so far.
 pub data App { stage: Stage, scanned: Text = "" }
@@ -14,9 +16,15 @@ pub fn App.kit(self) -> read Kit {
   match @stage {
     :picking(picker) => picker.kit
     :checking(review) => review.kit
+    :walking(walk) => walk.changeover.kit
   }
 }
 
 pub fn App.go_to_picking(edit self) { self = App.new(@kit()) }
 
 pub fn App.go_to_checking(edit self) { self = App { stage: :checking(Review.new(@kit())) } }
+
+pub fn App.go_to_walking(edit self) {
+  changeover = Changeover.start(@kit()) else panic("only a kit with no obstacles can be started")
+  self = App { stage: :walking(Walk.new(changeover)) }
+}

@@ -3,12 +3,17 @@ import extra/term_ui as ui
 import ./app { App }
 import ./pick_view
 import ./review_view
+import ./walk_view
 
 pub fn show(edit app: App) {
   match edit app.stage {
     :picking(picker) => pick_view.show(edit picker)
     :checking(review) => review_view.show(edit review, edit app.scanned)
+    :walking(walk) => walk_view.show(edit walk, edit app.scanned)
   }
+
+  is_ready = app.stage is :checking(review) and review.obstacles.is_empty()
+  if is_ready and ui.is_pressed(:enter, help: "start") { app.go_to_walking() }
 
   if app.stage is :picking(_) {
     if ui.is_pressed(:tab, help: "check") { app.go_to_checking() }

@@ -1,5 +1,5 @@
 // A Session runs the view with no terminal.
-import ./fixtures { kit_of, picks_of }
+import ./fixtures { kit_of, picks_of, reel_named, slot_named }
 import ./kit { Kit }
 
 const down = "\x1b[B"
@@ -70,4 +70,67 @@ test "a reel that the walk reaches too late has to be scanned off first" {
   screen = bench.press("r1\r")
   expect screen.contains("Took r1 off A-2.") and screen.contains("A-1 RES r1 50 shelf")
   expect screen.contains("Ready.")
+}
+
+fn complete_kit() -> Kit {
+  kit_of(
+    "k1,LED,5,A,1 o1,CAP,50,A,2 x1,XTAL,50,B,1 r1,RES,7,,",
+    "A,1,LED,1 A,2,RES,1 B,1,CAP,1",
+    "A-2=r1 B-1=o1",
+  )
+}
+
+test "Enter doesn't start a changeover that has an obstacle" {
+  var bench = Bench.new(sample())
+  expect bench.press("\t\r").contains("Check the selection")
+}
+
+test "each scan ticks off a step, and short reels are warned of to the end" {
+  var bench = Bench.new(complete_kit())
+  expect bench.press("\t\r").contains("Bank A, slot 2: Take off o1 (CAP)")
+
+  halfway = bench.press("o1\rr1\r")
+  expect halfway.contains(
+    "✓ A-2 Take off o1 CAP keep for B-1\n✓ A-2 Load r1 RES 3 short\n"
+      + "> B-1 Take off x1 XTAL to the shelf\nB-1 Load o1 CAP\n"
+  )
+  expect halfway.contains("Loaded r1 in A-2, but it's 3 short for the run.")
+
+  finished = bench.press("x1\ro1\r")
+  expect finished.contains("4 of 4 done") and finished.contains("Finished.")
+  expect finished.contains("Too few parts for the run in A-1, A-2.")
+}
+
+test "a wrong scan ticks off nothing, and doesn't spoil the next" {
+  (label, message) = each(
+    ("r1", "Wrong reel: that's r1. Scan o1."),
+    ("k1", "k1 is in its place, so leave it there. Scan o1."),
+    ("zz", "There's no reel zz. Scan o1."),
+  )
+  var bench = Bench.new(complete_kit())
+  screen = bench.press("\t\r{label}\r")
+  expect screen.contains(message) and screen.contains("0 of 4 done")
+  expect bench.press("o1\r\n").contains("1 of 4 done")
+  expect bench.press("r1\r\n").contains("2 of 4 done")
+}
+
+test "after going back, the order has only the steps that were left" {
+  var bench = Bench.new(complete_kit())
+  _ = bench.press("\t\ro1\rr1\r{escape}")
+  screen = bench.press("\t\r")
+  expect screen.contains("0 of 2 done") and screen.contains("Bank B, slot 1: Take off x1")
+}
+
+test "no keys or scans disturb a shared feeder, on a screen of any size" (
+  choices: List<u8>,
+  columns: u8,
+  rows: u8,
+) {
+  keys = ["\r", "\t", "\t\r", escape, down, "\x1b[F", "e", "k1\r", "o1\r", "r1\r", "r2\r", "x1\r"]
+  var bench = Bench.new(each(sample(), complete_kit()), (Int(columns), Int(rows)))
+  for choice in choices {
+    _ = bench.press(keys[choice % keys.size])
+    line = bench.app.kit().line
+    expect line.reel_in(slot_named(line, "A-1")) == reel_named(line, "k1")
+  }
 }

@@ -1,0 +1,48 @@
+// The last stage, in which the operator follows the order and scans each step.
+import idmap { Id }
+import ./changeover { Changeover }
+import ./line { Slot }
+import ./notice { Notice }
+import ./route { route }
+
+pub type Walk {
+  pub readonly changeover: Changeover,
+  // This includes shared feeders, which have no step that could warn of them.
+  pub readonly short_slots: List<Id<Slot>>,
+  pub selected: Size = 0,
+  pub readonly notice: Notice? = none,
+}
+
+pub fn Walk.new(take changeover: Changeover) -> Walk {
+  short_slots = route(changeover.kit).filter(slot => changeover.kit.is_short(slot))
+  Walk { changeover, short_slots }
+}
+
+pub fn Walk.scan(edit self, label: Str) {
+  ticked = @changeover.scan(label)
+  @selected = @changeover.done
+  step = ticked else {
+    @notice = notice.refusal(@mistake(label))
+    return
+  }
+
+  line = @changeover.kit.line
+  place = line.place(step.slot)
+  @notice = match step.action {
+    :take_off => Notice { tone: :good, text: "Took {label} off {place}." }
+    :load => notice.for_reel(line, step.slot, step.reel, "Loaded {label} in {place}")
+  }
+}
+
+// Says what's wrong with a label that didn't tick off a step.
+fn Walk.mistake(self, label: Str) -> Text {
+  kit = @changeover.kit
+  step = @changeover.next_step() else return "The changeover is finished."
+  wanted = kit.line.label(step.reel)
+  reel = kit.line.reels.find(label) else return "There's no reel {label}. Scan {wanted}."
+  if kit.stays(reel) {
+    return "{label} is in its place, so leave it there. Scan {wanted}."
+  }
+
+  "Wrong reel: that's {label}. Scan {wanted}."
+}

@@ -1,0 +1,91 @@
+// The screen that shows the order, and ticks off its steps.
+import extra/term_ui as ui
+import extra/tui { Style }
+import ./changeover { Changeover }
+import ./order { Action }
+import ./walk { Walk }
+import ./widgets { column, muted, plain, style_of }
+
+const short_slots_shown = 6
+
+table verb(action: Action) -> Str {
+  :take_off => "Take off"
+  :load     => "Load"
+}
+
+pub fn show(edit walk: Walk, edit scanned: Text) {
+  (done, total) = (walk.changeover.done, walk.changeover.steps.size)
+  ui.panel("Changeover: {done} of {total} done", height: :fill, padding: (1, 0), () => {
+    step_table(edit walk)
+    ui.separator()
+    instruction(walk.changeover)
+    if not walk.changeover.is_finished() and widgets.scan_input(edit scanned) is some(label) {
+      walk.scan(label)
+    }
+  })
+
+  short_reels(walk)
+  widgets.notice_line(walk.notice)
+}
+
+fn step_table(edit walk: Walk) {
+  columns = [
+    column("", :fixed(1)),
+    column("Slot"),
+    column("Step"),
+    column("Reel"),
+    column("Part", :fill),
+    column("Note"),
+  ]
+  walk.selected = ui.table_list(
+    "steps",
+    columns,
+    walk.changeover.steps.size,
+    walk.selected,
+    takes_focus: false,
+    (row, field) => step_cell(walk.changeover, row, field),
+  )
+}
+
+fn step_cell(changeover: Changeover, row: Size, field: Size) {
+  line = changeover.kit.line
+  step = changeover.steps[row]
+  style = if row < changeover.done { muted } else { plain }
+  match field {
+    0 if row < changeover.done => ui.label("✓", style: style_of(:good))
+    0 => ui.label(if row == changeover.done { ">" } else { "" })
+    1 => ui.label("{line.place(step.slot)}", style: style)
+    2 => ui.label(verb(step.action), style: style)
+    3 => ui.label(line.label(step.reel), style: style)
+    4 => ui.label(line.reels.at(step.reel).part, style: style)
+    _ if step.action is :take_off => match changeover.kit.slot_for(step.reel) {
+      some(target) => ui.label("keep for {line.place(target)}", style: style)
+      none => ui.label("to the shelf", style: style)
+    }
+    _ if line.shortfall(step.slot, step.reel) is some(lacking) =>
+      ui.label("{lacking.with_commas()} short", style: style_of(:warning))
+    else => ui.label("")
+  }
+}
+
+fn instruction(changeover: Changeover) {
+  line = changeover.kit.line
+  step = changeover.next_step()
+    else return ui.label("Finished. Every slot has the right part.", style: style_of(:good))
+
+  place = line.place(step.slot)
+  reel = "{line.label(step.reel)} ({line.reels.at(step.reel).part})"
+  ui.text("Bank {place.bank}, slot {place.number}: {verb(step.action)} {reel}", style: Style {
+    bold: true,
+  })
+}
+
+fn short_reels(walk: Walk) {
+  if walk.short_slots.is_empty() { return }
+
+  line = walk.changeover.kit.line
+  var places = walk.short_slots.first_items(short_slots_shown).map(slot => "{line.place(slot)}")
+  hidden = walk.short_slots.size - places.size
+  if hidden > 0 { places.push("and {hidden.with_commas()} more") }
+  ui.text("Too few parts for the run in {places.join(", ")}.", style: style_of(:warning))
+}
