@@ -28,6 +28,8 @@ pub type Line {
   pub readonly slots: NamedIdMap<Place, Slot> = NamedIdMap.new(),
   pub readonly reels: NamedIdMap<Text, Reel> = NamedIdMap.new(),
   pub readonly mounted: Pairs<Slot, Reel> = Pairs.new(),
+  // Each reel that has been mounted or unmounted since the line was read, in that order.
+  pub readonly moves: List<Id<Reel>> = [],
 }
   claim @mounted.joins(@slots.by_id, @reels.by_id)
 
@@ -56,9 +58,12 @@ pub fn Line.mount(edit self, slot: Id<Slot>, reel: Id<Reel>) {
   require @reel_in(slot) is none, @slot_of(reel) is none
 
   @mounted.put(slot, reel)
+  @moves.push(reel)
 }
 
-pub fn Line.unmount(edit self, slot: Id<Slot>) { _ = @mounted.remove_left(slot) }
+pub fn Line.unmount(edit self, slot: Id<Slot>) {
+  if @mounted.remove_left(slot) is some(reel) { @moves.push(reel) }
+}
 
 pub fn Line.place(self, slot: Id<Slot>) -> read Place { @slots.at(slot).place }
 

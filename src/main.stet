@@ -10,12 +10,13 @@ import extra/term_ui as ui
 import ./app { App }
 import ./kit { Kit }
 import ./line { Line }
+import ./saving { Saver }
 import ./sheets { Positive }
 import ./view
 
 // Picks the reels for a new job, and then guides the changeover.
 data Options {
-  reels: cli.File,   // CSV with the columns reel, part, quantity, bank and slot
+  reels: cli.File,   // CSV with the columns reel, part, quantity, bank and slot, kept up to date
   job: cli.File,     // CSV with the columns bank, slot, part and per_board
   boards: Positive,  // how many boards the run makes
 }
@@ -39,14 +40,27 @@ fn read_line(options: Options) -> Line {
 }
 
 // `ui.run` would copy the whole stock of reels for every key, so this runs without its undo.
-fn run_on_screen(edit app: App) -> ui.Ending {
+fn run_on_screen(edit app: App, edit saver: Saver) -> ui.Ending {
   (ending, received) = terminal.full_screen(time_to_stop, screen => with ScreenIo = screen.io() {
-    ui.run_without_undo((edit provider) => with ui.View = edit provider { view.show(edit app) })
+    ui.run_without_undo((edit provider) => with ui.View = edit provider {
+      view.show(edit app)
+      saver.keep_up(app.kit().line)
+      if saver.problem is some(problem) { view.show_unsaved(problem) }
+    })
   })
 
   // If a signal stopped the program, it exits by that signal once main has returned.
   if received is some(signal) { Signals.exit_with_signal(signal) }
   ending
+}
+
+// Tries once more to save what couldn't be saved. Returns whether the file is up to date.
+fn save_at_exit(edit saver: Saver, line: Line) -> Bool {
+  saver.save(line)
+  problem = saver.problem else return true
+  Log.line("kitting: can't save the reels: {system.unquoted_line(problem)}. Enter these by hand:")
+  for move in saver.unsaved_moves(line) { Log.line("  {system.unquoted_line(move)}") }
+  false
 }
 
 fn main() -> u8 {
@@ -56,12 +70,13 @@ fn main() -> u8 {
   }
 
   var app = App.new(Kit.new(line))
-  ending = run_on_screen(edit app) catch e {
-    return io.report(1, "kitting: can't use the terminal: {e}")
-  }
-
-  match ending {
+  var saver = Saver.new(options.reels.path())
+  exit_code: u8 = match run_on_screen(edit app, edit saver) {
     :quit => 0
     :interrupted => 130  // as a shell reports Ctrl-C
+  } catch e {
+    io.report(1, "kitting: can't use the terminal: {e}")
   }
+
+  if save_at_exit(edit saver, app.kit().line) { exit_code } else { 1 }
 }

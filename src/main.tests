@@ -59,3 +59,25 @@ test "a file that's missing or wrong is reported before the screen opens" {
     `kitting: "reels.csv": no such file or folder`,
   ]
 }
+
+test "a changeover that's cut off carries on from its last scan" {
+  run_as_written()
+  Stdin.after(1s, "res\r\t\rold\r")
+  Signals.after(2s, :hup)
+  _ = main()
+  expect Fs.files["reels.csv"] == "reel,part,quantity,bank,slot\nold,CAP,50,,\nnew,RES,50,,\n"
+
+  Stdin.after(1s, "res\r\t\rnew\r{quit}")
+  expect main() == 0
+  expect Fs.files["reels.csv"] == "reel,part,quantity,bank,slot\nold,CAP,50,,\nnew,RES,50,A,1\n"
+}
+
+test "with a full disk the changeover goes on, and its moves are printed at the end" {
+  run_as_written()
+  Fs.free_bytes = 0
+  Stdin.after(1s, "res\r\t\rold\rnew\r")
+  Stdin.after(2s, quit)
+  expect main() == 1 and Fs.files["reels.csv"] == reels
+  expect Stdout.out.contains("Not saved") and Stdout.out.contains("Finished.")
+  expect Log.lines.last_items(2) == ["  old is on the shelf", "  new is in A-1"]
+}

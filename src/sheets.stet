@@ -1,5 +1,6 @@
-// Reads the two CSV files: the reels, and the new job.
+// The two CSV files: the reels, and the new job.
 import csv
+import idmap { Id }
 import ./line { Conflict, Line, Name, Need, Place, Reel }
 
 pub type Positive = Size where it >= 1, "must be at least 1"
@@ -83,4 +84,48 @@ pub fn read_job(edit line: Line, text: Str, boards: Positive) {
       fail invalid_row(line_number, describe(conflict))
     }
   })
+}
+
+// Returns the reels file with these reels where `line` has them. All else is kept byte for byte.
+pub fn with_moves(text: Str, line: Line, moved: [Id<Reel>]) -> Text {
+  updated = {
+    csv.with_changes(text, csv.Writer.for_programs(','), place_changes(text, line, moved))
+  } catch e {
+    fail InvalidSheet { message: "{e}" }
+  }
+
+  // Someone may have edited the file so that two reels would now share a slot.
+  _ = read_reels(updated)
+  updated
+}
+
+fn place_changes(text: Str, line: Line, moved: [Id<Reel>]) -> List<csv.Change> {
+  var reader = open_sheet(text, csv.column_names<ReelRow>())
+  label_column = column_of(reader, "reel")
+  bank_column = column_of(reader, "bank")
+  slot_column = column_of(reader, "slot")
+
+  var unseen = Set.of(moved), changes = List<csv.Change>()
+  while reader.next() {
+    reel = line.reels.find(reader.row[label_column].trim()) else continue
+    if not unseen.swap_remove(reel) { continue }
+
+    (bank, number): (Text, Text) = match line.slot_of(reel) {
+      some(slot) => (line.place(slot).bank, "{line.place(slot).number}")
+      none => ("", "")
+    }
+
+    changes.push(:set(reader.row_number, bank_column, bank))
+    changes.push(:set(reader.row_number, slot_column, number))
+  }
+
+  if unseen.keys().first() is some(reel) {
+    fail InvalidSheet { message: "reel {line.label(reel)} is no longer listed" }
+  }
+
+  changes
+}
+
+fn column_of(reader: csv.Reader, name: Str) -> Size {
+  reader.names.find(name) else panic("`open_sheet` has checked the header")
 }

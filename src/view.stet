@@ -4,6 +4,7 @@ import ./app { App }
 import ./pick_view
 import ./review_view
 import ./walk_view
+import ./widgets { style_of }
 
 pub fn show(edit app: App) {
   match edit app.stage {
@@ -24,3 +25,5 @@ pub fn show(edit app: App) {
   if ui.is_pressed(:char('q'), mods: :ctrl, help: "quit") { ui.quit() }
   ui.key_help()
 }
+
+pub fn show_unsaved(problem: Str) { ui.text("Not saved: {problem}", style: style_of(:refusal)) }

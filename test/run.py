@@ -1,5 +1,6 @@
 #!/usr/bin/env python3
 """Follows README.md's example in the built program."""
+import csv
 import pathlib
 import shutil
 
@@ -14,4 +15,16 @@ terminal.type("071k\r", until="Picked R2001 for A-3.")
 terminal.type("106k\r", until="Picked R2004 for A-4.")
 terminal.type("bss\r", until="Picked R1005 for A-6.")
 terminal.type("tlv\r", until="Every slot has a reel.")
+terminal.type("\t", until="Ready.")
+terminal.type("\r", until="0 of 7 done")
+for done, label in enumerate(["R1005", "R1007", "R2007", "R1003", "R2001", "R2004", "R1005"], 1):
+    terminal.type(label + "\r", until=f"{done} of 7 done")
+
+# This is read before quitting, since each scan is saved at once.
+with open("reels.csv") as file:
+    mounted = {row["bank"] + row["slot"]: row["reel"] for row in csv.DictReader(file) if row["bank"]}
+assert mounted == {
+    "A1": "R1001", "A2": "R1002", "A3": "R2001", "A4": "R2004", "A5": "R1004", "A6": "R1005",
+    "B2": "R1006", "B4": "R2007",
+}, mounted
 terminal.quit()

@@ -1,0 +1,48 @@
+// Keeps the reels file up to date, so that a restart or the next changeover sees the real line.
+import io
+import ./line { Line }
+import ./sheets { InvalidSheet }
+
+// The counts are positions in the line's `moves`.
+pub type Saver {
+  path: Path,
+  saved_count: Size = 0,
+  tried_count: Size = 0,
+  // Why the last save failed.
+  pub readonly problem: Text? = none,
+}
+
+pub fn Saver.new(take path: Path) -> Saver { Saver { path } }
+
+// Saves if a reel has moved since the last try. The line is idle and mustn't wait for a full disk,
+// so a failure is only recorded, and the next save makes up for it.
+pub fn Saver.keep_up(edit self, line: Line) {
+  if line.moves.size > @tried_count { @save(line) }
+}
+
+// Saves the moves that the file doesn't have yet. It reads the file again, since the stores may
+// have changed a quantity or added a reel in the meantime.
+pub fn Saver.save(edit self, line: Line) {
+  moved = line.moves[@saved_count..]
+  if moved.is_empty() { return }
+
+  @tried_count = line.moves.size
+  io.update(@path, wait: 2s, contents => {
+    text = (contents else fail InvalidSheet { message: "the file has gone" }).utf8()
+      else fail InvalidSheet { message: "the file isn't UTF-8" }
+    sheets.with_moves(text, line, moved).into_bytes()
+  }) catch e {
+    @problem = "{e}"
+    return
+  }
+
+  (@saved_count, @problem) = (line.moves.size, none)
+}
+
+// Describes each move that the file doesn't have, so that it can be entered by hand.
+pub fn Saver.unsaved_moves(self, line: Line) -> List<Text> {
+  Set.of(line.moves[@saved_count..]).map(reel => match line.slot_of(reel) {
+    some(slot) => "{line.label(reel)} is in {line.place(slot)}"
+    none => "{line.label(reel)} is on the shelf"
+  })
+}

@@ -1,0 +1,69 @@
+import system { FakeDisk }
+import tasks
+import ./fixtures { reel_named, slot_named }
+
+with Fs, Disk, FileInfo, FileControl = FakeDisk.new()
+
+const header = "Reel,part,quantity,bank,slot,note\r\n"
+const before = header + " old ,CAP,50,a,01,\"x, y\"\r\n\r\nnew,RES,50,,,\r\n"
+const after = header + " old ,CAP,50,,,\"x, y\"\r\n\r\nnew,RES,50,A,1,\r\n"
+
+// Returns the line of `before`, once new has taken the place of old.
+fn swapped() -> Line {
+  var line = sheets.read_reels(before)
+  slot = slot_named(line, "A-1")
+  line.unmount(slot)
+  line.mount(slot, reel_named(line, "new"))
+  line
+}
+
+fn write(text: Str) { Fs.files["reels.csv"] = copy text.bytes }
+
+test "only the banks and slots change, and others' edits are kept" {
+  run_as_written()
+  write(before.replace("50", "40") + "extra,LED,9,B,1,\r\n")
+  var saver = Saver.new("reels.csv")
+  saver.keep_up(swapped())
+  expect saver.problem is none
+  expect Fs.files["reels.csv"] == after.replace("50", "40") + "extra,LED,9,B,1,\r\n"
+}
+
+test "a file that no longer agrees with the line is left alone, until it's mended" {
+  run_as_written()
+  (edited, problem) = each(
+    (header + "old,CAP,50,A,1,\r\n", "reel new is no longer listed"),
+    (
+      after.replace("new", "other") + "new,RES,50,,,\r\n",
+      "another reel is already in slot A-1, on line 5",
+    ),
+  )
+  write(edited)
+  var saver = Saver.new("reels.csv")
+  saver.keep_up(swapped())
+  expect saver.problem == problem and Fs.files["reels.csv"] == edited
+
+  write(before)
+  saver.save(swapped())
+  expect saver.problem is none and Fs.files["reels.csv"] == after
+}
+
+test "whatever the disk does, the file is whole, and a move is saved or reported" {
+  write(before)
+  var saver = Saver.new("reels.csv")
+  simulate(() => saver.keep_up(swapped()))
+  expect Fs.files["reels.csv"] == after
+    or (Fs.files["reels.csv"] == before and saver.problem is not none)
+}
+
+test "two terminals that save at the same time lose neither's moves" {
+  run_as_written()
+  both = header + "r1,CAP,50,A,1,\r\nr2,RES,50,B,1,\r\n"
+  write(both)
+  _ = tasks.map(["A-1", "B-1"], place => {
+    var line = sheets.read_reels(both), saver = Saver.new("reels.csv")
+    line.unmount(slot_named(line, place))
+    saver.keep_up(line)
+  })
+
+  expect Fs.files["reels.csv"] == header + "r1,CAP,50,,,\r\nr2,RES,50,,,\r\n"
+}
