@@ -16,8 +16,8 @@ pub fn show(edit picker: Picker) {
     is_entered = ui.text_input("search", edit typed, placeholder: "Type pieces of a part number")
     picker.search(typed)
     reel_table(edit picker)
-    if is_entered or ui.is_pressed(:enter, help: "pick or put back") { picker.toggle_selected() }
-    if ui.is_pressed(:escape, help: "clear") { picker.search("") }
+    if is_entered { picker.toggle_selected() }
+    if ui.is_pressed(:escape) { picker.search("") }
   })
 
   open_slots(picker.kit)
@@ -86,7 +86,8 @@ fn highlighted(part: Str, typed: Str, style: Style) -> List<Run> {
 
 // Tells the operator what to look for next.
 fn open_slots(kit: Kit) {
-  open = kit.line.slots.by_id.ids().filter(slot => kit.is_open(slot))
+  var open = kit.line.slots.by_id.ids().filter(slot => kit.is_open(slot))
+  open.sort_by(slot => (kit.line.place(slot).bank[..], kit.line.place(slot).number))
   ui.panel("{open.size.with_noun("slot", "slots")} still to pick", padding: (1, 0), () => {
     if open.is_empty() { ui.label("Every slot has a reel.", style: style_of(:good)) }
     for slot in open.first_items(open_slots_shown) {
@@ -114,8 +115,8 @@ fn slot_dialog(edit picker: Picker) {
     })
 
     if edit picker.choice is some(open) { open.selected = selected }
-    is_accepted = ui.is_pressed(:enter, help: "pick")
-    if ui.is_pressed(:escape, help: "cancel") { picker.choice = none }
+    is_accepted = ui.is_pressed(:enter)
+    if ui.is_pressed(:escape) { picker.choice = none }
   })
 
   if is_accepted { picker.accept_choice() }

@@ -3,7 +3,7 @@ import csv
 import idmap { Id }
 import ./line { Conflict, Line, Name, Need, Place, Reel }
 
-pub type Positive = Size where it >= 1, "must be at least 1"
+pub type Positive = Int where it >= 1
 
 // A reel on the shelf has neither a bank nor a slot.
 data ReelRow { reel: Name, part: Name, quantity: Size, bank: Name?, slot: Size? }

@@ -4,7 +4,7 @@ import ./app { App }
 import ./pick_view
 import ./review_view
 import ./walk_view
-import ./widgets { style_of }
+import ./widgets { muted, style_of }
 
 pub fn show(edit app: App) {
   match edit app.stage {
@@ -14,16 +14,31 @@ pub fn show(edit app: App) {
   }
 
   is_ready = app.stage is :checking(review) and review.obstacles.is_empty()
-  if is_ready and ui.is_pressed(:enter, help: "start") { app.go_to_walking() }
+  if is_ready and ui.is_pressed(:enter) { app.go_to_walking() }
 
   if app.stage is :picking(_) {
-    if ui.is_pressed(:tab, help: "check") { app.go_to_checking() }
-  } else if ui.is_pressed(:escape, help: "back to picking") {
+    if ui.is_pressed(:tab) { app.go_to_checking() }
+  } else if ui.is_pressed(:escape) {
     app.go_to_picking()
   }
 
-  if ui.is_pressed(:char('q'), mods: :ctrl, help: "quit") { ui.quit() }
-  ui.key_help()
+  // This works in a dialog too.
+  ui.intercept_keys(event => {
+    is_quit = event is :key(:char('q'), :ctrl)
+    if is_quit { ui.quit() }
+    is_quit
+  })
+
+  ui.label("{key_help(app)}Ctrl-Q quit", style: muted)
+}
+
+// `ui.key_help` would leave out Enter and the arrows, since the input and the list take those.
+fn key_help(app: App) -> Str {
+  match app.stage {
+    :picking(picker) if picker.choice is not none => "↑↓ select   Enter pick   Esc cancel   "
+    :picking(_) => "↑↓ select   Enter pick or put back   Esc clear   Tab check   "
+    :checking(_) | :walking(_) => "↑↓ scroll   Esc back to picking   "
+  }
 }
 
 pub fn show_unsaved(problem: Str) { ui.text("Not saved: {problem}", style: style_of(:refusal)) }

@@ -51,6 +51,13 @@ test "a dialog asks which slot a reel is for, and can be canceled" {
   expect picks_of(bench.app.kit()) == "A-1=k1 A-2=r2 A-3=r1"
 }
 
+test "the help names Enter, and Ctrl-Q quits even from a dialog" {
+  var bench = Bench.new(sample())
+  expect bench.press("").contains("Enter pick or put back Esc clear Tab check Ctrl-Q quit")
+  _ = bench.press("res\r\x11")
+  expect bench.session.has_quit()
+}
+
 test "Tab shows every slot of the job, and what's missing, and Esc goes back" {
   var bench = Bench.new(sample())
   screen = bench.press("cap\r\t")
