@@ -1,0 +1,41 @@
+#!/usr/bin/env python3
+"""Runs a changeover on a line of 10,000 slots, with 100,000 reels in stock."""
+import time
+
+from terminal import Terminal
+
+BANKS, SLOTS, REELS, CHANGED = 100, 100, 100_000, 5
+
+with open("reels.csv", "w") as reels, open("job.csv", "w") as job:
+    print("reel,part,quantity,bank,slot", file=reels)
+    print("bank,slot,part,per_board", file=job)
+    for n in range(REELS):
+        place = f"T{n // SLOTS},{n % SLOTS}" if n < BANKS * SLOTS else ","
+        print(f"R{n},RC0603FR-{n:06}KL,{n % 5000},{place}", file=reels)
+        if n < BANKS * SLOTS:
+            print(f"{place},RC0603FR-{REELS - 1 - n if n < CHANGED else n:06}KL,2", file=job)
+
+started = time.monotonic()
+
+
+def report(what):
+    global started
+    print(f"{what}: {time.monotonic() - started:.2f} s")
+    started = time.monotonic()
+
+
+terminal = Terminal("reels.csv", "job.csv", "--boards", "100")
+report("starting")
+for n in range(CHANGED):
+    terminal.type(f"-{REELS - 1 - n:06}\r", until=f"Picked R{REELS - 1 - n} for T0-{n}")
+report(f"{CHANGED} searches")
+terminal.type("\t\r", until=f"0 of {2 * CHANGED} done")
+report("the order")
+for n in range(CHANGED):
+    terminal.type(f"R{n}\rR{REELS - 1 - n}\r", until=f"{2 * n + 2} of {2 * CHANGED} done")
+report(f"{2 * CHANGED} scans")
+terminal.quit()
+
+with open("reels.csv") as reels:
+    rows = reels.read().splitlines()
+assert len(rows) == REELS + 1 and rows[1].endswith(",,") and rows[-1].endswith(",T0,0")
