@@ -83,6 +83,11 @@ pub fn Line.fits(self, slot: Id<Slot>, reel: Id<Reel>) -> Bool {
 
 // Returns whether the slot already holds the part that the new job needs there.
 pub fn Line.is_ready(self, slot: Id<Slot>) -> Bool {
+  // The claims about shared feeders rest on this function, so it's tied to the data itself.
+  claim result
+    == (@mounted.right_of(slot) is some(reel)
+      and @slots.at(slot).need?.part == @reels.at(reel).part)
+
   @reel_in(slot) is some(reel) and @fits(slot, reel)
 }
 
