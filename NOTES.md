@@ -20,3 +20,22 @@
 5. I can do each step when I reach it: I never load a full slot, or a reel that's still on the line.
 6. A step is ticked off only when I scan its reel.
 7. I'm warned of every reel that holds too few parts for the run.
+
+## Other rules
+- Banks are visited by name, T2 before T10, but a bank comes before any that it gives a reel to.
+- A reel in a slot that the new job doesn't use stays there, unless it's picked for another slot.
+- A short reel is a warning, and never stops a changeover. No allowance is made for dropped parts.
+- There's no order until every slot that the new job needs has a reel.
+- Steps are scanned in order. Only the reel is scanned, so the program can't see which slot it went in.
+- A scan can't be undone. Once a reel is loaded, it stays, as a shared feeder does.
+- Going back to picking keeps the scans so far. The next order is a new walk of what's left, and may
+  take the banks in another order.
+- Picks aren't saved, so after a restart the reels that weren't loaded yet are picked again.
+- Part numbers and labels have to match exactly, including case. Searching ignores case, and so do
+  banks' names, for A to Z.
+- The search lists reels that can be picked first, and is cleared once a part has no open slot.
+- A reels file describes one line. Others' edits to it are kept, but aren't seen until a restart.
+- If a save fails, the screen says so and the changeover goes on. It's tried again at the next move
+  and at exit. If it still fails, the unsaved moves are printed, and the exit code is 1.
+- The exit code is 0 after Ctrl-Q, even partway through, 130 after Ctrl-C, 1 for a bad file and 2 for
+  a bad command line.
