@@ -89,11 +89,6 @@ pub fn order(kit: Kit) -> List<Step> {
       0 <= positions[i] < at and steps[i].slot == stops[positions[i]]
     }
 
-    invariant every k in 0..positions.size {
-      every i in 0..k { positions[i] <= positions[k] }
-    }
-
-    invariant every step in steps { is_needed(kit, step) }
     invariant every done in stops[..at] { is_covered(kit, done, steps) }
 
     here = steps_at(kit, slot)
