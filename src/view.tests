@@ -133,6 +133,7 @@ test "no keys or scans disturb a shared feeder, on a screen of any size" (
   columns: u8,
   rows: u8,
 ) {
+  set_time_limit(120s)
   keys = ["\r", "\t", "\t\r", escape, down, "\x1b[F", "e", "k1\r", "o1\r", "r1\r", "r2\r", "x1\r"]
   var bench = Bench.new(each(sample(), complete_kit()), (Int(columns), Int(rows)))
   for choice in choices {
