@@ -1,7 +1,7 @@
 // An order that's being followed, and the line as its scanned steps have left it.
 import idmap { Id }
 import ./kit { Kit }
-import ./line { Slot }
+import ./line { Slot, is_move }
 import ./order { Step, is_covered, is_needed, obstacles, order }
 import ./route { is_one_walk }
 
@@ -57,6 +57,14 @@ pub fn Changeover.scan(edit self, label: Str) -> Step? {
   claim @steps == old @steps and identical(@kit.picks, old @kit.picks)
   claim identical(@kit.line.slots, old @kit.line.slots)
   claim identical(@kit.line.reels, old @kit.line.reels)
+
+  // It moves that step's reel as the step says, and no other.
+  claim if result is some(ticked) {
+    match ticked.action {
+      :take_off => is_move(old @kit.line, @kit.line, ticked.reel, none)
+      :load => is_move(old @kit.line, @kit.line, ticked.reel, ticked.slot)
+    }
+  }
 
   // No scan takes a reel out of a slot where the new job needs it.
   claim every slot: Id<Slot> {

@@ -1,6 +1,6 @@
 // The operator's selection: which reel each of the new job's slots is to end up with.
 import idmap { Id, Pairs }
-import ./line { Line, Reel, Slot }
+import ./line { Line, Reel, Slot, is_move }
 
 pub type Kit { pub readonly line: Line, pub readonly picks: Pairs<Slot, Reel> }
   // A reel is never assigned to two slots.
@@ -91,12 +91,16 @@ pub fn Kit.unpick(edit self, reel: Id<Reel>) {
 pub fn Kit.take_off(edit self, slot: Id<Slot>, reel: Id<Reel>) {
   require @line.reel_in(slot) == reel, not @line.is_ready(slot)
 
+  claim is_move(old @line, @line, reel, none) and identical(@picks, old @picks)
+
   @line.unmount(slot)
 }
 
 // Puts a reel from the shelf in the empty slot that it was picked for.
 pub fn Kit.load(edit self, slot: Id<Slot>, reel: Id<Reel>) {
   require @reel_for(slot) == reel
+
+  claim is_move(old @line, @line, reel, slot) and identical(@picks, old @picks)
 
   @line.mount(slot, reel)
 }

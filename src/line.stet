@@ -53,15 +53,36 @@ pub fn Line.add_reel(edit self, label: Name, reel: Reel, place: Place?) {
   }
 }
 
+// The reel is now in the slot `to`, or on the shelf if that's none. Its move is on the list that's
+// saved, and nothing else has changed.
+pub spec fn is_move(before: Line, after: Line, reel: Id<Reel>, to: Id<Slot>?) -> Bool {
+  after.moves == before.moves + [reel]
+    and identical(after.slots, before.slots)
+    and identical(after.reels, before.reels)
+    and after.mounted.left_of(reel) == to
+    and every other: Id<Reel> {
+      if other != reel {
+        after.mounted.left_of(other) == before.mounted.left_of(other)
+      }
+    }
+}
+
 pub fn Line.mount(edit self, slot: Id<Slot>, reel: Id<Reel>) {
   require @slots.has(slot), @reels.has(reel)
   require @reel_in(slot) is none, @slot_of(reel) is none
+
+  claim is_move(old self, self, reel, slot)
 
   @mounted.put(slot, reel)
   @moves.push(reel)
 }
 
 pub fn Line.unmount(edit self, slot: Id<Slot>) {
+  claim match (old self).reel_in(slot) {
+    some(reel) => is_move(old self, self, reel, none)
+    none => @moves == old @moves
+  }
+
   if @mounted.remove_left(slot) is some(reel) { @moves.push(reel) }
 }
 
