@@ -20,6 +20,18 @@ pub type Kit { pub readonly line: Line, pub readonly picks: Pairs<Slot, Reel> }
     if @line.is_ready(slot) { @picks.right_of(slot) == @line.reel_in(slot) }
   }
 
+  // Whatever is done to a kit, a slot that has the right part keeps its reel.
+  claim every method { keeps_shared_feeders(old @line, @line) }
+
+// Each slot that had the part that the new job needs there still has the same reel.
+pub spec fn keeps_shared_feeders(before: Line, after: Line) -> Bool {
+  every slot: Id<Slot> {
+    if before.is_ready(slot) {
+      after.is_ready(slot) and after.reel_in(slot) == before.reel_in(slot)
+    }
+  }
+}
+
 // Why a reel can't be picked for a slot.
 pub type Refusal = wrong_part | slot_is_ready | reel_stays
 

@@ -33,6 +33,15 @@ pub type Line {
 }
   claim @mounted.joins(@slots.by_id, @reels.by_id)
 
+  // Each slot is found under its own place, so no real slot is listed twice and given two reels.
+  claim every slot: Id<Slot> {
+    if @slots.has(slot) { @slots.find(@slots.at(slot).place) == slot }
+  }
+
+  claim every place: Place {
+    if @slots.find(place) is some(slot) { @slots.at(slot).place == place }
+  }
+
 pub fn Line.new() -> Line { Line {} }
 
 pub fn Line.add_need(edit self, place: Place, need: Need) {

@@ -1,7 +1,7 @@
 // The second stage, in which the operator checks the selection before the order is made.
 import idmap { Id }
-import ./kit { Kit }
-import ./line { Reel, Slot }
+import ./kit { Kit, keeps_shared_feeders }
+import ./line { Reel, Slot, is_move }
 import ./notice { Notice }
 import ./order { Obstacle, obstacles }
 import ./route { route }
@@ -28,6 +28,16 @@ pub fn Review.is_out_of_reach(self, reel: Id<Reel>) -> Bool {
 
 // Records that the operator has taken off a reel which the walk would have reached too late.
 pub fn Review.scan(edit self, label: Str) {
+  claim keeps_shared_feeders(old @kit.line, @kit.line)
+
+  // That reel goes to the shelf, and any other label changes nothing.
+  claim match (old @kit).line.reels.find(label) {
+    some(reel) if (old self).is_out_of_reach(reel) => is_move(old @kit.line, @kit.line, reel, none)
+    else => identical(@kit, old @kit)
+  }
+
+  claim identical(@kit.picks, old @kit.picks)
+
   if @kit.line.reels.find(label) is some(reel) and @is_out_of_reach(reel) {
     @take_off(reel)
   } else {
