@@ -2,8 +2,8 @@
 import idmap { Id }
 import ./kit { Kit }
 import ./line { Slot, is_move }
-import ./order { Step, is_covered, is_needed, obstacles, order }
-import ./route { is_one_walk }
+import ./order { Step, is_covered, is_loadable, is_needed, obstacles, order }
+import ./route { is_one_walk, route }
 
 // The first `done` steps have been ticked off.
 pub type Changeover {
@@ -19,6 +19,7 @@ pub type Changeover {
 
 // Returns none if the kit has obstacles.
 pub fn Changeover.start(kit: Kit) -> Changeover? {
+  claim (result is not none) == is_loadable(kit, route(kit))
   claim if result is some(started) {
     started.done == 0
       and identical(started.kit, kit)

@@ -13,13 +13,40 @@ pub type Obstacle =
   // The reel for this slot is on the line, further along the walk.
   | out_of_reach(Id<Slot>, Id<Reel>)
 
+// The slot's reel is on the shelf, or in one of the slots that have been reached.
+pub spec fn is_in_reach(kit: Kit, slot: Id<Slot>, reached: [Id<Slot>]) -> Bool {
+  if kit.reel_for(slot) is some(reel) and kit.line.slot_of(reel) is some(source) {
+    reached.has(source)
+  }
+}
+
+// On a walk along these stops, each slot that the new job needs has a reel that's within reach.
+pub spec fn is_loadable(kit: Kit, stops: [Id<Slot>]) -> Bool {
+  every at in 0..stops.size {
+    not kit.is_open(stops[at]) and is_in_reach(kit, stops[at], stops[..at + 1])
+  }
+}
+
+spec fn is_real(kit: Kit, stops: [Id<Slot>], obstacle: Obstacle) -> Bool {
+  match obstacle {
+    :no_reel(slot) => kit.line.slots.has(slot) and kit.is_open(slot)
+    :out_of_reach(slot, reel) => kit.reel_for(slot) == reel and any at in 0..stops.size {
+      stops[at] == slot and not is_in_reach(kit, slot, stops[..at + 1])
+    }
+  }
+}
+
 // Returns what keeps the kit from being loaded in one walk, in the order of that walk.
 pub fn obstacles(kit: Kit) -> List<Obstacle> {
+  claim result.is_empty() == is_loadable(kit, route(kit))
   claim if result.is_empty() {
     every slot: Id<Slot> {
       if kit.line.slots.has(slot) { not kit.is_open(slot) }
     }
   }
+
+  // The operator is never sent to settle something that's in order.
+  claim every obstacle in result { is_real(kit, route(kit), obstacle) }
 
   var found = List<Obstacle>(), reached = Set<Id<Slot>>()
   stops = route(kit)
@@ -27,6 +54,10 @@ pub fn obstacles(kit: Kit) -> List<Obstacle> {
     invariant if found.is_empty() {
       every done in stops[..at] { not kit.is_open(done) }
     }
+
+    invariant every other: Id<Slot> { reached.has(other) == stops[..at].has(other) }
+    invariant found.is_empty() == is_loadable(kit, stops[..at])
+    invariant every obstacle in found { is_real(kit, stops, obstacle) }
 
     _ = reached.add(slot)
     if kit.is_open(slot) { found.push(:no_reel(slot)) }

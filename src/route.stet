@@ -55,10 +55,16 @@ pub spec fn is_one_walk(line: Line, stops: [Id<Slot>]) -> Bool {
   }
 }
 
+pub spec fn has_no_repeats(stops: [Id<Slot>]) -> Bool {
+  every k in 0..stops.size {
+    every i in 0..k { stops[i] != stops[k] }
+  }
+}
+
 // Returns all of the line's slots, in the order that they're passed.
 pub fn route(kit: Kit) -> List<Id<Slot>> {
   claim every slot: Id<Slot> { result.has(slot) == kit.line.slots.has(slot) }
-  claim is_one_walk(kit.line, result)
+  claim is_one_walk(kit.line, result) and has_no_repeats(result)
 
   ranks = rank_banks(kit)
   kit.line.slots.by_id.ids().sorted_by(slot => {
