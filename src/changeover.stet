@@ -2,7 +2,7 @@
 import idmap { Id }
 import ./kit { Kit }
 import ./line { Slot, is_move }
-import ./order { Step, is_covered, is_loadable, is_needed, obstacles, order }
+import ./order { Step, can_be_followed, is_covered, is_loadable, is_needed, obstacles, order }
 import ./route { is_one_walk, route }
 
 // The first `done` steps have been ticked off.
@@ -16,6 +16,8 @@ pub type Changeover {
     if @kit.line.slots.has(slot) { not @kit.is_open(slot) }
   }
   claim every slot: Id<Slot> { is_covered(@kit, slot, @steps[@done..]) }
+  claim every step in @steps[@done..] { is_needed(@kit, step) }
+  claim can_be_followed(@kit.line, @steps[@done..])
 
 // Returns none if the kit has obstacles.
 pub fn Changeover.start(kit: Kit) -> Changeover? {
@@ -31,7 +33,20 @@ pub fn Changeover.start(kit: Kit) -> Changeover? {
   Changeover { kit, steps: order(kit) }
 }
 
-pub fn Changeover.next_step(self) -> Step? { @steps.get(@done) }
+pub fn Changeover.next_step(self) -> Step? {
+  claim result == @steps.get(@done)
+
+  // The operator is never told to load a full slot, or a reel that's still on the line, or to take
+  // off a reel that isn't there.
+  claim if result is some(step) {
+    match step.action {
+      :take_off => @kit.line.reel_in(step.slot) == step.reel
+      :load => @kit.line.reel_in(step.slot) is none and @kit.line.slot_of(step.reel) is none
+    }
+  }
+
+  @steps.get(@done)
+}
 
 pub fn Changeover.is_finished(self) -> Bool {
   // When the order is finished, every slot that the new job needs holds a reel with the right part.
@@ -49,6 +64,7 @@ pub fn Changeover.is_finished(self) -> Bool {
 
 // Ticks off the next step and returns it, if this is its reel's label. Otherwise it returns none.
 pub fn Changeover.scan(edit self, label: Str) -> Step? {
+  claim never panics
   claim match (old self).next_step() {
     some(step) if (old self).kit.line.label(step.reel) == label => result == step
     else => result is none

@@ -85,6 +85,24 @@ pub spec fn is_covered(kit: Kit, slot: Id<Slot>, steps: [Step]) -> Bool {
   }
 }
 
+// If the slot holds a reel, one of these steps takes it off.
+pub spec fn is_cleared(line: Line, slot: Id<Slot>, steps: [Step]) -> Bool {
+  if line.reel_in(slot) is some(reel) { steps.has(Step { action: :take_off, slot, reel }) }
+}
+
+// The step can be done on this line, once the earlier ones have been.
+pub spec fn can_follow(line: Line, earlier: [Step], step: Step) -> Bool {
+  not earlier.has(step) and match step.action {
+    :take_off => line.reel_in(step.slot) == step.reel
+    :load => is_cleared(line, step.slot, earlier)
+      and if line.slot_of(step.reel) is some(source) { is_cleared(line, source, earlier) }
+  }
+}
+
+pub spec fn can_be_followed(line: Line, steps: [Step]) -> Bool {
+  every at in 0..steps.size { can_follow(line, steps[..at], steps[at]) }
+}
+
 // Returns what has to be done at one slot. A reel that's neither in the way nor wanted elsewhere is
 // left in place, since taking it off would only keep the line idle for longer.
 fn steps_at(kit: Kit, slot: Id<Slot>) -> List<Step> {
@@ -111,6 +129,7 @@ pub fn order(kit: Kit) -> List<Step> {
 
   claim every step in result { is_needed(kit, step) }
   claim every slot: Id<Slot> { is_covered(kit, slot, result) }
+  claim if is_loadable(kit, route(kit)) { can_be_followed(kit.line, result) }
 
   stops = route(kit)
   var steps = List<Step>()
@@ -121,6 +140,14 @@ pub fn order(kit: Kit) -> List<Step> {
     }
 
     invariant every done in stops[..at] { is_covered(kit, done, steps) }
+
+    invariant every done in stops[..at] {
+      if kit.line.reel_in(done) is some(reel) and kit.slot_for(reel) is not none {
+        kit.line.is_ready(done) or is_cleared(kit.line, done, steps)
+      }
+    }
+
+    invariant if is_loadable(kit, stops) { can_be_followed(kit.line, steps) }
 
     here = steps_at(kit, slot)
     steps.extend(here)
