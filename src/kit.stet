@@ -70,8 +70,15 @@ pub fn Kit.is_open(self, slot: Id<Slot>) -> Bool {
   @line.slots.at(slot).need is not none and @reel_for(slot) is none
 }
 
-// Returns whether the reel that's picked for the slot holds too few parts for the run.
+// The reel that's picked for the slot holds too few parts for the run.
+pub spec fn Kit.needs_warning(self, slot: Id<Slot>) -> Bool {
+  @picks.right_of(slot) is some(reel) and @line.lacks_parts(slot, reel)
+}
+
 pub fn Kit.is_short(self, slot: Id<Slot>) -> Bool {
+  claim never panics
+  claim result == @needs_warning(slot)
+
   @reel_for(slot) is some(reel) and @line.shortfall(slot, reel) is not none
 }
 

@@ -9,6 +9,8 @@ pub fn refusal(take text: Text) -> Notice { Notice { tone: :refusal, text } }
 
 // Confirms that a reel is meant for a slot, with a warning if it's too short for the run.
 pub fn for_reel(line: Line, slot: Id<Slot>, reel: Id<Reel>, done: Str) -> Notice {
+  claim (result.tone is :warning) == line.lacks_parts(slot, reel)
+
   lacking = line.shortfall(slot, reel) else return Notice { tone: :good, text: "{done}." }
   Notice { tone: :warning, text: "{done}, but it's {lacking.with_commas()} short for the run." }
 }

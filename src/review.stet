@@ -4,7 +4,7 @@ import ./kit { Kit, keeps_shared_feeders }
 import ./line { Reel, Slot, is_move }
 import ./notice { Notice }
 import ./order { Obstacle, obstacles }
-import ./route { route }
+import ./route { has_no_repeats, route }
 
 pub type Review {
   pub readonly kit: Kit,
@@ -15,6 +15,13 @@ pub type Review {
   pub selected: Size = 0,
   pub notice: Notice? = none,
 }
+  // Every slot of the new job is listed once, and each one whose reel is short is counted.
+  claim has_no_repeats(@slots) and every slot: Id<Slot> {
+    @slots.has(slot) == (@kit.line.slots.get(slot)?.need is not none)
+  }
+
+  claim @short_count == @slots.count(slot => @kit.needs_warning(slot))
+  claim @obstacles == obstacles(@kit)
 
 pub fn Review.new(take kit: Kit) -> Review {
   slots = route(kit).filter(slot => kit.line.slots.at(slot).need is not none)

@@ -108,6 +108,15 @@ test "each scan ticks off a step, and short reels are warned of to the end" {
   expect finished.contains("Too few parts for the run in A-1, A-2.")
 }
 
+test "short reels that the warning has no room to name are counted" {
+  (count, ending) = each((6, "A-6."), (7, "A-6, and 1 more."), (40, "A-6, and 34 more."))
+  reels = List.filled_by(count, i => "r{i},RES,9,A,{i + 1}").join(" ")
+  job = List.filled_by(count, i => "A,{i + 1},RES,1").join(" ")
+  var bench = Bench.new(kit_of("enough,RES,10,A,0 unused,RES,0,B,1 {reels}", "A,0,RES,1 {job}"))
+  expect bench.press("\t").contains("\n{count} reels hold too few parts for the run.\n")
+  expect bench.press("\r").contains("for the run in A-1, A-2, A-3, A-4, A-5, {ending}\n")
+}
+
 test "a wrong scan ticks off nothing, and doesn't spoil the next" {
   (label, message) = each(
     ("r1", "Wrong reel: that's r1. Scan o1."),

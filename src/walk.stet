@@ -3,7 +3,7 @@ import idmap { Id }
 import ./changeover { Changeover }
 import ./line { Slot }
 import ./notice { Notice }
-import ./route { route }
+import ./route { has_no_repeats, route }
 
 pub type Walk {
   pub readonly changeover: Changeover,
@@ -12,6 +12,10 @@ pub type Walk {
   pub selected: Size = 0,
   pub readonly notice: Notice? = none,
 }
+  // From the first step to the last, the warning takes in every short reel and no other.
+  claim has_no_repeats(@short_slots) and every slot: Id<Slot> {
+    @short_slots.has(slot) == @changeover.kit.needs_warning(slot)
+  }
 
 pub fn Walk.new(take changeover: Changeover) -> Walk {
   short_slots = route(changeover.kit).filter(slot => changeover.kit.is_short(slot))
