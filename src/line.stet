@@ -44,7 +44,15 @@ pub type Line {
 
 pub fn Line.new() -> Line { Line {} }
 
+pub spec fn Line.need_at(self, place: Place) -> Need? { @slots.get(try @slots.find(place))?.need }
+
 pub fn Line.add_need(edit self, place: Place, need: Need) {
+  claim fails == ((old self).need_at(place) is not none)
+  claim every any_place: Place {
+    @need_at(any_place)
+      == if succeeds and any_place == place { some(need) } else { (old self).need_at(any_place) }
+  }
+
   slot = @slots.find_or_add_by(place, _ => Slot { place })
   if @slots.at(slot).need is not none { fail Conflict.slot_listed_twice(place) }
   @slots.at(slot).need = need

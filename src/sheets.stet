@@ -76,14 +76,32 @@ pub fn read_reels(text: Str) -> Line {
 
 // Adds what the job needs for a run of this many boards.
 pub fn read_job(edit line: Line, text: Str, boards: Positive) {
-  each_row<JobRow>(text, (row, line_number) => {
-    count = Size.of(i128(row.per_board) * boards)
-      else fail invalid_row(line_number, "the run would take too many parts to count")
+  each_row<JobRow>(text, (row, line_number) => add_job_row(edit line, row, boards, line_number))
+}
 
-    line.add_need(place_at(row.bank, row.slot), Need { part: row.part, count }) catch conflict {
-      fail invalid_row(line_number, describe(conflict))
-    }
-  })
+fn add_job_row(edit line: Line, row: JobRow, boards: Positive, line_number: Int) {
+  spec place = place_at(row.bank, row.slot)
+
+  // The slot needs the row's part, and enough of it for every board.
+  claim if succeeds {
+    line.need_at(place) is some(need)
+      and need.part == row.part
+      and need.count == row.per_board * boards
+  }
+
+  claim succeeds == ((old line).need_at(place) is none and row.per_board * boards <= 1 << 56)
+  claim every other: Place {
+    if other != place { line.need_at(other) == (old line).need_at(other) }
+  }
+
+  claim identical(line.reels, old line.reels)
+
+  count = Size.of(i128(row.per_board) * boards)
+    else fail invalid_row(line_number, "the run would take too many parts to count")
+
+  line.add_need(place_at(row.bank, row.slot), Need { part: row.part, count }) catch conflict {
+    fail invalid_row(line_number, describe(conflict))
+  }
 }
 
 // Returns the reels file with these reels where `line` has them. All else is kept byte for byte.

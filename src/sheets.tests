@@ -1,3 +1,5 @@
+import ./fixtures { reel_named, slot_named }
+
 const reels_header = "reel,part,quantity,bank,slot\n"
 const job_header = "bank,slot,part,per_board\n"
 
@@ -53,4 +55,18 @@ test "a missing column is reported even if there are no rows" {
 test "no text makes a reader panic" (rows: Text) {
   _ = reels_problem(reels_header + rows)
   _ = job_problem(rows)
+}
+
+test "a reel is short by what all the boards take, less what it holds" (
+  per_board: u16,
+  boards: u32,
+  quantity: u32,
+) {
+  var line = read_reels(reels_header + "other,P,0,A,2\nr1,P,{quantity},A,1\n")
+  job = job_header + "A,1,P,{Int(per_board) + 1}\nA,2,P,3\n"
+  read_job(edit line, job, Int(boards) + 1)
+
+  lacking = (Int(per_board) + 1) * (Int(boards) + 1) - Int(quantity)
+  shortfall = line.shortfall(slot_named(line, "A-1"), reel_named(line, "r1"))
+  expect shortfall == if lacking > 0 { some(lacking) } else { none }
 }
