@@ -8,7 +8,8 @@ const digits = ascii_set("0123456789")
 // Sorts bank T2 before bank T10.
 fn name_order(bank: Str) -> (Str, Size, Str) { (bank.trim_chars(digits), bank.size, bank) }
 
-// Returns, for each bank, the banks that now hold reels which are picked for it.
+// Returns, for each bank, the banks that now hold reels which are picked for it. They're in
+// reverse order of name, since they're taken from the end.
 fn suppliers_by_bank(kit: Kit) -> Map<Text, List<Text>> {
   var suppliers = Map<Text, List<Text>>()
   for slot in kit.line.slots.by_id.ids() {
@@ -16,6 +17,11 @@ fn suppliers_by_bank(kit: Kit) -> Map<Text, List<Text>> {
     if kit.reel_for(slot) is some(reel) and kit.line.slot_of(reel) is some(source) {
       banks.push(kit.line.place(source).bank)
     }
+  }
+
+  for _, edit banks in suppliers {
+    banks.sort_by(bank => name_order(bank))
+    banks.reverse()
   }
 
   suppliers

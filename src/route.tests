@@ -12,6 +12,12 @@ test "a bank comes before those that it gives reels to" {
   expect places(kit) == "C-1 B-1 B-2 A-1 D-1"
 }
 
+test "banks that give reels to the same bank go by name, whatever the files' order" {
+  job = each("A,1,R,1 A,2,C,1", "A,2,C,1 A,1,R,1")
+  kit = kit_of("r1,R,50,T2,1 c1,C,50,T10,1", job, "A-1=r1 A-2=c1")
+  expect places(kit) == "T2-1 T10-1 A-1 A-2"
+}
+
 test "banks that swap reels are still visited once each" {
   kit = kit_of("r1,R,50,A,1 c1,C,50,B,1", "A,2,C,1 B,2,R,1", "A-2=c1 B-2=r1")
   expect places(kit) == "B-1 B-2 A-1 A-2"
