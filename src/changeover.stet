@@ -3,7 +3,7 @@ import idmap { Id }
 import ./kit { Kit }
 import ./line { Slot, is_move }
 import ./order { Step, can_be_followed, is_covered, is_loadable, is_needed, obstacles, order }
-import ./route { is_one_walk, route }
+import ./route { is_one_walk, is_whole_walk, route }
 
 // The first `done` steps have been ticked off.
 pub type Changeover {
@@ -22,6 +22,12 @@ pub type Changeover {
 // Returns none if the kit has obstacles.
 pub fn Changeover.start(kit: Kit) -> Changeover? {
   claim (result is not none) == is_loadable(kit, route(kit))
+
+  // The operator is only refused if no walk at all would do, whatever its order of banks.
+  claim every stops: List<Id<Slot>> {
+    if is_whole_walk(kit.line, stops) and is_loadable(kit, stops) { result is not none }
+  }
+
   claim if result is some(started) {
     started.done == 0
       and identical(started.kit, kit)

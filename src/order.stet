@@ -2,7 +2,7 @@
 import idmap { Id }
 import ./kit { Kit }
 import ./line { Line, Reel, Slot }
-import ./route { is_one_walk, route }
+import ./route { is_in_reach, is_one_walk, reaches_every_reel, route }
 
 pub type Action = take_off | load
 pub data Step { action: Action, slot: Id<Slot>, reel: Id<Reel> }
@@ -13,18 +13,9 @@ pub type Obstacle =
   // The reel for this slot is on the line, further along the walk.
   | out_of_reach(Id<Slot>, Id<Reel>)
 
-// The slot's reel is on the shelf, or in one of the slots that have been reached.
-pub spec fn is_in_reach(kit: Kit, slot: Id<Slot>, reached: [Id<Slot>]) -> Bool {
-  if kit.reel_for(slot) is some(reel) and kit.line.slot_of(reel) is some(source) {
-    reached.has(source)
-  }
-}
-
 // On a walk along these stops, each slot that the new job needs has a reel that's within reach.
 pub spec fn is_loadable(kit: Kit, stops: [Id<Slot>]) -> Bool {
-  every at in 0..stops.size {
-    not kit.is_open(stops[at]) and is_in_reach(kit, stops[at], stops[..at + 1])
-  }
+  reaches_every_reel(kit, stops) and every stop in stops { not kit.is_open(stop) }
 }
 
 spec fn is_real(kit: Kit, stops: [Id<Slot>], obstacle: Obstacle) -> Bool {
