@@ -20,11 +20,25 @@ pub fn App.kit(self) -> read Kit {
   }
 }
 
-pub fn App.go_to_picking(edit self) { self = App.new(@kit()) }
+pub fn App.go_to_picking(edit self) {
+  claim identical(@kit(), (old self).kit())
 
-pub fn App.go_to_checking(edit self) { self = App { stage: :checking(Review.new(@kit())) } }
+  self = App.new(@kit())
+}
+
+pub fn App.go_to_checking(edit self) {
+  claim never panics
+  claim identical(@kit(), (old self).kit())
+
+  self = App { stage: :checking(Review.new(@kit())) }
+}
 
 pub fn App.go_to_walking(edit self) {
+  proved require @stage is :checking(review) and review.obstacles.is_empty()
+
+  claim never panics
+  claim identical(@kit(), (old self).kit())
+
   changeover = Changeover.start(@kit()) else panic("only a kit with no obstacles can be started")
   self = App { stage: :walking(Walk.new(changeover)) }
 }

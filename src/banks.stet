@@ -124,29 +124,36 @@ spec fn puts_suppliers_first(suppliers: Map<Text, List<Text>>, ranks: Map<Text, 
   }
 }
 
-// The state of the search in `rank_after_suppliers`. Each waiting bank waits for those above it.
-spec fn is_search(
+// `unasked` is what's left of `suppliers`, and all that has gone from it has been seen.
+spec fn has_seen_the_rest(
   suppliers: Map<Text, List<Text>>,
   unasked: Map<Text, List<Text>>,
   seen: Set<Text>,
-  waiting: [Text],
-  ranks: Map<Text, Size>,
 ) -> Bool {
   (every bank: Text { unasked.has(bank) == suppliers.has(bank) })
-    and (every bank, givers in suppliers {
+    and every bank, givers in suppliers {
       (every giver in unasked[bank] { givers.has(giver) })
         and every giver in givers { unasked[bank].has(giver) or seen.has(giver) }
-    })
-    and (every bank: Text { seen.has(bank) == (ranks.has(bank) or waiting.has(bank)) })
+    }
+}
+
+// Each bank that has been seen is either ranked or waiting, and only once.
+spec fn is_ranked_or_waiting(seen: Set<Text>, ranks: Map<Text, Size>, waiting: [Text]) -> Bool {
+  (every bank: Text { seen.has(bank) == (ranks.has(bank) or waiting.has(bank)) })
     and (every bank in waiting { not ranks.has(bank) })
-    and (every k in 0..waiting.size {
+    and every k in 0..waiting.size {
       every i in 0..k { waiting[i] != waiting[k] }
-    })
-    and (every _, rank in ranks { rank < ranks.size })
+    }
 }
 
 // A depth-first search, which ranks a bank once all its suppliers have been seen.
 fn rank_after_suppliers(suppliers: Map<Text, List<Text>>) -> Map<Text, Size> {
+  proved require every _, givers in suppliers {
+    every giver in givers { suppliers.has(giver) }
+  }
+
+  claim never panics
+  claim terminates
   claim every bank, _ in suppliers { result.has(bank) }
   claim every banks: List<Text> {
     if is_in_supply_order(suppliers, banks) { puts_suppliers_first(suppliers, result) }
@@ -155,7 +162,9 @@ fn rank_after_suppliers(suppliers: Map<Text, List<Text>>) -> Map<Text, Size> {
   var unasked = copy suppliers, ranks = Map<Text, Size>(), seen = Set<Text>()
   by_name = suppliers.keys().sorted_by(bank => name_order(bank))
   for at, first in by_name {
-    invariant is_search(suppliers, unasked, seen, [], ranks)
+    invariant has_seen_the_rest(suppliers, unasked, seen)
+    invariant every bank: Text { seen.has(bank) == ranks.has(bank) }
+    invariant every _, rank in ranks { rank < ranks.size }
     invariant every done in by_name[..at] { seen.has(done) }
     invariant every banks: List<Text> {
       if is_in_supply_order(suppliers, banks) { puts_suppliers_first(suppliers, ranks) }
@@ -165,11 +174,20 @@ fn rank_after_suppliers(suppliers: Map<Text, List<Text>>) -> Map<Text, Size> {
 
     var waiting: List<Text> = [first]
     while waiting.pop() is some(bank) {
-      invariant is_search(suppliers, unasked, seen, waiting, ranks)
+      decreases 2 * unasked.values().sum(givers => givers.size) + waiting.size
+      invariant every waiter in waiting { suppliers.has(waiter) }
+      invariant has_seen_the_rest(suppliers, unasked, seen)
+      invariant is_ranked_or_waiting(seen, ranks, waiting)
+      invariant every _, rank in ranks { rank < ranks.size }
       invariant every done in by_name[..at + 1] { seen.has(done) }
       invariant every banks: List<Text> {
+        if is_in_supply_order(suppliers, banks) { puts_suppliers_first(suppliers, ranks) }
+      }
+
+      // Each waiting bank waits for those above it, so none of those can be waiting for it.
+      invariant every banks: List<Text> {
         if is_in_supply_order(suppliers, banks) {
-          puts_suppliers_first(suppliers, ranks) and every k in 0..waiting.size {
+          every k in 0..waiting.size {
             every i in 0..k {
               first_visit(banks, waiting[k]) < first_visit(banks, waiting[i])
             }
@@ -177,10 +195,27 @@ fn rank_after_suppliers(suppliers: Map<Text, List<Text>>) -> Map<Text, Size> {
         }
       }
 
+      // These steps make the proof much quicker.
+      prove suppliers.has(bank) and unasked.has(bank)
+      spec left = unasked[bank]
       if unasked[bank].pop() is some(supplier) {
+        prove left == unasked[bank] + [supplier]
+        prove left.has(supplier)
+        prove suppliers[bank].has(supplier)
+        prove suppliers.has(supplier)
         waiting.push(bank)
         if seen.add(supplier) { waiting.push(supplier) }
       } else {
+        prove every giver in suppliers[bank] {
+          giver == bank or ranks.has(giver) or waiting.has(giver)
+        }
+
+        prove every banks: List<Text> {
+          if is_in_supply_order(suppliers, banks) {
+            every giver in suppliers[bank] { giver == bank or ranks.has(giver) }
+          }
+        }
+
         ranks[bank] = ranks.size
       }
     }

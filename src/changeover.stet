@@ -21,6 +21,8 @@ pub type Changeover {
 
 // Returns none if the kit has obstacles.
 pub fn Changeover.start(kit: Kit) -> Changeover? {
+  claim never panics
+  claim terminates
   claim (result is not none) == is_loadable(kit, route(kit))
 
   // The operator is only refused if no walk at all would do, whatever its order of banks.

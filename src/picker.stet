@@ -17,6 +17,8 @@ pub type Picker {
   pub readonly notice: Notice? = none,
   catalog: Catalog,
 }
+  // Picking moves no reel.
+  claim every method { identical(@kit.line, old @kit.line) }
 
 pub fn Picker.new(take kit: Kit) -> Picker {
   catalog = Catalog.new(kit)

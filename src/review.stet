@@ -35,6 +35,7 @@ pub fn Review.is_out_of_reach(self, reel: Id<Reel>) -> Bool {
 
 // Records that the operator has taken off a reel which the walk would have reached too late.
 pub fn Review.scan(edit self, label: Str) {
+  claim never panics
   claim keeps_shared_feeders(old @kit.line, @kit.line)
 
   // That reel goes to the shelf, and any other label changes nothing.

@@ -45,6 +45,8 @@ pub spec fn reaches_every_reel(kit: Kit, stops: [Id<Slot>]) -> Bool {
 
 // Returns all of the line's slots, in the order that they're passed.
 pub fn route(kit: Kit) -> List<Id<Slot>> {
+  claim never panics
+  claim terminates
   claim is_whole_walk(kit.line, result)
 
   // If any walk would reach each reel by the time that it's needed, this one does.

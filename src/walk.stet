@@ -23,6 +23,8 @@ pub fn Walk.new(take changeover: Changeover) -> Walk {
 }
 
 pub fn Walk.scan(edit self, label: Str) {
+  claim never panics
+
   ticked = @changeover.scan(label)
   @selected = @changeover.done
   step = ticked else {
