@@ -33,6 +33,8 @@
 - Picks aren't saved, so after a restart the reels that weren't loaded yet are picked again.
 - Part numbers and labels have to match exactly, including case. Searching ignores case, and so do
   banks' names, for A to Z.
+- A reels file is refused if a label holds a tab, a line break or another control character, since
+  that reel could never be scanned.
 - The search lists reels that can be picked first, and is cleared once a part has no open slot.
 - A reels file describes one line. Others' edits to it are kept, but aren't seen until a restart.
 - If a save fails, the screen says so and the changeover goes on. It's tried again at the next move

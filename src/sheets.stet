@@ -5,8 +5,15 @@ import ./line { Conflict, Line, Name, Need, Place, Reel }
 
 pub type Positive = Int where it >= 1
 
+// The screen takes a control character as a key, so a step for such a reel could never be scanned.
+type Label = Name where not has_control_char(it), "can't hold a tab, line break or control code"
+
+fn has_control_char(text: Str) -> Bool {
+  text.chars.any(char => Int(char) is 0..=0x1f | 0x7f..=0x9f)
+}
+
 // A reel on the shelf has neither a bank nor a slot.
-data ReelRow { reel: Name, part: Name, quantity: Size, bank: Name?, slot: Size? }
+data ReelRow { reel: Label, part: Name, quantity: Size, bank: Name?, slot: Size? }
 ReelRow is csv.Csv
 
 data JobRow { bank: Name, slot: Size, part: Name, per_board: Positive }

@@ -27,6 +27,11 @@ test "a reel with no bank or slot is on the shelf" {
   expect line.reels.find("r1") is some(reel) and line.slot_of(reel) is none
 }
 
+test "a label can hold spaces, and any character that can be typed" {
+  label = each("a b", "~", "é\u{a0}", "料1")
+  expect read_reels(reels_header + "{label},P,1,,").reels.find(label) is not none
+}
+
 test "a mistake in the reels is reported with its line" {
   (rows, problem) = each(
     ("r1,P,1,,\nr1,Q,1,,", "reel r1 is listed twice, on line 3"),
@@ -35,6 +40,8 @@ test "a mistake in the reels is reported with its line" {
     ("r1,P,1,,4", "give both a bank and a slot, or neither, on line 2"),
     ("r1,P,-1,,", "quantity: must be at least 0, and not too large, on line 2"),
     ("r1, ,1,,", "part: can't be blank, on line 2"),
+    (" ,P,1,,", "reel: can't be blank, on line 2"),
+    ("r\t1,P,1,,", "reel: can't hold a tab, line break or control code, on line 2"),
     ("r1,P", "a row has a different number of cells than the header, on line 2"),
   )
   expect reels_problem(reels_header + rows) == problem

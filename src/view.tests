@@ -1,6 +1,7 @@
 // A Session runs the view with no terminal.
 import ./fixtures { kit_of, picks_of, reel_named, slot_named }
 import ./kit { Kit }
+import ./sheets
 
 const down = "\x1b[B"
 const escape = "\x1b"
@@ -128,6 +129,31 @@ test "a wrong scan ticks off nothing, and doesn't spoil the next" {
   expect screen.contains(message) and screen.contains("0 of 4 done")
   expect bench.press("o1\r\n").contains("1 of 4 done")
   expect bench.press("r1\r\n").contains("2 of 4 done")
+}
+
+// Unless the file is refused, this picks a reel with this label, scans it and saves its move.
+fn check_label(label: Str) {
+  row = "reel,part,quantity,bank,slot\n\"{label.replace(`"`, `""`)}\",RES,50,"
+  var line = sheets.read_reels(row + ",\n") catch e {
+    expect e.message.starts_with("reel: can't ")
+    return
+  }
+
+  sheets.read_job(edit line, "bank,slot,part,per_board\nA,1,RES,1\n", 1)
+  var bench = Bench.new(Kit.new(line))
+  expect bench.press("\r\t\r{label.trim()}\r").contains("1 of 1 done")
+  moved = bench.app.kit().line
+  expect sheets.with_moves(row + ",\n", moved, moved.moves) == row + "A,1\n"
+}
+
+test "any label that the file may hold can be scanned, and its move saved" (label: Text) {
+  check_label(label)
+}
+
+test "so can labels with spaces, quotes or characters that don't show" {
+  check_label(
+    each(" a  b ", `a",b`, "é\u{a0}", "a\u{200b}", "a\tb", "a\n", "a\x1db", "a\x7f", "a\u{85}")
+  )
 }
 
 test "after going back, the order has only the steps that were left" {
