@@ -1,6 +1,7 @@
 // These tests run the real main on a fake terminal. Time is simulated, so waiting takes no time.
 import sockets { FakeSignals }
 import system { FakeDisk, FakeEnv, FakeLog, FakeStdin, FakeStdout }
+import tasks
 import unix { FakeTerminal }
 
 const quit = "\x11"
@@ -80,4 +81,31 @@ test "with a full disk the changeover goes on, and its moves are printed at the 
   expect main() == 1 and Fs.files["reels.csv"] == reels
   expect Stdout.out.contains("Not saved") and Stdout.out.contains("Finished.")
   expect Log.lines.last_items(2) == ["  old is on the shelf", "  new is in A-1"]
+}
+
+test "a save that failed is made up for at exit" {
+  run_as_written()
+  Fs.free_bytes = 0
+  Stdin.after(1s, "res\r\t\rold\rnew\r")
+  Stdin.after(3s, quit)
+  (exit_code, _) = tasks.all(main, () => {
+    _ = tasks.sleep(2s)
+    Fs.free_bytes = 1 << 20
+  })
+
+  expect exit_code == 0 and Stdout.out.contains("Not saved")
+  expect Fs.files["reels.csv"] == "reel,part,quantity,bank,slot\nold,CAP,50,,\nnew,RES,50,A,1\n"
+}
+
+test "the warnings go by the number of boards on the command line" {
+  run_as_written()
+  Env.arguments = ["reels.csv", "job.csv", "--boards", "26"]
+  Stdin.after(1s, "res\r")
+  Stdin.after(2s, quit)
+  expect main() == 0 and Stdout.out.contains("but it's 2 short for the run.")
+}
+
+test "a run of no boards is a bad command line" {
+  Env.arguments = ["reels.csv", "job.csv", "--boards", "0"]
+  expect main() == 2 and Stdout.out.is_empty()
 }

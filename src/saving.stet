@@ -23,6 +23,13 @@ pub fn Saver.keep_up(edit self, line: Line) {
 // Saves the moves that the file doesn't have yet. It reads the file again, since the stores may
 // have changed a quantity or added a reel in the meantime.
 pub fn Saver.save(edit self, line: Line) {
+  // No move is skipped. Each stays due until a save that has it succeeds, and a failure is
+  // reported.
+  claim before sheets.with_moves(_, _, written) { written == line.moves[old @saved_count..] }
+  claim if @saved_count != old @saved_count { io.update returned _ }
+  claim @saved_count == line.moves.size
+    or (@saved_count == old @saved_count and @problem is not none)
+
   moved = line.moves[@saved_count..]
   if moved.is_empty() { return }
 

@@ -1,3 +1,4 @@
+import sim
 import system { FakeDisk }
 import tasks
 import ./fixtures { reel_named, slot_named }
@@ -45,6 +46,44 @@ test "a file that no longer agrees with the line is left alone, until it's mende
   write(before)
   saver.save(swapped())
   expect saver.problem is none and Fs.files["reels.csv"] == after
+}
+
+test "a file that has gone, or isn't text, isn't replaced" {
+  run_as_written()
+  var saver = Saver.new("reels.csv")
+  saver.save(swapped())
+  expect saver.problem == "the file has gone" and not Fs.files.has("reels.csv")
+
+  Fs.files["reels.csv"] = [0xff]
+  saver.save(swapped())
+  expect saver.problem == "the file isn't UTF-8" and Fs.files["reels.csv"] == [0xff]
+}
+
+test "a move that couldn't be saved goes with the next one, and isn't tried at every key" {
+  run_as_written()
+  var line = sheets.read_reels(before), saver = Saver.new("reels.csv")
+  slot = slot_named(line, "A-1")
+  line.unmount(slot)
+  saver.keep_up(line)
+  expect saver.unsaved_moves(line) == ["old is on the shelf"]
+
+  write(before)
+  saver.keep_up(line)
+  expect saver.problem is not none and Fs.files["reels.csv"] == before
+
+  line.mount(slot, reel_named(line, "new"))
+  saver.keep_up(line)
+  expect saver.problem is none and saver.unsaved_moves(line).is_empty()
+  expect Fs.files["reels.csv"] == after
+}
+
+test "a move that was saved survives a power cut" {
+  write(before)
+  var saver = Saver.new("reels.csv")
+  simulate(() => saver.keep_up(swapped()))
+  Disk.restart(Sim.below(9))
+  expect Fs.files["reels.csv"] == after
+    or (Fs.files["reels.csv"] == before and saver.problem is not none)
 }
 
 test "whatever the disk does, the file is whole, and a move is saved or reported" {
