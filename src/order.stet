@@ -61,12 +61,13 @@ pub fn obstacles(kit: Kit) -> List<Obstacle> {
   found
 }
 
-// The step leaves alone each feeder that has the same part and slot in both jobs, and if it loads a
-// reel, that's the one that was picked.
+// The step leaves alone each feeder that has the same part and slot in both jobs. It only loads the
+// reel that was picked, and only takes off one that's in the way or wanted elsewhere.
 pub spec fn is_needed(kit: Kit, step: Step) -> Bool {
-  not kit.line.is_ready(step.slot)
-    and not kit.stays(step.reel)
-    and if step.action is :load { kit.reel_for(step.slot) == step.reel }
+  not kit.line.is_ready(step.slot) and not kit.stays(step.reel) and match step.action {
+    :load => kit.reel_for(step.slot) == step.reel
+    :take_off => kit.reel_for(step.slot) is not none or kit.slot_for(step.reel) is not none
+  }
 }
 
 // If a reel is picked for the slot, it's there already or one of these steps loads it.
