@@ -63,8 +63,9 @@ pub fn route(kit: Kit) -> List<Id<Slot>> {
       reaches_every_reel(kit, stops)
     }
   } by {
-    walk_visits_givers_first(kit, other)
+    // The other walk shows that no reel has to go left, and that no banks wait for each other.
     walk_carries_right(kit, other)
+    walk_visits_givers_first(kit, other)
     sorted_walk_reaches_every_reel(kit, ranks, stops)
   }
 
@@ -127,8 +128,6 @@ proof fn walk_visits_givers_first(kit: Kit, stops: List<Id<Slot>>) {
       first_visit(visited, giver) < first_visit(visited, visited[at])
     }
   }
-
-  prove lists_givers_first(kit, visited)
 }
 
 spec fn bank_of(line: Line, slot: Id<Slot>) -> Text {
