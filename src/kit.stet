@@ -67,6 +67,9 @@ pub fn Kit.stays(self, reel: Id<Reel>) -> Bool {
 
 // Returns whether the new job needs the slot, and no reel is picked for it.
 pub fn Kit.is_open(self, slot: Id<Slot>) -> Bool {
+  // The claims about when there's an order rest on this function, so it's tied to the data itself.
+  claim result == (@line.slots.get(slot)?.need is not none and @picks.right_of(slot) is none)
+
   @line.slots.at(slot).need is not none and @reel_for(slot) is none
 }
 

@@ -30,6 +30,8 @@ pub fn Review.new(take kit: Kit) -> Review {
 }
 
 pub fn Review.is_out_of_reach(self, reel: Id<Reel>) -> Bool {
+  claim result == any slot: Id<Slot> { @obstacles.has(:out_of_reach(slot, reel)) }
+
   @obstacles.any(obstacle => obstacle is :out_of_reach(_, late) and late == reel)
 }
 
