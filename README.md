@@ -33,16 +33,40 @@ from the line as it is. Quantities are never changed.
 
 ## What's proved
 
-- An order visits each bank once, and never goes left within a bank.
-- No step touches a feeder that has the same part and slot in both jobs, and no scan moves its reel.
-- When the order is finished, every slot that the new job needs holds a reel with the right part.
+The order:
+- It visits each bank once, and never goes left within a bank.
+- Each step can be done when it's reached. None loads a full slot, or a reel that's still on the
+  line, or takes off a reel that isn't there.
+- It only takes off a reel that's in the way, or that's picked for another slot.
+- When it's finished, every slot that the new job needs holds a reel with the right part.
+- There's an order whenever every slot has a pick and some single walk, with the banks in any order,
+  would reach each reel in time. Otherwise there's none, and each obstacle that's listed is real for
+  the walk that the program chose.
+
+Reels and scans:
+- A feeder that has the same part and slot in both jobs is in no step, and nothing moves its reel,
+  including a scan on the check screen. Once a reel is loaded, nothing moves that either.
 - A reel is never assigned to two slots, or to a slot that needs another part.
-- A scan ticks off the next step if it's that step's reel, and otherwise changes nothing.
-- A reel's shortfall is exactly what a slot's count for the run exceeds its quantity by.
+- A scan ticks off the next step if it's that step's reel, and otherwise changes nothing. It moves
+  that reel as the step says, and no other.
+- On the check screen, a scan only takes off a reel that's listed as out of reach. Picking, and going
+  from one screen to another, move no reel.
+- Making the order and handling a scan can't panic. That doesn't cover drawing or saving.
+- Each scan's move goes on the list to be saved. A save is given all that are due, and if it fails,
+  they stay due and the problem is recorded.
 
-That a step can be done, so that no full slot is loaded and no reel is loaded while it's still on the
-line, is checked on every scan. It's also tested by acting out generated orders on a plain model.
+Short reels:
+- A row of the job needs its `per_board` times the number of boards, and a reel's shortfall is exactly
+  what that exceeds its quantity by.
+- The check screen's count and the changeover's list take in every picked or shared reel that's short,
+  and no other. The notice for a reel that's picked or loaded is a warning exactly when it's short.
 
-The rest is only tested: that a complete selection gets an order, the choice of bank order, the
-search, working out the run's counts, reading and saving the files, and the screens with their
-warnings. The built program is tested with 100,000 reels and 10,000 slots.
+The proofs are about the line as the program knows it. They start at the rows that were read, and stop
+before anything is drawn or written. So these are only tested:
+- Reading the files and the command line, and what a save writes, even if the disk or the power fails.
+- The search, which reel and slot a key picks, and that banks otherwise go by name.
+- The keys, and the words on the screens, including the warnings. On generated lines, a simulated
+  operator does just what the screen says, and is compared with a plain model after each scan.
+- The built program, with 100,000 reels and 10,000 slots.
+
+Two things are checked at run time: that a pick is allowed, and that a save leaves a valid reels file.
