@@ -97,6 +97,19 @@ test "a save that failed is made up for at exit" {
   expect Fs.files["reels.csv"] == "reel,part,quantity,bank,slot\nold,CAP,50,,\nnew,RES,50,A,1\n"
 }
 
+test "scans that someone's older copy of the file has undone are printed at the end" {
+  run_as_written()
+  Stdin.after(1s, "res\r\t\rold\rnew\r")
+  Stdin.after(3s, quit)
+  (exit_code, _) = tasks.all(main, () => {
+    _ = tasks.sleep(2s)
+    Fs.files["reels.csv"] = copy reels.bytes
+  })
+
+  expect exit_code == 1 and Fs.files["reels.csv"] == reels
+  expect Log.lines.last_items(2) == ["  old is on the shelf", "  new is in A-1"]
+}
+
 test "the warnings go by the number of boards on the command line" {
   run_as_written()
   Env.arguments = ["reels.csv", "job.csv", "--boards", "26"]
