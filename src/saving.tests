@@ -106,3 +106,62 @@ test "two terminals that save at the same time lose neither's moves" {
 
   expect Fs.files["reels.csv"] == header + "r1,CAP,50,,,\r\nr2,RES,50,,,\r\n"
 }
+
+type Label = first | second | third
+
+type Event =
+  // The reel comes off if it's on the line, and otherwise goes in the first empty slot.
+  | scan(Label)
+  // Someone opens the file in a spreadsheet, and later saves their copy over it.
+  | open_copy
+  | save_copy
+
+type Events = List<Event> where it.size <= 12
+
+const three_reels = header + "first,CAP,50,A,1,\r\nsecond,CAP,50,A,2,\r\nthird,CAP,50,,,\r\n"
+
+fn whereabouts(line: Line, label: Str) -> Text {
+  slot = line.slot_of(reel_named(line, label)) else return "{label} is on the shelf"
+  "{label} is in {line.place(slot)}"
+}
+
+// The operator is told of each reel that a restart would have in the wrong place, and is only
+// alarmed if there's something to enter.
+fn check_report(saver: Saver, line: Line) {
+  restarted = sheets.read_reels(io.read_text("reels.csv"))
+  to_enter = saver.unsaved_moves(line)
+  for label in Label.all {
+    truth = whereabouts(line, label.name)
+    expect whereabouts(restarted, label.name) == truth or to_enter.has(truth)
+  }
+
+  expect (saver.problem is none) == to_enter.is_empty()
+}
+
+test "whenever others save the file, each scan is either in it or reported" (events: Events) {
+  run_as_written()
+  write(three_reels)
+  var line = sheets.read_reels(three_reels), saver = Saver.new("reels.csv")
+  var opened: Text = three_reels
+  for event in events {
+    match event {
+      :open_copy => opened = io.read_text("reels.csv")
+      :save_copy => write(opened)
+      :scan(label) => {
+        reel = reel_named(line, label.name)
+        empty = line.slots.by_id.ids().first_where(slot => line.reel_in(slot) is none)
+        match (line.slot_of(reel), empty) {
+          (some(slot), _) => line.unmount(slot)
+          (none, some(slot)) => line.mount(slot, reel)
+          (none, none) => continue
+        }
+
+        saver.keep_up(line)
+        check_report(saver, line)
+      }
+    }
+  }
+
+  saver.save(line)
+  check_report(saver, line)
+}
