@@ -39,5 +39,7 @@
 - A reels file describes one line. Others' edits to it are kept, but aren't seen until a restart.
 - If a save fails, the screen says so and the changeover goes on. It's tried again at the next move
   and at exit. If it still fails, the unsaved moves are printed, and the exit code is 1.
+- Each save, and the exit, checks that the file still has the earlier scans. One that someone has
+  undone or changed is reported as a failed save is, but isn't written again.
 - The exit code is 0 after Ctrl-Q, even partway through, 130 after Ctrl-C, 1 for a bad file and 2 for
   a bad command line.

@@ -111,6 +111,11 @@ pub fn Line.reel_in(self, slot: Id<Slot>) -> Id<Reel>? { @mounted.right_of(slot)
 
 pub fn Line.slot_of(self, reel: Id<Reel>) -> Id<Slot>? { @mounted.left_of(reel) }
 
+// Returns none unless the reel with this label is mounted.
+pub fn Line.place_of_label(self, label: Str) -> Place? {
+  @place(try @slot_of(try @reels.find(label)))
+}
+
 // Returns whether the reel has the part that the new job needs in the slot.
 pub fn Line.fits(self, slot: Id<Slot>, reel: Id<Reel>) -> Bool {
   @slots.has(slot)

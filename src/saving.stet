@@ -1,6 +1,7 @@
 // Keeps the reels file up to date, so that a restart or the next changeover sees the real line.
+import idmap { Id }
 import io
-import ./line { Line }
+import ./line { Line, Reel }
 import ./sheets { InvalidSheet }
 
 // The counts are positions in the line's `moves`.
@@ -8,7 +9,9 @@ pub type Saver {
   path: Path,
   saved_count: Size = 0,
   tried_count: Size = 0,
-  // Why the last save failed.
+  // The reels that have moved, but that the file had somewhere else when it was last read.
+  misplaced: List<Id<Reel>> = [],
+  // Why the file may not have every move.
   pub readonly problem: Text? = none,
 }
 
@@ -20,8 +23,7 @@ pub fn Saver.keep_up(edit self, line: Line) {
   if line.moves.size > @tried_count { @save(line) }
 }
 
-// Saves the moves that the file doesn't have yet. It reads the file again, since the stores may
-// have changed a quantity or added a reel in the meantime.
+// Saves the moves that are due, and checks that the file still has the earlier ones.
 pub fn Saver.save(edit self, line: Line) {
   // No move is skipped. Each stays due until a save that has it succeeds, and a failure is
   // reported.
@@ -30,6 +32,14 @@ pub fn Saver.save(edit self, line: Line) {
   claim @saved_count == line.moves.size
     or (@saved_count == old @saved_count and @problem is not none)
 
+  @problem = none
+  @write_due_moves(line)
+  if not line.moves.is_empty() { @read_back(line) }
+}
+
+// This reads the file again, since the stores may have changed a quantity or added a reel in the
+// meantime.
+fn Saver.write_due_moves(edit self, line: Line) {
   moved = line.moves[@saved_count..]
   if moved.is_empty() { return }
 
@@ -43,13 +53,34 @@ pub fn Saver.save(edit self, line: Line) {
     return
   }
 
-  (@saved_count, @problem) = (line.moves.size, none)
+  @saved_count = line.moves.size
 }
 
-// Describes each move that the file doesn't have, so that it can be entered by hand.
+// Someone may have saved an older copy over the file. That looks just like a correction by hand, so
+// it's reported and not undone.
+fn Saver.read_back(edit self, line: Line) {
+  listed = sheets.read_reels(io.read_text(@path)) catch e {
+    (@misplaced, @problem) = (line.moves, @problem else "{e}")
+    return
+  }
+
+  @misplaced = line.moves.filter(reel => {
+    line.place_of_label(line.label(reel)) != listed.place_of_label(line.label(reel))
+  })
+
+  if @problem is none and @misplaced.first() is some(reel) {
+    @problem = "the file was changed, and no longer says that {describe_move(line, reel)}"
+  }
+}
+
+// Describes each move that the file may not have, so that it can be entered by hand.
 pub fn Saver.unsaved_moves(self, line: Line) -> List<Text> {
-  Set.of(line.moves[@saved_count..]).map(reel => match line.slot_of(reel) {
+  Set.of(@misplaced + line.moves[@saved_count..]).map(reel => describe_move(line, reel))
+}
+
+fn describe_move(line: Line, reel: Id<Reel>) -> Text {
+  match line.slot_of(reel) {
     some(slot) => "{line.label(reel)} is in {line.place(slot)}"
     none => "{line.label(reel)} is on the shelf"
-  })
+  }
 }

@@ -77,6 +77,32 @@ test "a move that couldn't be saved goes with the next one, and isn't tried at e
   expect Fs.files["reels.csv"] == after
 }
 
+test "a saved move that's changed by hand is reported but not redone, and later ones are saved" {
+  run_as_written()
+  write(before)
+  var line = sheets.read_reels(before), saver = Saver.new("reels.csv")
+  slot = slot_named(line, "A-1")
+  line.unmount(slot)
+  saver.keep_up(line)
+
+  write(header + "old,CAP,50,B,7,\r\nnew,RES,50,,,\r\n")
+  line.mount(slot, reel_named(line, "new"))
+  saver.keep_up(line)
+  expect Fs.files["reels.csv"] == header + "old,CAP,50,B,7,\r\nnew,RES,50,A,1,\r\n"
+  expect saver.problem == "the file was changed, and no longer says that old is on the shelf"
+  expect saver.unsaved_moves(line) == ["old is on the shelf"]
+
+  // The stores may drop a reel that has come off the line.
+  write(header + "new,RES,50,A,1,\r\n")
+  saver.save(line)
+  expect saver.problem is none
+
+  _ = Fs.files.swap_remove("reels.csv")
+  saver.save(line)
+  expect saver.problem is not none
+  expect saver.unsaved_moves(line) == ["old is on the shelf", "new is in A-1"]
+}
+
 test "a move that was saved survives a power cut" {
   write(before)
   var saver = Saver.new("reels.csv")
