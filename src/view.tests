@@ -156,6 +156,16 @@ test "so can labels with spaces, quotes or characters that don't show" {
   )
 }
 
+test "a no-break space after a bank, a part or a label changes nothing" {
+  reels = each(
+    "k1,LED,50,A,1 o1,CAP,50,A\u{a0},2 r1,RES,50,,",
+    "k1,LED\u{a0},50,A,1 o1,CAP,50,A,2 r1,RES,50,,",
+    "k1,LED,50,A,1 o1,CAP,50,A,2 r1\u{a0},RES,50,,",
+  )
+  var bench = Bench.new(kit_of(reels, "A,1,LED,1 A,2,RES,1"))
+  expect bench.press("res\r\t\ro1\rr1\r").contains("2 of 2 done")
+}
+
 test "after going back, the order has only the steps that were left" {
   var bench = Bench.new(complete_kit())
   _ = bench.press("\t\ro1\rr1\r{escape}")
