@@ -166,6 +166,41 @@ test "a no-break space after a bank, a part or a label changes nothing" {
   expect bench.press("res\r\t\ro1\rr1\r").contains("2 of 2 done")
 }
 
+table Unseen        | text: Str {
+  no_break_space    | "\u{a0}"
+  thin_space        | "\u{2009}"
+  ideographic_space | "\u{3000}"
+  zero_width_space  | "\u{200b}"
+  left_to_right     | "\u{200e}"
+  soft_hyphen       | "\u{ad}"
+  byte_order_mark   | "\u{feff}"
+  word_joiner       | "\u{2060}"
+}
+
+// Puts each character at one of the template's bars, and drops the bars.
+fn padded(template: Str, paddings: [(u8, Unseen)]) -> Text {
+  var pieces: List<Text> = template.split('|').map(piece => piece)
+  for (bar, unseen) in paddings { pieces[bar % (pieces.size - 1)] += unseen.text }
+  pieces.join("")
+}
+
+test "files and scans that look the same give the same changeover, and it's saved" (
+  in_reels: List<(u8, Unseen)>,
+  in_job: List<(u8, Unseen)>,
+  in_scans: List<(u8, Unseen)>,
+) {
+  set_time_limit(120s)
+  reels = padded("|k1|,|LED|,50,|A|,1 |o1|,|CAP|,50,|A|,2 |r1|,|RES|,50,,", in_reels)
+  var bench = Bench.new(kit_of(reels, padded("|A|,1,|LED|,1 |A|,2,|RES|,1", in_job)))
+  expect bench.press("res\r\t\r" + padded("|o1|\r|r1|\r", in_scans))
+    .contains("\n✓ A-2 Take off o1 CAP to the shelf\n✓ A-2 Load r1 RES\n\n")
+
+  line = bench.app.kit().line
+  text = "reel,part,quantity,bank,slot\n" + reels.replace(" ", "\n")
+  saved = sheets.read_reels(sheets.with_moves(text, line, line.moves))
+  expect saved.reel_in(slot_named(saved, "A-2")) == reel_named(saved, "r1")
+}
+
 test "after going back, the order has only the steps that were left" {
   var bench = Bench.new(complete_kit())
   _ = bench.press("\t\ro1\rr1\r{escape}")
