@@ -33,6 +33,7 @@
 - Picks aren't saved, so after a restart the reels that weren't loaded yet are picked again.
 - Part numbers and labels have to match exactly, including case. Searching ignores case, and so do
   banks' names, for A to Z.
+- Spaces, and other characters that don't show, are ignored at either end of a name or a scan.
 - A reels file is refused if a label holds a tab, a line break or another control character, since
   that reel could never be scanned.
 - The search lists reels that can be picked first, and is cleared once a part has no open slot.

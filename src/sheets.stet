@@ -1,22 +1,27 @@
 // The two CSV files: the reels, and the new job.
 import csv
 import idmap { Id }
-import ./line { Conflict, Line, Name, Need, Place, Reel }
+import ./line { Conflict, Line, Need, Place, Reel }
+import ./names { trimmed }
 
 pub type Positive = Int where it >= 1
 
+// A cell that holds a name once it's trimmed.
+type NameCell = Text where not trimmed(it).is_empty(), "can't be blank"
+
 // The screen takes a control character as a key, so a step for such a reel could never be scanned.
-type Label = Name where not has_control_char(it), "can't hold a tab, line break or control code"
+type LabelCell = NameCell
+  where not has_control_char(it), "can't hold a tab, line break or control code"
 
 fn has_control_char(text: Str) -> Bool {
   text.chars.any(char => Int(char) is 0..=0x1f | 0x7f..=0x9f)
 }
 
 // A reel on the shelf has neither a bank nor a slot.
-data ReelRow { reel: Label, part: Name, quantity: Size, bank: Name?, slot: Size? }
+data ReelRow { reel: LabelCell, part: NameCell, quantity: Size, bank: NameCell?, slot: Size? }
 ReelRow is csv.Csv
 
-data JobRow { bank: Name, slot: Size, part: Name, per_board: Positive }
+data JobRow { bank: NameCell, slot: Size, part: NameCell, per_board: Positive }
 JobRow is csv.Csv
 
 pub data InvalidSheet { message: Text }
@@ -38,7 +43,9 @@ fn describe(conflict: Conflict) -> Text {
 }
 
 // Bank a and bank A are the same bank. Otherwise one real slot could be given two reels.
-fn place_at(bank: Name, number: Size) -> Place { Place { bank: bank.upper_ascii(), number } }
+fn place_at(bank: NameCell, number: Size) -> Place {
+  Place { bank: trimmed(bank).upper_ascii(), number }
+}
 
 // Returns a reader whose header has all of these columns.
 fn open_sheet(text: Str, columns: [Text]) -> csv.Reader {
@@ -73,7 +80,8 @@ pub fn read_reels(text: Str) -> Line {
       else => fail invalid_row(line_number, "give both a bank and a slot, or neither")
     }
 
-    line.add_reel(row.reel, Reel { part: row.part, quantity: row.quantity }, place) catch conflict {
+    reel = Reel { part: trimmed(row.part), quantity: row.quantity }
+    line.add_reel(trimmed(row.reel), reel, place) catch conflict {
       fail invalid_row(line_number, describe(conflict))
     }
   })
@@ -92,7 +100,7 @@ fn add_job_row(edit line: Line, row: JobRow, boards: Positive, line_number: Int)
   // The slot needs the row's part, and enough of it for every board.
   claim if succeeds {
     line.need_at(place) is some(need)
-      and need.part == row.part
+      and need.part == trimmed(row.part)
       and need.count == row.per_board * boards
   }
 
@@ -106,7 +114,8 @@ fn add_job_row(edit line: Line, row: JobRow, boards: Positive, line_number: Int)
   count = Size.of(i128(row.per_board) * boards)
     else fail invalid_row(line_number, "the run would take too many parts to count")
 
-  line.add_need(place_at(row.bank, row.slot), Need { part: row.part, count }) catch conflict {
+  need = Need { part: trimmed(row.part), count }
+  line.add_need(place_at(row.bank, row.slot), need) catch conflict {
     fail invalid_row(line_number, describe(conflict))
   }
 }
@@ -132,7 +141,7 @@ fn place_changes(text: Str, line: Line, moved: [Id<Reel>]) -> List<csv.Change> {
 
   var unseen = Set.of(moved), changes = List<csv.Change>()
   while reader.next() {
-    reel = line.reels.find(reader.row[label_column].trim()) else continue
+    reel = line.reels.find(trimmed(reader.row[label_column])) else continue
     if not unseen.swap_remove(reel) { continue }
 
     (bank, number): (Text, Text) = match line.slot_of(reel) {

@@ -28,7 +28,7 @@ test "a reel with no bank or slot is on the shelf" {
 }
 
 test "a label can hold spaces, and any character that can be typed" {
-  label = each("a b", "~", "é\u{a0}", "料1")
+  label = each("a b", "~", "é\u{a0}1", "料1")
   expect read_reels(reels_header + "{label},P,1,,").reels.find(label) is not none
 }
 
@@ -41,6 +41,8 @@ test "a mistake in the reels is reported with its line" {
     ("r1,P,-1,,", "quantity: must be at least 0, and not too large, on line 2"),
     ("r1, ,1,,", "part: can't be blank, on line 2"),
     (" ,P,1,,", "reel: can't be blank, on line 2"),
+    ("r1,\u{a0},1,,", "part: can't be blank, on line 2"),
+    ("r1,P,1,,\nr1\u{200b},P,1,,", "reel r1 is listed twice, on line 3"),
     ("r\t1,P,1,,", "reel: can't hold a tab, line break or control code, on line 2"),
     ("r1,P", "a row has a different number of cells than the header, on line 2"),
   )

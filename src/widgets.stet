@@ -3,6 +3,7 @@ import idmap { Id }
 import extra/term_ui as ui
 import extra/tui { Style }
 import ./line { Line, Reel, Slot }
+import ./names { trimmed }
 import ./notice { Notice, Tone }
 
 pub const plain = Style {}
@@ -61,5 +62,6 @@ pub fn scan_input(edit scanned: Text) -> Text? {
   }
 
   entered = replace(edit scanned, "")
-  if entered.is_blank() { none } else { entered.trim() }
+  label = trimmed(entered)
+  if label.is_empty() { none } else { label }
 }
