@@ -201,6 +201,18 @@ test "files and scans that look the same give the same changeover, and it's save
   expect saved.reel_in(slot_named(saved, "A-2")) == reel_named(saved, "r1")
 }
 
+test "long labels leave room for the part numbers" {
+  lot = "S20270107-LOT4471-DC2651-MF00"
+  var bench = Bench.new(
+    kit_of(
+      "{lot}1,GRM188R71H104KA93D,5,, {lot}2,GRM188R71H103KA01D,5000,,",
+      "A,1,GRM188R71H104KA93D,100",
+    )
+  )
+  expect bench.press("grm").contains("GRM188R71H103KA01D")
+  expect bench.press("\r\t").contains("A-1 GRM188R71H104KA93D")
+}
+
 test "after going back, the order has only the steps that were left" {
   var bench = Bench.new(complete_kit())
   _ = bench.press("\t\ro1\rr1\r{escape}")
