@@ -213,6 +213,36 @@ test "long labels leave room for the part numbers" {
   expect bench.press("\r\t").contains("A-1 GRM188R71H104KA93D")
 }
 
+// Each kind of name is made of a character of its own, so that it can be counted however it's laid
+// out. The screen is tall enough that no list scrolls.
+fn check_long_names(part_size: Int, label_size: Int, bank_size: Int) {
+  (part, label, bank) = ("#".repeat(part_size), "@".repeat(label_size), "$".repeat(bank_size))
+  var bench = Bench.new(
+    kit_of(
+      "{label}1,{part},12345,{bank},10 {label}2,{part},50,,",
+      "{bank},11,{part},9999 {bank},12,{part},9999",
+    ),
+    (80, 90),
+  )
+
+  // These are the keys, and then how many times the screen shows a part and a label.
+  steps: List<(Text, Int, Int)> = [("", 4, 2), ("\r\r{down}\r\r\t", 2, 2), ("\r", 4, 4)]
+  for (keys, parts, labels) in steps {
+    screen = bench.press(keys)
+    expect not screen.contains("…")
+    expect screen.count("#") == parts * part_size and screen.count("@") == labels * label_size
+  }
+
+  _ = bench.press(escape)
+  dialog = bench.press("\r\r")
+  expect dialog.contains("Which slot") and dialog.contains("in place") and not dialog.contains("…")
+}
+
+test "on 80 columns, no name, quantity or warning is cut short" (part: u8, label: u8, bank: u8) {
+  set_time_limit(120s)
+  check_long_names(Int(part) % 80 + 1, Int(label) % 80 + 1, Int(bank) % 30 + 1)
+}
+
 test "after going back, the order has only the steps that were left" {
   var bench = Bench.new(complete_kit())
   _ = bench.press("\t\ro1\rr1\r{escape}")
