@@ -6,7 +6,10 @@ import ./kit { Kit }
 import ./line { Reel }
 import ./picker { Picker }
 import ./search
-import ./widgets { column, muted, plain, quantity_column, style_of }
+import ./widgets {
+  column, muted, note_column, part_column, plain, quantity_column, reel_column, slot_column,
+  style_of,
+}
 
 const open_slots_shown = 4
 
@@ -28,11 +31,11 @@ pub fn show(edit picker: Picker) {
 fn reel_table(edit picker: Picker) {
   columns = [
     column("", :fixed(1)),
-    column("Part", :fill),
-    column("Reel"),
+    part_column,
+    reel_column,
     quantity_column,
-    column("For slot"),
-    column("Now"),
+    slot_column("For slot"),
+    note_column("Now"),
   ]
   picker.selected = ui.table_list(
     "reels",
@@ -52,13 +55,13 @@ fn reel_cell(picker: Picker, reel: Id<Reel>, field: Size) {
   style = if not is_usable { muted } else if is_picked { style_of(:good) } else { plain }
   match field {
     0 => ui.label(if is_picked { "✓" } else { "" }, style: style)
-    1 => ui.styled_text(highlighted(line.reels.at(reel).part, picker.typed, style), wraps: false)
-    2 => ui.label(line.label(reel), style: style)
+    1 => ui.styled_text(highlighted(line.reels.at(reel).part, picker.typed, style))
+    2 => ui.text(line.label(reel), style: style)
     3 => widgets.quantity_cell(line, reel, style)
-    4 => ui.label(slots_text(picker, reel), style: style)
+    4 => ui.text(slots_text(picker, reel), style: style)
     _ if slot is some(wanted) and (is_usable or is_picked) =>
       widgets.source_cell(line, wanted, reel, style)
-    _ if line.slot_of(reel) is some(current) => ui.label("in {line.place(current)}", style: style)
+    _ if line.slot_of(reel) is some(current) => ui.text("in {line.place(current)}", style: style)
     else => ui.label("shelf", style: style)
   }
 }
@@ -92,7 +95,7 @@ fn open_slots(kit: Kit) {
     if open.is_empty() { ui.label("Every slot has a reel.", style: style_of(:good)) }
     for slot in open.first_items(open_slots_shown) {
       need = kit.line.slots.at(slot).need else panic("an open slot has a need")
-      ui.label("{kit.line.place(slot)}  {need.part}  needs {need.count.with_commas()}")
+      ui.text("{kit.line.place(slot)}  {need.part}  needs {need.count.with_commas()}")
     }
   })
 }
@@ -101,9 +104,9 @@ fn slot_dialog(edit picker: Picker) {
   choice = copy picker.choice else return
   line = picker.kit.line
   var is_accepted = false
-  ui.dialog("slot", "Which slot is {line.label(choice.reel)} for?", () => {
-    height: ui.Length = :fixed(min(choice.slots.size, 10))
-    selected = ui.list("slots", choice.slots.size, choice.selected, height: height, row => {
+  ui.dialog("slot", "Choose a slot", () => {
+    ui.text("Which slot is {line.label(choice.reel)} for?")
+    selected = ui.list("slots", choice.slots.size, choice.selected, height: :at_most(10), row => {
       slot = choice.slots[row]
       var text = "{line.place(slot)}"
       if picker.kit.reel_for(slot) is some(other) { text += ", in place of {line.label(other)}" }
@@ -111,7 +114,7 @@ fn slot_dialog(edit picker: Picker) {
         text += ", {lacking.with_commas()} short"
       }
 
-      ui.label(text)
+      ui.text(text)
     })
 
     if edit picker.choice is some(open) { open.selected = selected }

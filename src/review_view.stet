@@ -4,7 +4,9 @@ import extra/term_ui as ui
 import ./line { Slot }
 import ./order { Obstacle }
 import ./review { Review }
-import ./widgets { column, muted, plain, quantity_column, style_of }
+import ./widgets {
+  muted, note_column, part_column, plain, quantity_column, reel_column, slot_column, style_of,
+}
 
 pub fn show(edit review: Review, edit scanned: Text) {
   ui.panel("Check the selection", height: :fill, padding: (1, 0), () => {
@@ -20,7 +22,7 @@ pub fn show(edit review: Review, edit scanned: Text) {
 }
 
 fn slot_table(edit review: Review) {
-  columns = [column("Slot"), column("Part", :fill), column("Reel"), quantity_column, column("Now")]
+  columns = [slot_column("Slot"), part_column, reel_column, quantity_column, note_column("Now")]
   review.selected = ui.table_list(
     "slots",
     columns,
@@ -42,9 +44,9 @@ fn slot_cell(review: Review, slot: Id<Slot>, field: Size) {
   }
 
   match (field, picked) {
-    (0, _) => ui.label("{line.place(slot)}", style: style)
-    (1, _) => ui.label(need.part, style: style)
-    (2, some(reel)) => ui.label(line.label(reel), style: style)
+    (0, _) => ui.text("{line.place(slot)}", style: style)
+    (1, _) => ui.text(need.part, style: style)
+    (2, some(reel)) => ui.text(line.label(reel), style: style)
     (2, none) => ui.label("no reel", style: style)
     (3, some(reel)) => widgets.quantity_cell(line, reel, style)
     (_, some(reel)) => widgets.source_cell(line, slot, reel, style)

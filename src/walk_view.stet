@@ -4,7 +4,9 @@ import extra/tui { Style }
 import ./changeover { Changeover }
 import ./order { Action }
 import ./walk { Walk }
-import ./widgets { column, muted, plain, style_of }
+import ./widgets {
+  column, muted, note_column, part_column, plain, reel_column, slot_column, style_of,
+}
 
 const short_slots_shown = 6
 
@@ -31,11 +33,11 @@ pub fn show(edit walk: Walk, edit scanned: Text) {
 fn step_table(edit walk: Walk) {
   columns = [
     column("", :fixed(1)),
-    column("Slot"),
+    slot_column("Slot"),
     column("Step"),
-    column("Reel"),
-    column("Part", :fill),
-    column("Note"),
+    reel_column,
+    part_column,
+    note_column("Note"),
   ]
   walk.selected = ui.table_list(
     "steps",
@@ -54,16 +56,16 @@ fn step_cell(changeover: Changeover, row: Size, field: Size) {
   match field {
     0 if row < changeover.done => ui.label("✓", style: style_of(:good))
     0 => ui.label(if row == changeover.done { ">" } else { "" })
-    1 => ui.label("{line.place(step.slot)}", style: style)
+    1 => ui.text("{line.place(step.slot)}", style: style)
     2 => ui.label(verb(step.action), style: style)
-    3 => ui.label(line.label(step.reel), style: style)
-    4 => ui.label(line.reels.at(step.reel).part, style: style)
+    3 => ui.text(line.label(step.reel), style: style)
+    4 => ui.text(line.reels.at(step.reel).part, style: style)
     _ if step.action is :take_off => match changeover.kit.slot_for(step.reel) {
-      some(target) => ui.label("keep for {line.place(target)}", style: style)
+      some(target) => ui.text("keep for {line.place(target)}", style: style)
       none => ui.label("to the shelf", style: style)
     }
     _ if line.shortfall(step.slot, step.reel) is some(lacking) =>
-      ui.label("{lacking.with_commas()} short", style: style_of(:warning))
+      ui.text("{lacking.with_commas()} short", style: style_of(:warning))
     else => ui.label("")
   }
 }

@@ -28,6 +28,15 @@ pub fn column(title: Str, width: ui.Length = :fit) -> ui.TableColumn {
   ui.TableColumn { title, width }
 }
 
+// A column that holds names never grows at the others' expense. Its cells wrap, and aren't cut,
+// since names often differ only at the end.
+pub const part_column = column("Part", :weighted(3))
+pub const reel_column = column("Reel", :weighted(2))
+
+pub fn slot_column(title: Str) -> ui.TableColumn { column(title, :at_most(14)) }
+
+pub fn note_column(title: Str) -> ui.TableColumn { column(title, :at_most(22)) }
+
 pub const quantity_column = ui.TableColumn { title: "Qty", width: :fit, align: :right }
 
 pub fn quantity_cell(line: Line, reel: Id<Reel>, style: Style) {
@@ -43,9 +52,9 @@ pub fn source_cell(line: Line, slot: Id<Slot>, reel: Id<Reel>, style: Style) {
   }
 
   if line.shortfall(slot, reel) is some(lacking) {
-    ui.label("{source}, {lacking.with_commas()} short", style: style_of(:warning))
+    ui.text("{source}, {lacking.with_commas()} short", style: style_of(:warning))
   } else {
-    ui.label(source, style: style)
+    ui.text(source, style: style)
   }
 }
 
