@@ -7,6 +7,11 @@ test "banks go by name and slots by number, whatever the files' order" {
   expect places(kit) == "FRONT-5 REAR-1 T2-2 T2-9 T2-10 T10-1"
 }
 
+test "banks that are named by machine and side go machine by machine" {
+  kit = kit_of("", "2F,1,R,1 1R,1,R,1 2R,1,R,1 1F,1,R,1 M10T1,1,R,1 M2T1,1,R,1")
+  expect places(kit) == "1F-1 1R-1 2F-1 2R-1 M2T1-1 M10T1-1"
+}
+
 test "a bank comes before those that it gives reels to" {
   kit = kit_of("r1,R,50,C,1 c1,C,50,B,2", "A,1,C,1 B,1,R,1 D,1,X,1", "A-1=c1 B-1=r1")
   expect places(kit) == "C-1 B-1 B-2 A-1 D-1"

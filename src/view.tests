@@ -36,6 +36,11 @@ test "typing lists the matching reels with their quantities and slots" {
   expect bench.press("").contains("✓ LED-GRN k1 5 A-1 stays, 5 short\nXTAL-8M x1 50 none shelf")
 }
 
+test "the slots still to pick are listed with T2 before T10" {
+  var bench = Bench.new(kit_of("", "T10,1,R,1 T2,10,R,1 T2,9,R,1"))
+  expect bench.press("").contains("T2-9 R needs 10\nT2-10 R needs 10\nT10-1 R needs 10\n")
+}
+
 test "Enter picks the selected reel" {
   var bench = Bench.new(sample())
   screen = bench.press("cap\r")
