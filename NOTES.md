@@ -22,7 +22,8 @@
 7. I'm warned of every reel that holds too few parts for the run.
 
 ## Other rules
-- Banks are visited by name, T2 before T10, but a bank comes before any that it gives a reel to.
+- Banks are visited by name, T2 before T10 and 1R before 2F, but a bank comes before any that it
+  gives a reel to.
 - A reel in a slot that the new job doesn't use stays there, unless it's picked for another slot.
 - A short reel is a warning, and never stops a changeover. No allowance is made for dropped parts.
 - There's no order until every slot that the new job needs has a reel.

@@ -2,11 +2,7 @@
 import idmap { Id }
 import ./kit { Kit }
 import ./line { Line, Slot }
-
-const digits = ascii_set("0123456789")
-
-// Sorts bank T2 before bank T10.
-fn name_order(bank: Str) -> (Str, Size, Str) { (bank.trim_chars(digits), bank.size, bank) }
+import ./names { name_order }
 
 // The slot that now holds the reel which is picked for this one.
 pub spec fn source_of(kit: Kit, slot: Id<Slot>) -> Id<Slot>? {

@@ -2,7 +2,6 @@
 import idmap { Id }
 import extra/term_ui as ui
 import extra/tui { Run, Style }
-import ./kit { Kit }
 import ./line { Reel }
 import ./picker { Picker }
 import ./search
@@ -23,7 +22,7 @@ pub fn show(edit picker: Picker) {
     if ui.is_pressed(:escape) { picker.search("") }
   })
 
-  open_slots(picker.kit)
+  open_slots(picker)
   widgets.notice_line(picker.notice)
   slot_dialog(edit picker)
 }
@@ -88,9 +87,9 @@ fn highlighted(part: Str, typed: Str, style: Style) -> List<Run> {
 }
 
 // Tells the operator what to look for next.
-fn open_slots(kit: Kit) {
-  var open = kit.line.slots.by_id.ids().filter(slot => kit.is_open(slot))
-  open.sort_by(slot => (kit.line.place(slot).bank[..], kit.line.place(slot).number))
+fn open_slots(picker: Picker) {
+  kit = picker.kit
+  open = picker.open_slots()
   ui.panel("{open.size.with_noun("slot", "slots")} still to pick", padding: (1, 0), () => {
     if open.is_empty() { ui.label("Every slot has a reel.", style: style_of(:good)) }
     for slot in open.first_items(open_slots_shown) {

@@ -2,6 +2,7 @@
 import idmap { Id }
 import ./kit { Kit }
 import ./line { Reel, Slot }
+import ./names { name_order }
 import ./notice { Notice }
 import ./search { Catalog }
 
@@ -16,13 +17,23 @@ pub type Picker {
   pub choice: SlotChoice? = none,
   pub readonly notice: Notice? = none,
   catalog: Catalog,
+  slots_by_name: List<Id<Slot>>,
 }
   // Picking moves no reel.
   claim every method { identical(@kit.line, old @kit.line) }
 
 pub fn Picker.new(take kit: Kit) -> Picker {
   catalog = Catalog.new(kit)
-  Picker { matches: catalog.find(""), kit, catalog }
+  slots_by_name = kit.line.slots.by_id.ids().sorted_by(slot => {
+    place = kit.line.place(slot)
+    (name_order(place.bank), place.number)
+  })
+
+  Picker { matches: catalog.find(""), kit, catalog, slots_by_name }
+}
+
+pub fn Picker.open_slots(self) -> List<Id<Slot>> {
+  @slots_by_name.filter(slot => @kit.is_open(slot))
 }
 
 pub fn Picker.search(edit self, typed: Str) {
