@@ -37,6 +37,11 @@ pub type Refusal = wrong_part | slot_is_ready | reel_stays
 
 // Starts with the feeders that both jobs share, and nothing else.
 pub fn Kit.new(take line: Line) -> Kit {
+  claim identical(result.line, line)
+  claim every slot: Id<Slot> {
+    if result.picks.right_of(slot) is not none { line.is_ready(slot) }
+  }
+
   var picks = Pairs.new<Slot, Reel>()
   slots = line.slots.by_id.ids()
   for at, slot in slots {

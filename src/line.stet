@@ -60,6 +60,12 @@ pub fn Line.add_need(edit self, place: Place, need: Need) {
 
 // Adds a reel that's mounted at `place`, or that's on the shelf if that's none.
 pub fn Line.add_reel(edit self, label: Name, reel: Reel, place: Place?) {
+  claim if succeeds {
+    @reels.find(label) is some(found)
+      and @reels.at(found) == reel
+      and @place_of_label(label) == place
+  }
+
   if place is some(wanted) and @slots.find(wanted) is some(slot) and @reel_in(slot) is not none {
     fail Conflict.slot_is_full(wanted)
   }

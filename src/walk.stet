@@ -25,6 +25,13 @@ pub fn Walk.new(take changeover: Changeover) -> Walk {
 pub fn Walk.scan(edit self, label: Str) {
   claim never panics
 
+  // One scan ticks off one step, and only if it's that step's reel.
+  claim match (old @changeover).next_step() {
+    some(step) if (old @changeover).kit.line.label(step.reel) == label =>
+      @changeover.done == old @changeover.done + 1
+    else => identical(@changeover, old @changeover)
+  }
+
   ticked = @changeover.scan(label)
   @selected = @changeover.done
   step = ticked else {
