@@ -61,9 +61,7 @@ pub fn Line.add_need(edit self, place: Place, need: Need) {
 // Adds a reel that's mounted at `place`, or that's on the shelf if that's none.
 pub fn Line.add_reel(edit self, label: Name, reel: Reel, place: Place?) {
   claim if succeeds {
-    @reels.find(label) is some(found)
-      and @reels.at(found) == reel
-      and @place_of_label(label) == place
+    @reels.find(label) is some(found) and @reels.at(found) == reel and @place_of(found) == place
   }
 
   if place is some(wanted) and @slots.find(wanted) is some(slot) and @reel_in(slot) is not none {
@@ -117,10 +115,7 @@ pub fn Line.reel_in(self, slot: Id<Slot>) -> Id<Reel>? { @mounted.right_of(slot)
 
 pub fn Line.slot_of(self, reel: Id<Reel>) -> Id<Slot>? { @mounted.left_of(reel) }
 
-// Returns none unless the reel with this label is mounted.
-pub fn Line.place_of_label(self, label: Str) -> Place? {
-  @place(try @slot_of(try @reels.find(label)))
-}
+pub fn Line.place_of(self, reel: Id<Reel>) -> Place? { @place(try @slot_of(reel)) }
 
 // Returns whether the reel has the part that the new job needs in the slot.
 pub fn Line.fits(self, slot: Id<Slot>, reel: Id<Reel>) -> Bool {

@@ -59,15 +59,12 @@ fn Saver.write_due_moves(edit self, line: Line) {
 // Someone may have saved an older copy over the file. That looks just like a correction by hand, so
 // it's reported and not undone.
 fn Saver.read_back(edit self, line: Line) {
-  listed = sheets.read_reels(io.read_text(@path)) catch e {
+  listed = sheets.read_places(io.read_text(@path)) catch e {
     (@misplaced, @problem) = (line.moves, @problem else "{e}")
     return
   }
 
-  @misplaced = line.moves.filter(reel => {
-    line.place_of_label(line.label(reel)) != listed.place_of_label(line.label(reel))
-  })
-
+  @misplaced = line.moves.filter(reel => listed.get(line.label(reel)) != line.place_of(reel))
   if @problem is none and @misplaced.first() is some(reel) {
     @problem = "the file was changed, and no longer says that {describe_move(line, reel)}"
   }
@@ -79,8 +76,8 @@ pub fn Saver.unsaved_moves(self, line: Line) -> List<Text> {
 }
 
 fn describe_move(line: Line, reel: Id<Reel>) -> Text {
-  match line.slot_of(reel) {
-    some(slot) => "{line.label(reel)} is in {line.place(slot)}"
+  match line.place_of(reel) {
+    some(place) => "{line.label(reel)} is in {place}"
     none => "{line.label(reel)} is on the shelf"
   }
 }

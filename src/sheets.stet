@@ -70,16 +70,19 @@ fn each_row<T: csv.Csv + Owned>(text: Str, visit: fn(T, Int) fails InvalidSheet)
   }
 }
 
+fn ReelRow.place(self, line_number: Int) -> Place? {
+  match (@bank, @slot) {
+    (some(bank), some(number)) => place_at(bank, number)
+    (none, none) => none
+    else => fail invalid_row(line_number, "give both a bank and a slot, or neither")
+  }
+}
+
 // Returns a line that has these reels, and no job yet.
 pub fn read_reels(text: Str) -> Line {
   var line = Line.new()
   each_row<ReelRow>(text, (row, line_number) => {
-    place: Place? = match (row.bank, row.slot) {
-      (some(bank), some(number)) => place_at(bank, number)
-      (none, none) => none
-      else => fail invalid_row(line_number, "give both a bank and a slot, or neither")
-    }
-
+    place = row.place(line_number)
     reel = Reel { part: trimmed(row.part), quantity: row.quantity }
     line.add_reel(trimmed(row.reel), reel, place) catch conflict {
       fail invalid_row(line_number, describe(conflict))
@@ -87,6 +90,16 @@ pub fn read_reels(text: Str) -> Line {
   })
 
   line
+}
+
+// Returns the place of each mounted reel, by its label.
+pub fn read_places(text: Str) -> Map<Text, Place> {
+  var places = Map<Text, Place>()
+  each_row<ReelRow>(text, (row, line_number) => {
+    if row.place(line_number) is some(place) { places[trimmed(row.reel)] = place }
+  })
+
+  places
 }
 
 // Adds what the job needs for a run of this many boards.
