@@ -11,6 +11,21 @@
   removed, so it stays, with a warning.
 - **Where do the reels and jobs come from?** The spec doesn't say. They're two CSV files, and the old
   job is whatever the reels file says is on the line.
+- **Should a run be deducted from its reels' quantities?** It isn't. Unless someone updates the file,
+  a reel that the last run nearly emptied gets no warning.
+- **Should a load need a scan of the slot too?** Only the reel is scanned. If one step takes a reel
+  off and the next loads it, a scanner that reads twice ticks off both, and that can't be undone.
+- **Should the banks' names be checked against a list?** Any name is taken. If one file has bank 01
+  and the other bank 1, they're two banks, and the operator is told to load a slot that's full.
+- **Should a job with no rows be refused?** It's accepted, and is "Finished" at once.
+- **Should an interrupted walk keep its order of banks?** After Esc or a restart, the order is made
+  afresh, and may leave a half-done bank and come back to it.
+- **When two banks swap reels, which should go first?** It goes by their names, so five reels may have
+  to come off beforehand where the other order would need one. The number of scans is the same.
+- **Should a scan be written again if someone's older copy of the file undoes it?** It's only
+  reported, since it could be a correction by hand.
+- **Do the barcodes hold separators such as GS?** Then they have to be left out of the reels file.
+  The screen ignores a GS in a scan, so the rest matches.
 
 ## Rules that must always hold
 1. I visit each bank once, and within a bank I go from left to right.
@@ -26,6 +41,7 @@
   gives a reel to.
 - A reel in a slot that the new job doesn't use stays there, unless it's picked for another slot.
 - A short reel is a warning, and never stops a changeover. No allowance is made for dropped parts.
+- The changeover screen names six short slots and counts the rest. The check screen marks them all.
 - There's no order until every slot that the new job needs has a reel.
 - Steps are scanned in order. Only the reel is scanned, so the program can't see which slot it went in.
 - A scan can't be undone. Once a reel is loaded, it stays, as a shared feeder does.

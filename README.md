@@ -29,12 +29,14 @@ Both are CSV with a header. The columns can be in any order, and others are igno
 | Job | `bank,slot,part,per_board` | A slot that the new job needs. Slot numbers rise from left to right. |
 
 **Each scan updates the bank and slot in the reels file,** so a restart or the next changeover begins
-from the line as it is. Quantities are never changed.
+from the line as it is. Quantities are never changed. If a scan can't be saved, or someone saves an
+older copy over it, the screen says so, and the moves to enter by hand are printed at exit.
 
 ## What's proved
 
 The order:
-- It visits each bank once, and never goes left within a bank.
+- It visits each bank once, and never goes left within a bank. Reels that come off on the check screen
+  aren't part of it, and going back to picking or restarting begins a new order.
 - Each step can be done when it's reached. None loads a full slot, or a reel that's still on the
   line, or takes off a reel that isn't there.
 - It only takes off a reel that's in the way, or that's picked for another slot.
@@ -59,11 +61,14 @@ Short reels:
 - A row of the job needs its `per_board` times the number of boards, and a reel's shortfall is exactly
   what that exceeds its quantity by.
 - The check screen's count and the changeover's list take in every picked or shared reel that's short,
-  and no other. The notice for a reel that's picked or loaded is a warning exactly when it's short.
+  and no other, though the screen names only the first six. The notice for a reel that's picked or
+  loaded is a warning exactly when it's short.
 
 The proofs are about the line as the program knows it. They start at the rows that were read, and stop
 before anything is drawn or written. So these are only tested:
-- Reading the files and the command line, and what a save writes, even if the disk or the power fails.
+- Reading the files and the command line, including which spellings count as the same name.
+- That each scan starts a save, what it writes, even if the disk or the power fails, and that a scan
+  which the file has lost is reported.
 - The search, which reel and slot a key picks, and that banks otherwise go by name.
 - The keys, and the words on the screens, including the warnings. On generated lines, a simulated
   operator does just what the screen says, and is compared with a plain model after each scan.
