@@ -3,6 +3,7 @@ import sockets { FakeSignals }
 import system { FakeDisk, FakeEnv, FakeLog, FakeStdin, FakeStdout }
 import tasks
 import unix { FakeTerminal }
+import extra/tui
 
 const quit = "\x11"
 const reels = "reel,part,quantity,bank,slot\nold,CAP,50,A,1\nnew,RES,50,,\n"
@@ -121,4 +122,58 @@ test "the warnings go by the number of boards on the command line" {
 test "a run of no boards is a bad command line" {
   Env.arguments = ["reels.csv", "job.csv", "--boards", "0"]
   expect main() == 2 and Stdout.out.is_empty()
+}
+
+// The rows are separated by spaces, and have no header.
+fn write_sheets(reel_rows: Str, job_rows: Str) {
+  Fs.files["reels.csv"] = reels_file(reel_rows).into_bytes()
+  Fs.files["job.csv"] = "bank,slot,part,per_board {job_rows}".replace(" ", "\n").into_bytes()
+}
+
+fn reels_file(rows: Str) -> Text { "reel,part,quantity,bank,slot {rows} ".replace(" ", "\n") }
+
+// Runs the program while `act` works at its terminal, and returns the exit code after Ctrl-Q.
+fn operate(act: fn()) -> u8 {
+  (exit_code, _) = tasks.all(main, () => {
+    act()
+    Stdin.after(0s, quit)
+  })
+
+  exit_code
+}
+
+// Returns the screen a while after these keys, with its borders dropped and its spaces squeezed.
+fn press(keys: Str, wait: Duration = 100ms) -> Text {
+  Stdin.after(0s, keys)
+  _ = tasks.sleep(wait)
+  var pane = tui.Pane.new(80, 24, 0)
+  _ = pane.push(Stdout.out)
+  pane.frame(0).text().lines().map(row => row.replace("│", "").words().list().join(" ")).join("\n")
+}
+
+test "bank 01 in the reels is bank 1 in the job" {
+  run_as_written()
+  write_sheets("R1,P,100,01,1 R3,S,100,01,2 R2,Q,100,,", "1,1,Q,1 1,2,S,1")
+  exit_code = operate(() => {
+    screen = press("")
+    expect screen.contains("✓ S R3 100 01-2 stays") and screen.contains("1 slot still to pick")
+    expect press("q\r\t\r").contains("> 01-1 Take off R1 P to the shelf\n01-1 Load R2 Q\n\n")
+    expect press("R1\rR2\r").contains("2 of 2 done")
+  })
+
+  expect exit_code == 0 and Log.lines.is_empty()
+  expect Fs.files["reels.csv"] == reels_file("R1,P,100,, R3,S,100,01,2 R2,Q,100,01,1")
+  expect operate(() => {
+    expect press("\t").contains("01-1 Q R2 100 stays\n01-2 S R3 100 stays\n")
+  }) == 0
+}
+
+test "two reels in one slot of banks T02 and T2 are refused, but T20 is another bank" {
+  run_as_written()
+  write_sheets("R1,P,100,T20,5 R2,Q,100,T2,5", "T2,5,Q,1")
+  expect operate(() => {}) == 0
+
+  write_sheets("R1,P,100,T02,5 R2,Q,100,T2,5", "T2,5,Q,1")
+  expect operate(() => {}) == 1
+  expect Log.lines == ["kitting: in the reels: another reel is already in slot T02-5, on line 3"]
 }
