@@ -3,8 +3,6 @@
 ## Open questions about the spec
 - **Should a scan that's read twice count twice?** If one step takes a reel off and the next loads it,
   a scanner that reads twice ticks off both, and that can't be undone.
-- **Should the banks' names be checked against a list?** Any name is taken. If one file has bank 01
-  and the other bank 1, they're two banks, and the operator is told to load a slot that's full.
 - **Should a job with no rows be refused?** It's accepted, and is "Finished" at once.
 - **Should an interrupted walk keep its order of banks?** After Esc or a restart, the order is made
   afresh, and may leave a half-done bank and come back to it.
@@ -17,6 +15,8 @@
 5. I can do each step when I reach it: I never load a full slot, or a reel that's still on the line.
 6. A step is ticked off only when I scan its reel.
 7. I'm warned of every reel that holds too few parts for the run.
+8. Adding or dropping zeros at the front of a bank's number never changes which reels stay, come off
+   or are loaded.
 
 ## Other rules
 - Banks are visited by name, T2 before T10 and 1R before 2F, but a bank comes before any that it
@@ -39,6 +39,8 @@
 - Picks aren't saved, so after a restart the reels that weren't loaded yet are picked again.
 - Part numbers and labels have to match exactly, including case. Searching ignores case, and so do
   banks' names, for A to Z.
+- A bank that has several spellings is shown and saved as it's first spelled in the reels file, or
+  else in the job. The rows of reels that don't move keep their own spelling.
 - Spaces, and other characters that don't show, are ignored at either end of a name or a scan.
 - A reels file is refused if a label holds a tab, a line break or another control character, since
   that reel could never be scanned. A separator such as GS has to be left out of the file. The screen

@@ -28,6 +28,10 @@ Both are CSV with a header. The columns can be in any order, and others are igno
 | Reels | `reel,part,quantity,bank,slot` | A reel's label, and where it is now. On the shelf, it has no bank or slot. |
 | Job | `bank,slot,part,per_board` | A slot that the new job needs. Slot numbers rise from left to right. |
 
+Case and zeros at the front of a number don't count in a bank's name, so `01` and `1` are one bank,
+as are `T02L` and `t2l`. There's no list of banks, so names that differ in any other way, such as `T2`
+and `T-2`, are different banks.
+
 **Each scan updates the bank and slot in the reels file,** so a restart or the next changeover
 begins from the line as it is. Quantities are never changed. If a scan can't be saved, or someone
 saves an older copy over it, the screen says so by the next scan, and the moves to enter by hand are

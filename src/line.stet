@@ -1,6 +1,7 @@
 // The assembly line as it stands: its slots, what the new job needs in them, and where each reel
 // is.
 import idmap { Id, NamedIdMap, Pairs }
+import ./names { bank_key }
 
 // A bank's name, a reel's label or a part number.
 pub type Name = Text where not it.is_empty(), "can't be blank"
@@ -30,6 +31,8 @@ pub type Line {
   pub readonly mounted: Pairs<Slot, Reel> = Pairs.new(),
   // Each reel that has been mounted or unmounted since the line was read, in that order.
   pub readonly moves: List<Id<Reel>> = [],
+  // Each bank's name as it was first read, by its key.
+  spellings: Map<List<u8>, Name> = Map(),
 }
   claim @mounted.joins(@slots.by_id, @reels.by_id)
 
@@ -42,36 +45,65 @@ pub type Line {
     if @slots.find(place) is some(slot) { @slots.at(slot).place == place }
   }
 
+  // A bank has one spelling here, so other modules can compare banks by their names.
+  claim every key, bank in @spellings { bank_key(bank) == key }
+  claim every slot: Id<Slot> {
+    if @slots.get(slot)?.place is some(place) { @spellings.get(bank_key(place.bank)) == place.bank }
+  }
+
 pub fn Line.new() -> Line { Line {} }
 
-pub spec fn Line.need_at(self, place: Place) -> Need? { @slots.get(try @slots.find(place))?.need }
+// Returns the same place, with its bank spelled as it is on this line.
+pub fn Line.spelled(self, place: Place) -> Place {
+  Place { ..place, bank: @spellings.get(bank_key(place.bank)) else place.bank }
+}
+
+pub spec fn is_same_place(a: Place, b: Place) -> Bool {
+  bank_key(a.bank) == bank_key(b.bank) and a.number == b.number
+}
+
+fn Line.find_or_add_slot(edit self, place: Place) -> Id<Slot> {
+  spelled = @spelled(place)
+  @spellings[bank_key(place.bank)] = spelled.bank
+  @slots.find_or_add_by(spelled, _ => Slot { place: spelled })
+}
+
+pub spec fn Line.need_at(self, place: Place) -> Need? {
+  @slots.get(try @slots.find(@spelled(place)))?.need
+}
 
 pub fn Line.add_need(edit self, place: Place, need: Need) {
   claim fails == ((old self).need_at(place) is not none)
   claim every any_place: Place {
     @need_at(any_place)
-      == if succeeds and any_place == place { some(need) } else { (old self).need_at(any_place) }
+      == if succeeds and is_same_place(any_place, place) {
+        some(need)
+      } else {
+        (old self).need_at(any_place)
+      }
   }
 
-  slot = @slots.find_or_add_by(place, _ => Slot { place })
-  if @slots.at(slot).need is not none { fail Conflict.slot_listed_twice(place) }
+  slot = @find_or_add_slot(place)
+  if @slots.at(slot).need is not none { fail Conflict.slot_listed_twice(@place(slot)) }
   @slots.at(slot).need = need
 }
 
 // Adds a reel that's mounted at `place`, or that's on the shelf if that's none.
 pub fn Line.add_reel(edit self, label: Name, reel: Reel, place: Place?) {
   claim if succeeds {
-    @reels.find(label) is some(found) and @reels.at(found) == reel and @place_of(found) == place
+    @reels.find(label) is some(found)
+      and @reels.at(found) == reel
+      and @place_of(found) == place.map(given => @spelled(given))
   }
 
-  if place is some(wanted) and @slots.find(wanted) is some(slot) and @reel_in(slot) is not none {
-    fail Conflict.slot_is_full(wanted)
+  if place is some(wanted)
+      and @slots.find(@spelled(wanted)) is some(slot)
+      and @reel_in(slot) is not none {
+    fail Conflict.slot_is_full(@place(slot))
   }
 
   added = @reels.add(label, reel) else fail Conflict.reel_listed_twice(label)
-  if place is some(free) {
-    @mounted.put(@slots.find_or_add_by(free, _ => Slot { place: free }), added)
-  }
+  if place is some(free) { @mounted.put(@find_or_add_slot(free), added) }
 }
 
 // The reel is now in the slot `to`, or on the shelf if that's none. Its move is on the list that's

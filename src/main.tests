@@ -132,48 +132,54 @@ fn write_sheets(reel_rows: Str, job_rows: Str) {
 
 fn reels_file(rows: Str) -> Text { "reel,part,quantity,bank,slot {rows} ".replace(" ", "\n") }
 
-// Runs the program while `act` works at its terminal, and returns the exit code after Ctrl-Q.
-fn operate(act: fn()) -> u8 {
-  (exit_code, _) = tasks.all(main, () => {
-    act()
-    Stdin.after(0s, quit)
-  })
-
-  exit_code
-}
-
-// Returns the screen a while after these keys, with its borders dropped and its spaces squeezed.
-fn press(keys: Str, wait: Duration = 100ms) -> Text {
-  Stdin.after(0s, keys)
-  _ = tasks.sleep(wait)
+// Returns what's on the terminal, with its borders dropped and its spaces squeezed.
+fn screen() -> Text {
   var pane = tui.Pane.new(80, 24, 0)
   _ = pane.push(Stdout.out)
   pane.frame(0).text().lines().map(row => row.replace("│", "").words().list().join(" ")).join("\n")
 }
 
+// Some keys, and the time that then passes.
+data Turn { keys: Text, wait: Duration }
+
+fn turn(keys: Str, wait: Duration = 1s) -> Turn { Turn { keys, wait } }
+
+// Runs the program, and quits after the last turn. Returns the exit code, and the screen as each
+// turn ends. The fake keyboard has to be given all its keys before the program waits for them.
+fn operate(turns: [Turn]) -> (u8, List<Text>) {
+  var elapsed = 0s
+  for next in turns {
+    Stdin.after(elapsed, next.keys)
+    elapsed += next.wait
+  }
+
+  Stdin.after(elapsed, quit)
+  tasks.all(main, () => turns.map(next => {
+    _ = tasks.sleep(next.wait - 1ms)
+    shown = screen()
+    _ = tasks.sleep(1ms)
+    shown
+  }))
+}
+
 test "bank 01 in the reels is bank 1 in the job" {
   run_as_written()
   write_sheets("R1,P,100,01,1 R3,S,100,01,2 R2,Q,100,,", "1,1,Q,1 1,2,S,1")
-  exit_code = operate(() => {
-    screen = press("")
-    expect screen.contains("✓ S R3 100 01-2 stays") and screen.contains("1 slot still to pick")
-    expect press("q\r\t\r").contains("> 01-1 Take off R1 P to the shelf\n01-1 Load R2 Q\n\n")
-    expect press("R1\rR2\r").contains("2 of 2 done")
-  })
-
-  expect exit_code == 0 and Log.lines.is_empty()
+  (exit_code, screens) = operate([turn(""), turn("q\r\t\r"), turn("R1\rR2\r")])
+  expect screens[0].contains("✓ S R3 100 01-2 stays")
+    and screens[0].contains("1 slot still to pick")
+  expect screens[1].contains("> 01-1 Take off R1 P to the shelf\n01-1 Load R2 Q\n\n")
+  expect screens[2].contains("2 of 2 done") and exit_code == 0 and Log.lines.is_empty()
   expect Fs.files["reels.csv"] == reels_file("R1,P,100,, R3,S,100,01,2 R2,Q,100,01,1")
-  expect operate(() => {
-    expect press("\t").contains("01-1 Q R2 100 stays\n01-2 S R3 100 stays\n")
-  }) == 0
+  expect operate([turn("\t")]).1[0].contains("01-1 Q R2 100 stays\n01-2 S R3 100 stays\n")
 }
 
 test "two reels in one slot of banks T02 and T2 are refused, but T20 is another bank" {
   run_as_written()
   write_sheets("R1,P,100,T20,5 R2,Q,100,T2,5", "T2,5,Q,1")
-  expect operate(() => {}) == 0
+  expect operate([]).0 == 0
 
   write_sheets("R1,P,100,T02,5 R2,Q,100,T2,5", "T2,5,Q,1")
-  expect operate(() => {}) == 1
+  expect operate([]).0 == 1
   expect Log.lines == ["kitting: in the reels: another reel is already in slot T02-5, on line 3"]
 }

@@ -34,7 +34,10 @@ fn BankPlan.rank(self) -> List<Int> {
 
 test "banks go by their letters and numbers, from the left" (plans: List<BankPlan>) {
   ranks = Map.of(plans.filter(plan => plan.name() != ""), plan => (plan.name(), plan.rank()))
-  kit = kit_of("", ranks.keys().map(bank => "{bank},1,R,1").join(" "))
+  banks = ranks.keys()
+
+  // Two of the names may spell the same bank, so each has a slot of its own.
+  kit = kit_of("", List.filled_by(banks.size, at => "{banks[at]},{at},R,1").join(" "))
   expect route(kit).map(slot => ranks[kit.line.place(slot).bank]) == ranks.values().sorted()
 }
 

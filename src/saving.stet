@@ -59,7 +59,7 @@ fn Saver.write_due_moves(edit self, line: Line) {
 // Someone may have saved an older copy over the file. That looks just like a correction by hand, so
 // it's reported and not undone.
 fn Saver.read_back(edit self, line: Line) {
-  listed = sheets.read_places(io.read_text(@path)) catch e {
+  listed = sheets.read_places(io.read_text(@path), line) catch e {
     (@misplaced, @problem) = (line.moves, @problem else "{e}")
     return
   }

@@ -1,7 +1,7 @@
 // The two CSV files: the reels, and the new job.
 import csv
 import idmap { Id }
-import ./line { Conflict, Line, Need, Place, Reel }
+import ./line { Conflict, Line, Need, Place, Reel, is_same_place }
 import ./names { trimmed }
 
 pub type Positive = Int where it >= 1
@@ -92,11 +92,11 @@ pub fn read_reels(text: Str) -> Line {
   line
 }
 
-// Returns the place of each mounted reel, by its label.
-pub fn read_places(text: Str) -> Map<Text, Place> {
+// Returns the place of each mounted reel by its label, with its bank spelled as it is on `line`.
+pub fn read_places(text: Str, line: Line) -> Map<Text, Place> {
   var places = Map<Text, Place>()
   each_row<ReelRow>(text, (row, line_number) => {
-    if row.place(line_number) is some(place) { places[trimmed(row.reel)] = place }
+    if row.place(line_number) is some(place) { places[trimmed(row.reel)] = line.spelled(place) }
   })
 
   places
@@ -119,7 +119,7 @@ fn add_job_row(edit line: Line, row: JobRow, boards: Positive, line_number: Int)
 
   claim succeeds == ((old line).need_at(place) is none and row.per_board * boards <= 1 << 56)
   claim every other: Place {
-    if other != place { line.need_at(other) == (old line).need_at(other) }
+    if not is_same_place(other, place) { line.need_at(other) == (old line).need_at(other) }
   }
 
   claim identical(line.reels, old line.reels)
