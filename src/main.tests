@@ -183,3 +183,42 @@ test "two reels in one slot of banks T02 and T2 are refused, but T20 is another 
   expect operate([]).0 == 1
   expect Log.lines == ["kitting: in the reels: another reel is already in slot T02-5, on line 3"]
 }
+
+test "a label that's read twice ticks off one step, and can be scanned again later" {
+  run_as_written()
+  write_sheets("R1,P,100,A,1", "A,2,P,1")
+  scans = [turn("p\r\t\r"), turn("R1\r", 100ms), turn("R1\r", 3s)]
+  screen_after = operate(scans).1[2]
+  expect screen_after.contains("1 of 2 done") and screen_after.contains("Ignored R1 as a repeat.")
+  expect screen_after.contains("Bank A, slot 2: Load R1 (P)")
+  expect Fs.files["reels.csv"] == reels_file("R1,P,100,,")
+
+  write_sheets("R1,P,100,A,1", "A,2,P,1")
+  expect operate([scans[0], scans[1], scans[2], turn("R1\r")]).1[3].contains("2 of 2 done")
+  expect Fs.files["reels.csv"] == reels_file("R1,P,100,A,2")
+}
+
+test "another label is handled at once after a repeat" {
+  run_as_written()
+  write_sheets("R1,P,100,A,1 R2,Q,100,,", "A,1,Q,1")
+  (_, screens) =
+    operate([turn("q\r\t\r"), turn("R1\r", 40ms), turn("R1\r", 40ms), turn("R2\r", 20ms)])
+  expect screens[2].contains("Ignored R1 as a repeat.") and screens[3].contains("2 of 2 done")
+  expect Fs.files["reels.csv"] == reels_file("R1,P,100,, R2,Q,100,A,1")
+}
+
+test "a repeat is ignored even if it has to wait for a slow save" {
+  run_as_written()
+  write_sheets("R1,P,100,A,1", "A,2,P,1")
+  turns = [turn("p\r\t\r"), turn("R1\r", 100ms), turn("R1\r", 5s)]
+  (_, screens) = tasks.all(() => operate(turns), () => hold_reels_file(10s)).0
+  expect screens[2].contains("1 of 2 done") and screens[2].contains("Not saved")
+}
+
+// Keeps the program's saves waiting, as another terminal that's saving would.
+fn hold_reels_file(time: Duration) {
+  io.update("reels.csv", contents => {
+    _ = tasks.sleep(time)
+    copy (contents else panic("the file was written"))
+  })
+}
