@@ -1,4 +1,5 @@
 // These tests run the real main on a fake terminal. Time is simulated, so waiting takes no time.
+import sim
 import sockets { FakeSignals }
 import system { FakeDisk, FakeEnv, FakeLog, FakeStdin, FakeStdout }
 import tasks
@@ -200,6 +201,7 @@ test "a label that's read twice ticks off one step, and can be scanned again lat
 
 test "another label is handled at once after a repeat" {
   run_as_written()
+  sim.set_max_delay(0ms)  // The times have to be exact.
   write_sheets("R1,P,100,A,1 R2,Q,100,,", "A,1,Q,1")
   (_, screens) =
     operate([turn("q\r\t\r"), turn("R1\r", 40ms), turn("R1\r", 40ms), turn("R2\r", 20ms)])
@@ -221,4 +223,92 @@ fn hold_reels_file(time: Duration) {
     _ = tasks.sleep(time)
     copy (contents else panic("the file was written"))
   })
+}
+
+// Each of these reels moves to the right, so its label is in two steps.
+type Label = first | second | third
+
+const three_moves: List<(Label, Text)> = [
+  (:first, "slot 1: Take off first"),
+  (:second, "slot 2: Take off second"),
+  (:first, "slot 3: Load first"),
+  (:second, "slot 4: Load second"),
+  (:third, "slot 5: Take off third"),
+  (:third, "slot 6: Load third"),
+]
+
+fn write_three_moves() -> Turn {
+  write_sheets("first,P,100,A,1 second,Q,100,A,2 third,S,100,A,5", "A,3,P,1 A,4,Q,1 A,6,S,1")
+  turn("p\rq\rs\r\t\r")
+}
+
+table Pause | time: Duration {
+  instant   | 10ms
+  brief     | 700ms
+  almost    | 1990ms
+  long      | 3s
+}
+
+// The scanner reads a label, or else the next step's. The operator may then go back and return.
+data Read { label: Label?, goes_back: Bool, pause: Pause }
+type Reads = List<Read> where it.size <= 12
+
+// A plain model of the order in `three_moves`.
+data Ticks { done: Size = 0, times: Map<Label, Duration> = Map() }
+
+// Returns whether the label is a repeat.
+fn Ticks.scan(edit self, label: Label, now: Duration) -> Bool {
+  if @times.get(label) is some(then) and now - then < 2s { return true }
+  if three_moves.get(@done) is some(step) and step.0 == label {
+    @times[label] = now
+    @done += 1
+  }
+
+  false
+}
+
+fn Ticks.next_label(self) -> Label { three_moves.get(@done).map(step => step.0) else :third }
+
+fn Ticks.instruction(self) -> Text { three_moves.get(@done).map(step => step.1) else "Finished." }
+
+test "a scan is ignored just when its label ticked off a step in the last two seconds" (
+  reads: Reads,
+) {
+  run_as_written()
+  sim.set_max_delay(0ms)  // The times have to be exact.
+  set_time_limit(120s)
+  var turns: List<Turn> = [write_three_moves()], model = Ticks {}
+  var expected = List<(Size, Text, Bool)>()
+  for next in reads {
+    if model.done == three_moves.size { break }
+
+    label = next.label else model.next_label()
+    is_repeat = model.scan(label, turns.sum(done => done.wait.ms()) * 1ms)
+    expected.push((turns.size, model.instruction(), is_repeat))
+    turns.push(turn("{label.name}\r", next.pause.time))
+    if next.goes_back { turns.extend([turn("\x1b", 200ms), turn("\t\r", 10ms)]) }
+  }
+
+  (_, screens) = operate(turns)
+  for (at, instruction, is_repeat) in expected {
+    expect screens[at].contains(instruction) and screens[at].contains("as a repeat") == is_repeat
+  }
+}
+
+test "reads within two seconds tick off no label twice, however long the saves wait" (
+  reads: Reads,
+  busy_seconds: u8,
+) {
+  run_as_written()
+  set_time_limit(120s)
+  var turns: List<Turn> = [write_three_moves()], model = Ticks {}
+  for next in reads {
+    label = next.label else model.next_label()
+    _ = model.scan(label, 0s)
+    turns.push(turn("{label.name}\r", 150ms))
+  }
+
+  turns.push(turn("", 10s))
+  (_, screens) = tasks.all(() => operate(turns), () => hold_reels_file(busy_seconds % 8 * 1s)).0
+  expect screens[turns.size - 1].contains(model.instruction())
 }
