@@ -1,8 +1,6 @@
 # Notes
 
 ## Open questions about the spec
-- **Should a scan that's read twice count twice?** If one step takes a reel off and the next loads it,
-  a scanner that reads twice ticks off both, and that can't be undone.
 - **Should a job with no rows be refused?** It's accepted, and is "Finished" at once.
 - **Should an interrupted walk keep its order of banks?** After Esc or a restart, the order is made
   afresh, and may leave a half-done bank and come back to it.
@@ -17,6 +15,7 @@
 7. I'm warned of every reel that holds too few parts for the run.
 8. Adding or dropping zeros at the front of a bank's number never changes which reels stay, come off
    or are loaded.
+9. A label that's read twice within two seconds never ticks off two steps.
 
 ## Other rules
 - Banks are visited by name, T2 before T10 and 1R before 2F, but a bank comes before any that it
@@ -33,6 +32,10 @@
 - The changeover screen names six short slots and counts the rest. The check screen marks them all.
 - There's no order until every slot that the new job needs has a reel.
 - Steps are scanned in order. Only the reel is scanned, so the program can't see which slot it went in.
+- A repeat is ignored even if other labels, or a trip back to picking, come in between. It doesn't
+  start the two seconds again, and nor does a wrong scan or a take-off on the check screen start them.
+- Time in which the program is busy, as with a slow save, doesn't count toward the two seconds.
+- The finished screen takes no scans, so it says nothing of a repeat.
 - A scan can't be undone. Once a reel is loaded, it stays, as a shared feeder does.
 - Going back to picking keeps the scans so far. The next order is a new walk of what's left, and may
   take the banks in another order.

@@ -15,7 +15,8 @@ from left to right. Feeders that both jobs share stay put.
 2. **Check.** Tab shows each slot with its reel, and warns of reels too short for the run. If the walk
    would reach a reel only after the slot that needs it, pick another, or take it off now and scan it.
 3. **Change over.** Enter shows the order. Scan each step's reel, or type its label and Enter,
-   starting with `R1005`.
+   starting with `R1005`. Scanners sometimes read twice, so for two seconds after a label ticks off a
+   step, that label is ignored as a repeat.
 
 Esc goes back to picking, and Ctrl-Q quits.
 
@@ -54,8 +55,10 @@ Reels and scans:
 - A feeder that has the same part and slot in both jobs is in no step, and nothing moves its reel,
   including a scan on the check screen. Once a reel is loaded, nothing moves that either.
 - A reel is never assigned to two slots, or to a slot that needs another part.
-- A scan ticks off the next step if it's that step's reel, and otherwise changes nothing. It moves
-  that reel as the step says, and no other.
+- A scan ticks off the next step if it's that step's reel and isn't a repeat, and otherwise changes
+  nothing. It moves that reel as the step says, and no other.
+- A scan is a repeat exactly when its label ticked off a step less than two seconds before, even in an
+  earlier order. So no label ticks off two steps within two seconds, by the times that it's given.
 - On the check screen, a scan only takes off a reel that's listed as out of reach. Picking, and going
   from one screen to another, move no reel.
 - Making the order and handling a scan can't panic. That doesn't cover drawing or saving.
@@ -74,6 +77,7 @@ before anything is drawn or written. So these are only tested:
 - Reading the files and the command line, including which spellings count as the same name.
 - That each scan starts a save, what it writes, even if the disk or the power fails, and that a scan
   which the file has lost is reported.
+- The time that each scan is given, including when it has to wait for a slow save.
 - The search, which reel and slot a key picks, and that banks otherwise go by name.
 - The keys, and the words on the screens, including the warnings. On generated lines, a simulated
   operator does just what the screen says, and is compared with a plain model after each scan.

@@ -1,5 +1,6 @@
 // An order that's being followed, and the line as its scanned steps have left it.
 import idmap { Id }
+import ./history { Tick }
 import ./kit { Kit }
 import ./line { Slot, is_move }
 import ./order { Step, can_be_followed, is_covered, is_loadable, is_needed, obstacles, order }
@@ -70,11 +71,14 @@ pub fn Changeover.is_finished(self) -> Bool {
   @done == @steps.size
 }
 
-// Ticks off the next step and returns it, if this is its reel's label. Otherwise it returns none.
-pub fn Changeover.scan(edit self, label: Str) -> Step? {
+// Ticks off the next step and returns it, if this is its reel's label and isn't a repeat. Otherwise
+// it returns none.
+pub fn Changeover.scan(edit self, label: Str, now: Duration) -> Step? {
+  spec is_repeat = (old @kit).history.is_repeat(label, now)
+
   claim never panics
   claim match (old self).next_step() {
-    some(step) if (old self).kit.line.label(step.reel) == label => result == step
+    some(step) if (old self).kit.line.label(step.reel) == label and not is_repeat => result == step
     else => result is none
   }
 
@@ -82,6 +86,10 @@ pub fn Changeover.scan(edit self, label: Str) -> Step? {
   claim @steps == old @steps and identical(@kit.picks, old @kit.picks)
   claim identical(@kit.line.slots, old @kit.line.slots)
   claim identical(@kit.line.reels, old @kit.line.reels)
+
+  claim if result is not none {
+    @kit.history.ticks == old @kit.history.ticks + [Tick { label, time: now }]
+  }
 
   // It moves that step's reel as the step says, and no other.
   claim if result is some(ticked) {
@@ -99,13 +107,14 @@ pub fn Changeover.scan(edit self, label: Str) -> Step? {
   }
 
   step = try @next_step()
-  if @kit.line.label(step.reel) != label { return none }
+  if @kit.line.label(step.reel) != label or @kit.history.is_repeat(label, now) { return none }
 
   match step.action {
     :take_off => @kit.take_off(step.slot, step.reel)
     :load => @kit.load(step.slot, step.reel)
   }
 
+  @kit.history.add(Tick { label, time: now })
   @done += 1
   step
 }

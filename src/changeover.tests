@@ -13,16 +13,25 @@ test "there's no order while a slot is open or a reel is out of reach" {
 test "each scan ticks off a step and updates the line" {
   var walk = one_swap()
   slot = slot_named(walk.kit.line, "A-1")
-  expect walk.scan("old") is not none and walk.kit.line.reel_in(slot) is none
+  expect walk.scan("old", 0s) is not none and walk.kit.line.reel_in(slot) is none
   expect not walk.is_finished()
-  expect walk.scan("new") is not none and walk.is_finished()
+  expect walk.scan("new", 0s) is not none and walk.is_finished()
   expect walk.kit.line.reel_in(slot) == reel_named(walk.kit.line, "new")
-  expect walk.scan("new") is none and walk.done == 2
+  expect walk.scan("new", 3s) is none and walk.done == 2
 }
 
 test "a later step's reel, another reel or an unknown label ticks off nothing" {
   var walk = one_swap()
-  expect walk.scan(each("new", "spare", "OLD", "ol", "")) is none and walk.done == 0
+  expect walk.scan(each("new", "spare", "OLD", "ol", ""), 0s) is none and walk.done == 0
+}
+
+test "a label is a repeat for two seconds after its step, however often it's read" {
+  var walk =
+    Changeover.start(kit_of("r1,R,50,A,1", "A,2,R,1", "A-2=r1")) else panic("the kit is complete")
+  expect walk.scan("r1", 5s) is not none
+  for time in [5s, 6s, 7s - 1us] { expect walk.scan("r1", time) is none }
+  expect walk.kit.line.moves.size == 1
+  expect walk.scan("r1", 7s) is not none and walk.is_finished()
 }
 
 type Part = resistor | capacitor | diode
@@ -103,7 +112,7 @@ fn check_changeover(plans: [SlotPlan]) {
       }
     }
 
-    expect walk.scan(label) == step
+    expect walk.scan(label, walk.done * 3s) == step
     last = place
   }
 

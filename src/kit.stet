@@ -1,8 +1,14 @@
 // The operator's selection: which reel each of the new job's slots is to end up with.
 import idmap { Id, Pairs }
+import ./history { History }
 import ./line { Line, Reel, Slot, is_move }
 
-pub type Kit { pub readonly line: Line, pub readonly picks: Pairs<Slot, Reel> }
+pub type Kit {
+  pub readonly line: Line,
+  pub readonly picks: Pairs<Slot, Reel>,
+  // It's kept here so that it outlasts a trip back to picking.
+  pub history: History = History.new(),
+}
   // A reel is never assigned to two slots.
   claim every a: Id<Slot> {
     every b: Id<Slot> {

@@ -60,7 +60,7 @@ fn start(mounted: [Row], job: [Row], version: Int) -> Changeover? {
 
 fn finish(edit changeover: Changeover) {
   while changeover.next_step() is some(step) {
-    _ = changeover.scan(copy changeover.kit.line.label(step.reel))
+    _ = changeover.scan(copy changeover.kit.line.label(step.reel), changeover.done * 3s)
   }
 }
 

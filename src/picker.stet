@@ -19,8 +19,10 @@ pub type Picker {
   catalog: Catalog,
   slots_by_name: List<Id<Slot>>,
 }
-  // Picking moves no reel.
-  claim every method { identical(@kit.line, old @kit.line) }
+  // Picking moves no reel, and forgets no scan.
+  claim every method {
+    identical(@kit.line, old @kit.line) and identical(@kit.history, old @kit.history)
+  }
 
 pub fn Picker.new(take kit: Kit) -> Picker {
   catalog = Catalog.new(kit)

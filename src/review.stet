@@ -46,7 +46,7 @@ pub fn Review.scan(edit self, label: Str) {
     else => identical(@kit, old @kit)
   }
 
-  claim identical(@kit.picks, old @kit.picks)
+  claim identical(@kit.picks, old @kit.picks) and identical(@kit.history, old @kit.history)
 
   if @kit.line.reels.find(label) is some(reel) and @is_out_of_reach(reel) {
     @take_off(reel)

@@ -6,11 +6,11 @@ import ./review_view
 import ./walk_view
 import ./widgets { muted, style_of }
 
-pub fn show(edit app: App) {
+pub fn show(edit app: App, now: Duration) {
   match edit app.stage {
     :picking(picker) => pick_view.show(edit picker)
     :checking(review) => review_view.show(edit review, edit app.scanned)
-    :walking(walk) => walk_view.show(edit walk, edit app.scanned)
+    :walking(walk) => walk_view.show(edit walk, edit app.scanned, now)
   }
 
   is_ready = app.stage is :checking(review) and review.obstacles.is_empty()

@@ -6,16 +6,18 @@ import ./sheets
 const down = "\x1b[B"
 const escape = "\x1b"
 
-type Bench { app: App, session: ui.Session }
+type Bench { app: App, session: ui.Session, now: Duration = 0s }
 
 fn Bench.new(take kit: Kit, size: (Int, Int) = (80, 24)) -> Bench {
   Bench { app: App.new(kit), session: ui.Session.new(size) }
 }
 
-// Returns the screen after these keys, with its borders dropped and its spaces squeezed.
+// Returns the screen after these keys, with its borders dropped and its spaces squeezed. They
+// come three seconds after the last ones.
 fn Bench.press(edit self, keys: Str) -> Text {
+  @now += 3s
   @session.send_keys(keys)
-  frame = @session.render((edit provider) => with ui.View = edit provider { show(edit @app) })
+  frame = @session.render((edit provider) => with ui.View = edit provider { show(edit @app, @now) })
   frame.text().lines().map(row => row.replace("│", "").words().list().join(" ")).join("\n")
 }
 

@@ -22,20 +22,22 @@ pub fn Walk.new(take changeover: Changeover) -> Walk {
   Walk { changeover, short_slots }
 }
 
-pub fn Walk.scan(edit self, label: Str) {
+pub fn Walk.scan(edit self, label: Str, now: Duration) {
+  spec is_repeat = (old @changeover).kit.history.is_repeat(label, now)
+
   claim never panics
 
-  // One scan ticks off one step, and only if it's that step's reel.
+  // One scan ticks off one step, and only if it's that step's reel and isn't a repeat.
   claim match (old @changeover).next_step() {
-    some(step) if (old @changeover).kit.line.label(step.reel) == label =>
+    some(step) if (old @changeover).kit.line.label(step.reel) == label and not is_repeat =>
       @changeover.done == old @changeover.done + 1
     else => identical(@changeover, old @changeover)
   }
 
-  ticked = @changeover.scan(label)
+  ticked = @changeover.scan(label, now)
   @selected = @changeover.done
   step = ticked else {
-    @notice = notice.refusal(@mistake(label))
+    @notice = notice.refusal(@mistake(label, now))
     return
   }
 
@@ -48,8 +50,10 @@ pub fn Walk.scan(edit self, label: Str) {
 }
 
 // Says what's wrong with a label that didn't tick off a step.
-fn Walk.mistake(self, label: Str) -> Text {
+fn Walk.mistake(self, label: Str, now: Duration) -> Text {
   kit = @changeover.kit
+  if kit.history.is_repeat(label, now) { return "Ignored {label} as a repeat." }
+
   step = @changeover.next_step() else return "The changeover is finished."
   wanted = kit.line.label(step.reel)
   reel = kit.line.reels.find(label) else return "There's no reel {label}. Scan {wanted}."

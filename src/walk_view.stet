@@ -15,14 +15,14 @@ table verb(action: Action) -> Str {
   :load     => "Load"
 }
 
-pub fn show(edit walk: Walk, edit scanned: Text) {
+pub fn show(edit walk: Walk, edit scanned: Text, now: Duration) {
   (done, total) = (walk.changeover.done, walk.changeover.steps.size)
   ui.panel("Changeover: {done} of {total} done", height: :fill, padding: (1, 0), () => {
     step_table(edit walk)
     ui.separator()
     instruction(walk.changeover)
     if not walk.changeover.is_finished() and widgets.scan_input(edit scanned) is some(label) {
-      walk.scan(label)
+      walk.scan(label, now)
     }
   })
 
