@@ -257,6 +257,45 @@ test "after going back, the order has only the steps that were left" {
   expect screen.contains("0 of 2 done") and screen.contains("Bank B, slot 1: Take off x1")
 }
 
+// Scans the first two of bank B's three steps, and goes back to picking.
+fn half_done(other_reels: Str) -> Bench {
+  reels = "R1,P,100,B,1 R2,Q,100,, R3,S,100,, {other_reels}"
+  var bench = Bench.new(kit_of(reels, "A,1,P,1 B,2,Q,1 B,3,S,1", "A-1=R1 B-2=R2 B-3=R3"))
+  expect bench.press("\t\r")
+    .contains("> B-1 Take off R1 P keep for A-1\nB-2 Load R2 Q\nB-3 Load R3 S\nA-1 Load R1 P\n\n")
+  _ = bench.press("R1\rR2\r{escape}")
+  bench
+}
+
+test "after going back, the bank that's half done comes first" {
+  var bench = half_done("")
+  expect bench.press("\t\r").contains("> B-3 Load R3 S\nA-1 Load R1 P\n\n")
+
+  _ = bench.press(escape)
+  expect bench.press("\t\r").contains("> B-3 Load R3 S\nA-1 Load R1 P\n\n")
+}
+
+test "it doesn't if it now needs a reel that's in another bank" {
+  var bench = half_done("R4,S,100,C,1")
+  expect bench.press("s\r").contains("Put R3 back.")
+  expect bench.press("{down}\r").contains("Picked R4 for B-3.")
+  expect bench.press("\t\r")
+    .contains("> A-1 Load R1 P\nC-1 Take off R4 S keep for B-3\nB-3 Load R4 S\n\n")
+}
+
+test "a take-off on the check screen doesn't change which bank is half done" {
+  var bench = Bench.new(
+    kit_of(
+      "R1,P,100,B,1 R2,Q,100,, R3,S,100,, R4,S,100,C,2",
+      "A,1,P,1 B,2,Q,1 C,1,S,1",
+      "A-1=R1 B-2=R2 C-1=R3",
+    )
+  )
+  _ = bench.press("\t\rR1\r{escape}")
+  expect bench.press("s{down}\r\tR4\r").contains("Took R4 off C-2.")
+  expect bench.press("\r").contains("> B-2 Load R2 Q\nA-1 Load R1 P\nC-1 Load R4 S\n\n")
+}
+
 test "no keys or scans disturb a shared feeder, on a screen of any size" (
   choices: List<u8>,
   columns: u8,
