@@ -75,6 +75,15 @@ fn generated_kit(plans: [SlotPlan]) -> Kit {
   kit
 }
 
+// Takes off the reels that are out of reach, as the check screen would, and makes the order.
+fn start_anyway(take kit: Kit) -> Changeover {
+  while obstacles(kit).first() is some(:out_of_reach(_, reel)) {
+    kit.take_off(kit.line.slot_of(reel) else panic("a reel on the shelf is within reach"), reel)
+  }
+
+  Changeover.start(kit) else panic("every slot has a pick")
+}
+
 // Acts out the order on a plain table of slots, and checks it against the spec's words.
 fn check_changeover(plans: [SlotPlan]) {
   var kit = generated_kit(plans), held = Map<Place, Text>(), parts = Map<Text, Part>()
@@ -137,4 +146,77 @@ test "so can the order for every pair of jobs on two slots in each of two banks"
   }
 
   check_changeover(plans)
+}
+
+// Scans the next step, and returns where it was.
+fn advance(edit walk: Changeover, now: Duration) -> Place? {
+  step = try walk.next_step()
+  expect walk.scan(copy walk.kit.line.label(step.reel), now) == step
+  walk.kit.line.place(step.slot)
+}
+
+test "going back after any of the steps, with the same picks, still gives one walk" (
+  plans: List<SlotPlan>,
+  stays_on_screen: Set<u8>,
+) {
+  var walk = start_anyway(generated_kit(plans)), visited = List<Place>()
+  step_count = walk.steps.size
+  while advance(edit walk, visited.size * 3s) is some(place) {
+    if not stays_on_screen.has(u8.wrap(visited.size)) {
+      walk = Changeover.start(walk.kit) else panic("going back made an obstacle")
+    }
+
+    visited.push(place)
+  }
+
+  visits = visited.chunks_by(place => place.bank[..])
+  expect visited.size == step_count
+  expect visits.size == Set.of(visited.map(place => place.bank)).size
+  expect visits.all(visit => visit.map(place => place.number).is_sorted())
+}
+
+// Returns the order that a restart would give with the same picks.
+fn order_after_restart(kit: Kit) -> List<Step> {
+  var fresh = Kit.new(kit.line)
+  for slot in kit.line.slots.by_id.ids() {
+    if fresh.is_open(slot) {
+      fresh.pick(slot, kit.reel_for(slot) else panic("it has a pick"))
+    }
+  }
+
+  order(fresh)
+}
+
+test "with any new picks, the last step's bank goes first unless it needs another's reel" (
+  plans: List<SlotPlan>,
+  scans: u8,
+  changes: List<(u8, u8)>,
+) {
+  var walk = start_anyway(generated_kit(plans))
+  if walk.is_finished() { return }
+
+  var last_bank = ""
+  for at in 0..=scans % walk.steps.size {
+    last_bank = (advance(edit walk, at * 3s) else panic("there's a step left")).bank
+  }
+
+  var kit = copy walk.kit
+  line = walk.kit.line
+  slots = line.slots.by_id.ids()
+  for (slot_choice, reel_choice) in changes {
+    slot = slots[slot_choice % slots.size]
+    free = line.reels.by_id.ids()
+      .filter(reel => kit.refusal(slot, reel) is none and kit.slot_for(reel) is none)
+    if not free.is_empty() { kit.pick(slot, free[reel_choice % free.size]) }
+  }
+
+  resumed = start_anyway(kit)
+  usual = order_after_restart(resumed.kit)
+  here = usual.filter(step => line.place(step.slot).bank == last_bank)
+  elsewhere = usual.filter(step => line.place(step.slot).bank != last_bank)
+  has_to_wait = here.any(step => {
+    step.action is :load and elsewhere.any(other => other.reel == step.reel)
+  })
+
+  expect resumed.steps == if has_to_wait { usual } else { here + elsewhere }
 }
