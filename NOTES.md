@@ -2,8 +2,6 @@
 
 ## Open questions about the spec
 - **Should a job with no rows be refused?** It's accepted, and is "Finished" at once.
-- **Should an interrupted walk keep its order of banks?** After Esc or a restart, the order is made
-  afresh, and may leave a half-done bank and come back to it.
 
 ## Rules that must always hold
 1. I visit each bank once, and within a bank I go from left to right.
@@ -16,6 +14,8 @@
 8. Adding or dropping zeros at the front of a bank's number never changes which reels stay, come off
    or are loaded.
 9. A label that's read twice within two seconds never ticks off two steps.
+10. If I go back to picking and return with the same picks, I still visit each bank once, from left
+    to right.
 
 ## Other rules
 - Banks are visited by name, T2 before T10 and 1R before 2F, but a bank comes before any that it
@@ -37,8 +37,8 @@
 - Time in which the program is busy, as with a slow save, doesn't count toward the two seconds.
 - The finished screen takes no scans, so it says nothing of a repeat.
 - A scan can't be undone. Once a reel is loaded, it stays, as a shared feeder does.
-- Going back to picking keeps the scans so far. The next order is a new walk of what's left, and may
-  take the banks in another order.
+- Going back to picking keeps the scans so far. The next order is a new walk of what's left, in which
+  the banks after the half-done one go by the usual rule. A take-off on the check screen isn't a step.
 - Picks aren't saved, so after a restart the reels that weren't loaded yet are picked again.
 - Part numbers and labels have to match exactly, including case. Searching ignores case, and so do
   banks' names, for A to Z.

@@ -18,7 +18,9 @@ from left to right. Feeders that both jobs share stay put.
    starting with `R1005`. Scanners sometimes read twice, so for two seconds after a label ticks off a
    step, that label is ignored as a repeat.
 
-Esc goes back to picking, and Ctrl-Q quits.
+Esc goes back to picking, and Ctrl-Q quits. When you return, the bank of your last step comes first if
+it has steps left, unless it now needs a reel that's still in another bank. After a restart the order
+is made afresh, so it may leave a half-done bank and come back to it.
 
 ## The files
 
@@ -43,6 +45,8 @@ printed at exit.
 The order:
 - It visits each bank once, and never goes left within a bank. Reels that come off on the check screen
   aren't part of it, and going back to picking or restarting begins a new order.
+- After going back, no other bank's step comes before one in the bank of the last step, unless that
+  bank needs a reel that's still in another.
 - Each step can be done when it's reached. None loads a full slot, or a reel that's still on the
   line, or takes off a reel that isn't there.
 - It only takes off a reel that's in the way, or that's picked for another slot.
@@ -79,6 +83,7 @@ before anything is drawn or written. So these are only tested:
   which the file has lost is reported.
 - The time that each scan is given, including when it has to wait for a slow save.
 - The search, which reel and slot a key picks, and that banks otherwise go by name.
+- That going back with the same picks leaves the whole changeover as one walk.
 - The keys, and the words on the screens, including the warnings. On generated lines, a simulated
   operator does just what the screen says, and is compared with a plain model after each scan.
 - The built program, with 100,000 reels and 10,000 slots.

@@ -38,13 +38,49 @@ pub spec fn ranks_every_bank(line: Line, ranks: Map<Text, Size>) -> Bool {
   }
 }
 
-// Numbers the banks in the order to visit them. That's by name, except that a bank is brought
-// forward to come before those that it gives reels to. Among banks that wait for each other, some
-// reel is bound to be reached too late.
+pub spec fn needs_no_other_bank(kit: Kit, bank: Text) -> Bool {
+  every slot: Id<Slot> {
+    if giver_of(kit, slot) is not none { kit.line.place(slot).bank != bank }
+  }
+}
+
+// Returns the bank of the last step that was ticked off, if it has steps left and none of them
+// needs a reel that's still in another bank.
+pub fn bank_to_finish(kit: Kit) -> Text? {
+  claim if result is some(bank) {
+    kit.history.last_bank() == bank and needs_no_other_bank(kit, bank)
+  }
+
+  claim if kit.history.last_bank() is some(bank) and needs_no_other_bank(kit, bank) {
+    (result is not none) == any slot: Id<Slot> {
+      kit.line.slots.get(slot)?.place.bank == bank and kit.has_steps(slot)
+    }
+  }
+
+  bank = try kit.history.last_bank()
+  var has_steps = false
+  for slot in kit.line.slots.by_id.ids() {
+    if kit.line.place(slot).bank != bank or not kit.has_steps(slot) { continue }
+
+    has_steps = true
+    reel = kit.reel_for(slot) else continue
+    if kit.line.place_of(reel) is some(source) and source.bank != bank { return none }
+  }
+
+  if has_steps { bank } else { none }
+}
+
+// Numbers the banks in the order to visit them. A bank that's half done is first. The rest go by
+// name, except that a bank is brought forward to come before those that it gives reels to. Among
+// banks that wait for each other, some reel is bound to be reached too late.
 pub fn rank_banks(kit: Kit) -> Map<Text, Size> {
   claim ranks_every_bank(kit.line, result)
   claim every banks: List<Text> {
     if lists_givers_first(kit, banks) { ranks_givers_first(kit, result) }
+  }
+
+  claim if bank_to_finish(kit) is some(first) {
+    result.has(first) and every bank, rank in result { bank == first or result[first] < rank }
   }
 
   suppliers = suppliers_by_bank(kit)
@@ -52,7 +88,9 @@ pub fn rank_banks(kit: Kit) -> Map<Text, Size> {
     if lists_givers_first(kit, banks) { is_in_supply_order(suppliers, banks) }
   }
 
-  rank_after_suppliers(suppliers)
+  var ranks = rank_after_suppliers(suppliers)
+  if bank_to_finish(kit) is some(bank) { ranks[bank] = 0 }
+  ranks
 }
 
 spec fn lists_only_suppliers(kit: Kit, suppliers: Map<Text, List<Text>>) -> Bool {
@@ -142,7 +180,7 @@ spec fn is_ranked_or_waiting(seen: Set<Text>, ranks: Map<Text, Size>, waiting: [
     }
 }
 
-// A depth-first search, which ranks a bank once all its suppliers have been seen.
+// A depth-first search, which ranks a bank once all its suppliers have been seen. Ranks start at 1.
 fn rank_after_suppliers(suppliers: Map<Text, List<Text>>) -> Map<Text, Size> {
   proved require every _, givers in suppliers {
     every giver in givers { suppliers.has(giver) }
@@ -151,6 +189,7 @@ fn rank_after_suppliers(suppliers: Map<Text, List<Text>>) -> Map<Text, Size> {
   claim never panics
   claim terminates
   claim every bank, _ in suppliers { result.has(bank) }
+  claim every _, rank in result { rank > 0 }
   claim every banks: List<Text> {
     if is_in_supply_order(suppliers, banks) { puts_suppliers_first(suppliers, result) }
   }
@@ -160,7 +199,7 @@ fn rank_after_suppliers(suppliers: Map<Text, List<Text>>) -> Map<Text, Size> {
   for at, first in by_name {
     invariant has_seen_the_rest(suppliers, unasked, seen)
     invariant every bank: Text { seen.has(bank) == ranks.has(bank) }
-    invariant every _, rank in ranks { rank < ranks.size }
+    invariant every _, rank in ranks { 0 < rank <= ranks.size }
     invariant every done in by_name[..at] { seen.has(done) }
     invariant every banks: List<Text> {
       if is_in_supply_order(suppliers, banks) { puts_suppliers_first(suppliers, ranks) }
@@ -174,7 +213,7 @@ fn rank_after_suppliers(suppliers: Map<Text, List<Text>>) -> Map<Text, Size> {
       invariant every waiter in waiting { suppliers.has(waiter) }
       invariant has_seen_the_rest(suppliers, unasked, seen)
       invariant is_ranked_or_waiting(seen, ranks, waiting)
-      invariant every _, rank in ranks { rank < ranks.size }
+      invariant every _, rank in ranks { 0 < rank <= ranks.size }
       invariant every done in by_name[..at + 1] { seen.has(done) }
       invariant every banks: List<Text> {
         if is_in_supply_order(suppliers, banks) { puts_suppliers_first(suppliers, ranks) }
@@ -212,7 +251,7 @@ fn rank_after_suppliers(suppliers: Map<Text, List<Text>>) -> Map<Text, Size> {
           }
         }
 
-        ranks[bank] = ranks.size
+        ranks[bank] = ranks.size + 1
       }
     }
   }

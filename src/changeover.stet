@@ -3,7 +3,9 @@ import idmap { Id }
 import ./history { Tick }
 import ./kit { Kit }
 import ./line { Slot, is_move }
-import ./order { Step, can_be_followed, is_covered, is_loadable, is_needed, obstacles, order }
+import ./order {
+  Step, can_be_followed, is_covered, is_loadable, is_needed, obstacles, order, resumes_last_bank,
+}
 import ./route { is_one_walk, is_whole_walk, route }
 
 // The first `done` steps have been ticked off.
@@ -37,6 +39,8 @@ pub fn Changeover.start(kit: Kit) -> Changeover? {
       and is_one_walk(kit.line, started.steps.map(step => step.slot))
       and every step in started.steps { is_needed(kit, step) }
   }
+
+  claim if result is some(started) { resumes_last_bank(kit, started.steps) }
 
   if not obstacles(kit).is_empty() { return none }
   Changeover { kit, steps: order(kit) }
@@ -87,8 +91,10 @@ pub fn Changeover.scan(edit self, label: Str, now: Duration) -> Step? {
   claim identical(@kit.line.slots, old @kit.line.slots)
   claim identical(@kit.line.reels, old @kit.line.reels)
 
-  claim if result is not none {
-    @kit.history.ticks == old @kit.history.ticks + [Tick { label, time: now }]
+  claim if result is some(ticked) {
+    @kit.history.ticks
+      == old @kit.history.ticks
+        + [Tick { label, bank: @kit.line.place(ticked.slot).bank, time: now }]
   }
 
   // It moves that step's reel as the step says, and no other.
@@ -114,7 +120,7 @@ pub fn Changeover.scan(edit self, label: Str, now: Duration) -> Step? {
     :load => @kit.load(step.slot, step.reel)
   }
 
-  @kit.history.add(Tick { label, time: now })
+  @kit.history.add(Tick { label, bank: @kit.line.place(step.slot).bank, time: now })
   @done += 1
   step
 }

@@ -4,7 +4,7 @@
 const repeat_time = 2s
 
 // `time` is counted from the program's start.
-pub data Tick { label: Text, time: Duration }
+pub data Tick { label: Text, bank: Text, time: Duration }
 
 pub type History { pub readonly ticks: List<Tick> = [] }
   // No label ticks off two steps within two seconds.
@@ -29,3 +29,5 @@ pub fn History.add(edit self, take tick: Tick) {
 
   @ticks.push(tick)
 }
+
+pub fn History.last_bank(self) -> Text? { @ticks.last()?.bank }

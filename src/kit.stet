@@ -84,6 +84,12 @@ pub fn Kit.is_open(self, slot: Id<Slot>) -> Bool {
   @line.slots.at(slot).need is not none and @reel_for(slot) is none
 }
 
+// Returns whether the slot has to be loaded, or its reel is wanted elsewhere.
+pub fn Kit.has_steps(self, slot: Id<Slot>) -> Bool {
+  is_wanted = @line.reel_in(slot) is some(reel) and @slot_for(reel) is not none
+  not @line.is_ready(slot) and (@reel_for(slot) is not none or is_wanted)
+}
+
 // The reel that's picked for the slot holds too few parts for the run.
 pub spec fn Kit.needs_warning(self, slot: Id<Slot>) -> Bool {
   @picks.right_of(slot) is some(reel) and @line.lacks_parts(slot, reel)

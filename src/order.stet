@@ -1,8 +1,9 @@
 // Turns a kit into the steps of a changeover, or says what stands in the way.
 import idmap { Id }
+import ./banks { needs_no_other_bank }
 import ./kit { Kit }
 import ./line { Line, Reel, Slot }
-import ./route { is_in_reach, is_one_walk, reaches_every_reel, route }
+import ./route { comes_first, is_in_reach, is_one_walk, reaches_every_reel, route }
 
 pub type Action = take_off | load
 pub data Step { action: Action, slot: Id<Slot>, reel: Id<Reel> }
@@ -102,22 +103,26 @@ fn steps_at(kit: Kit, slot: Id<Slot>) -> List<Step> {
   claim is_covered(kit, slot, result)
 
   var steps = List<Step>()
-  if kit.line.is_ready(slot) { return steps }
+  if not kit.has_steps(slot) { return steps }
 
-  incoming = kit.reel_for(slot)
-  if kit.line.reel_in(slot) is some(reel)
-      and (incoming is not none or kit.slot_for(reel) is not none) {
-    steps.push(Step { action: :take_off, slot, reel })
-  }
-
-  if incoming is some(reel) { steps.push(Step { action: :load, slot, reel }) }
+  if kit.line.reel_in(slot) is some(reel) { steps.push(Step { action: :take_off, slot, reel }) }
+  if kit.reel_for(slot) is some(reel) { steps.push(Step { action: :load, slot, reel }) }
   steps
+}
+
+// The bank of the last step that was ticked off comes before all others, unless it needs one of
+// their reels.
+pub spec fn resumes_last_bank(kit: Kit, steps: [Step]) -> Bool {
+  if kit.history.last_bank() is some(bank) and needs_no_other_bank(kit, bank) {
+    comes_first(kit.line, bank, steps.map(step => step.slot))
+  }
 }
 
 // Returns the changeover order. It can be followed only if the kit has no obstacles.
 pub fn order(kit: Kit) -> List<Step> {
   // It visits each bank once, from left to right.
   claim is_one_walk(kit.line, result.map(step => step.slot))
+  claim resumes_last_bank(kit, result)
 
   claim every step in result { is_needed(kit, step) }
   claim every slot: Id<Slot> { is_covered(kit, slot, result) }

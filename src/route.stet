@@ -1,8 +1,8 @@
 // The way that the operator walks: each bank once, and each bank's slots from left to right.
 import idmap { Id }
 import ./banks {
-  first_visit, giver_of, lists_givers_first, rank_banks, ranks_every_bank, ranks_givers_first,
-  source_of,
+  bank_to_finish, first_visit, giver_of, lists_givers_first, rank_banks, ranks_every_bank,
+  ranks_givers_first, source_of,
 }
 import ./kit { Kit }
 import ./line { Line, Place, Slot }
@@ -32,6 +32,15 @@ pub spec fn is_whole_walk(line: Line, stops: [Id<Slot>]) -> Bool {
     and every slot: Id<Slot> { stops.has(slot) == line.slots.has(slot) }
 }
 
+// No stop in another bank comes before one in this bank.
+pub spec fn comes_first(line: Line, bank: Text, stops: [Id<Slot>]) -> Bool {
+  every k in 0..stops.size {
+    every i in 0..k {
+      if line.place(stops[k]).bank == bank { line.place(stops[i]).bank == bank }
+    }
+  }
+}
+
 // The slot's reel is on the shelf, or in one of the slots that have been reached.
 pub spec fn is_in_reach(kit: Kit, slot: Id<Slot>, reached: [Id<Slot>]) -> Bool {
   if kit.reel_for(slot) is some(reel) and kit.line.slot_of(reel) is some(source) {
@@ -48,6 +57,7 @@ pub fn route(kit: Kit) -> List<Id<Slot>> {
   claim never panics
   claim terminates
   claim is_whole_walk(kit.line, result)
+  claim if bank_to_finish(kit) is some(bank) { comes_first(kit.line, bank, result) }
 
   // If any walk would reach each reel by the time that it's needed, this one does.
   claim every other: List<Id<Slot>> {
