@@ -312,3 +312,18 @@ test "reads within two seconds tick off no label twice, however long the saves w
   (_, screens) = tasks.all(() => operate(turns), () => hold_reels_file(busy_seconds % 8 * 1s)).0
   expect screens[turns.size - 1].contains(model.instruction())
 }
+
+test "a job with no rows is refused, and the reels file is left alone" {
+  run_as_written()
+  write_sheets("R1,P,100,A,1", "")
+  expect operate([]).0 == 1 and Stdout.out.is_empty()
+  expect Log.lines == ["kitting: the job has no rows"]
+  expect Fs.files["reels.csv"] == reels_file("R1,P,100,A,1")
+}
+
+test "a job whose slots are all shared is finished with no steps" {
+  run_as_written()
+  write_sheets("R1,P,100,A,1", "A,1,P,1")
+  (exit_code, screens) = operate([turn("\t\r")])
+  expect exit_code == 0 and screens[0].contains("0 of 0 done") and screens[0].contains("Finished.")
+}
