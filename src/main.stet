@@ -2,6 +2,7 @@
 //
 // Guides an operator through the reel changeover for a new job.
 import cli
+import idmap { Id }
 import io
 import screen_io { ScreenIo }
 import system
@@ -9,7 +10,7 @@ import terminal
 import extra/term_ui as ui
 import ./app { App }
 import ./kit { Kit }
-import ./line { Line }
+import ./line { Line, Slot }
 import ./saving { Saver }
 import ./sheets { Positive }
 import ./view
@@ -29,6 +30,11 @@ const time_to_stop = 5s
 type Failure { message: Text }
 
 fn read_line(options: Options) -> Line {
+  // A job that needed nothing would be "Finished" at once, with the old job's reels on the line.
+  claim if succeeds {
+    any slot: Id<Slot> { result.slots.get(slot)?.need is not none }
+  }
+
   reels = io.read_text(options.reels.path()) catch e { fail Failure { message: "{e}" } }
   job = io.read_text(options.job.path()) catch e { fail Failure { message: "{e}" } }
   var line = sheets.read_reels(reels) catch e { fail Failure { message: "in the reels: {e}" } }
