@@ -1,7 +1,7 @@
 # Notes
 
 ## Open questions about the spec
-- **Should a job with no rows be refused?** It's accepted, and is "Finished" at once.
+None.
 
 ## Rules that must always hold
 1. I visit each bank once, and within a bank I go from left to right.

@@ -31,6 +31,8 @@ Both are CSV with a header. The columns can be in any order, and others are igno
 | Reels | `reel,part,quantity,bank,slot` | A reel's label, and where it is now. On the shelf, it has no bank or slot. |
 | Job | `bank,slot,part,per_board` | A slot that the new job needs. Slot numbers rise from left to right. |
 
+A job with no rows, as a failed export leaves, is refused.
+
 Case and zeros at the front of a number don't count in a bank's name, so `01` and `1` are one bank,
 as are `T02L` and `t2l`. There's no list of banks, so names that differ in any other way, such as `T2`
 and `T-2`, are different banks.
@@ -88,4 +90,5 @@ before anything is drawn or written. So these are only tested:
   operator does just what the screen says, and is compared with a plain model after each scan.
 - The built program, with 100,000 reels and 10,000 slots.
 
-Two things are checked at run time: that a pick is allowed, and that a save leaves a valid reels file.
+Three things are checked at run time: that the job needs at least one slot, that a pick is allowed, and
+that a save leaves a valid reels file.

@@ -42,6 +42,10 @@ fn read_line(options: Options) -> Line {
     fail Failure { message: "in the job: {e}" }
   }
 
+  if line.slots.by_id.ids().all(slot => line.slots.get(slot)?.need is none) {
+    fail Failure { message: "the job has no rows" }
+  }
+
   line
 }
 

@@ -315,7 +315,7 @@ test "reads within two seconds tick off no label twice, however long the saves w
 
 test "a job with no rows is refused, and the reels file is left alone" {
   run_as_written()
-  write_sheets("R1,P,100,A,1", "")
+  write_sheets("R1,P,100,A,1", each("", " ", "\r\n\r\n"))
   expect operate([]).0 == 1 and Stdout.out.is_empty()
   expect Log.lines == ["kitting: the job has no rows"]
   expect Fs.files["reels.csv"] == reels_file("R1,P,100,A,1")
