@@ -34,6 +34,9 @@ report("the order")
 for n in range(CHANGED):
     terminal.type(f"R{n}\rR{REELS - 1 - n}\r", until=f"{2 * n + 2} of {2 * CHANGED} done")
 report(f"{2 * CHANGED} scans")
+terminal.type("\x1b[27u", until="Find reels")
+terminal.type("\t\r", until="0 of 0 done")
+report("going back and returning")
 terminal.quit()
 
 with open("reels.csv") as reels:

@@ -3,6 +3,7 @@
 import csv
 import pathlib
 import shutil
+import time
 
 from terminal import Terminal
 
@@ -17,7 +18,9 @@ terminal.type("bss\r", until="Picked R1005 for A-6.")
 terminal.type("tlv\r", until="Every slot has a reel.")
 terminal.type("\t", until="Ready.")
 terminal.type("\r", until="0 of 7 done")
-for done, label in enumerate(["R1005", "R1007", "R2007", "R1003", "R2001", "R2004", "R1005"], 1):
+terminal.type("R1005\rR1005\r", until="Ignored R1005 as a repeat.")
+time.sleep(3)  # The last step is R1005's too.
+for done, label in enumerate(["R1007", "R2007", "R1003", "R2001", "R2004", "R1005"], 2):
     terminal.type(label + "\r", until=f"{done} of 7 done")
 
 # This is read before quitting, since each scan is saved at once.
