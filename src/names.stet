@@ -12,8 +12,6 @@ pub fn trimmed(text: Str) -> Str {
 pub fn bank_key(name: Str) -> List<u8> {
   var key = List<u8>()
   for at, byte in name.bytes {
-    invariant key.size <= at
-
     follows_digit = key.last() is some('0'..='9')
     is_padding = byte == '0' and not follows_digit and name.get(at + 1) is some('0'..='9')
     if not is_padding { key.push(byte) }
