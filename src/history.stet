@@ -3,7 +3,7 @@
 // For this long after a label ticks off a step, another read of it is taken for a scanner's repeat.
 const repeat_time = 2s
 
-// `time` is counted from the program's start.
+// `time` is how long the program had spent waiting for keys, in all.
 pub data Tick { label: Text, bank: Text, time: Duration }
 
 pub type History { pub readonly ticks: List<Tick> = [] }
