@@ -63,7 +63,7 @@ Reels and scans:
 - A reel is never assigned to two slots, or to a slot that needs another part.
 - A scan ticks off the next step if it's that step's reel and isn't a repeat, and otherwise changes
   nothing. It moves that reel as the step says, and no other.
-- A scan is a repeat exactly when its label ticked off a step less than two seconds before, even in an
+- A scan is a repeat exactly when its label ticked off a step at most two seconds before, even in an
   earlier order. So no label ticks off two steps within two seconds, by the times that it's given.
 - On the check screen, a scan only takes off a reel that's listed as out of reach. Picking, and going
   from one screen to another, move no reel.

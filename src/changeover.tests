@@ -29,9 +29,9 @@ test "a label is a repeat for two seconds after its step, however often it's rea
   var walk =
     Changeover.start(kit_of("r1,R,50,A,1", "A,2,R,1", "A-2=r1")) else panic("the kit is complete")
   expect walk.scan("r1", 5s) is not none
-  for time in [5s, 6s, 7s - 1us] { expect walk.scan("r1", time) is none }
+  for time in [5s, 6s, 7s] { expect walk.scan("r1", time) is none }
   expect walk.kit.line.moves.size == 1
-  expect walk.scan("r1", 7s) is not none and walk.is_finished()
+  expect walk.scan("r1", 7s + 1us) is not none and walk.is_finished()
 }
 
 type Part = resistor | capacitor | diode

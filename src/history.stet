@@ -10,16 +10,16 @@ pub type History { pub readonly ticks: List<Tick> = [] }
   // No label ticks off two steps within two seconds.
   claim every k in 0..@ticks.size {
     every i in 0..k {
-      if @ticks[i].label == @ticks[k].label { @ticks[k].time - @ticks[i].time >= 2s }
+      if @ticks[i].label == @ticks[k].label { @ticks[k].time - @ticks[i].time > 2s }
     }
   }
 
 pub fn History.new() -> History { History {} }
 
 pub fn History.is_repeat(self, label: Str, now: Duration) -> Bool {
-  claim result == any tick in @ticks { tick.label == label and now - tick.time < 2s }
+  claim result == any tick in @ticks { tick.label == label and now - tick.time <= 2s }
 
-  @ticks.any(tick => now - tick.time < repeat_time and tick.label == label)
+  @ticks.any(tick => now - tick.time <= repeat_time and tick.label == label)
 }
 
 pub fn History.add(edit self, take tick: Tick) {

@@ -258,7 +258,7 @@ data Ticks { done: Size = 0, times: Map<Label, Duration> = Map() }
 
 // Returns whether the label is a repeat.
 fn Ticks.scan(edit self, label: Label, now: Duration) -> Bool {
-  if @times.get(label) is some(then) and now - then < 2s { return true }
+  if @times.get(label) is some(then) and now - then <= 2s { return true }
   if three_moves.get(@done) is some(step) and step.0 == label {
     @times[label] = now
     @done += 1
@@ -293,6 +293,14 @@ test "a scan is ignored just when its label ticked off a step in the last two se
   for (at, instruction, is_repeat) in expected {
     expect screens[at].contains(instruction) and screens[at].contains("as a repeat") == is_repeat
   }
+}
+
+test "a read at exactly two seconds is a repeat, with a save in between or without" {
+  run_as_written()
+  sim.set_max_delay(0ms)  // The times have to be exact.
+  between = turn(each("second\r", ""), 10ms)
+  (_, screens) = operate([write_three_moves(), turn("first\r", 1990ms), between, turn("first\r")])
+  expect screens[3].contains("Ignored first as a repeat.")
 }
 
 test "reads within two seconds tick off no label twice, however long the saves wait" (
