@@ -1,21 +1,27 @@
 # Notes
 
 ## Open questions about the spec
-None.
+1. If I pick another reel in place of a slot's pick, should its standbys be put back? For now they're
+   kept, since the slot still has a reel. They're only put back when the slot is left with no pick.
 
 ## Rules that must always hold
 1. I visit each bank once, and within a bank I go from left to right.
-2. A feeder whose part and slot are the same in both jobs is never removed or moved.
+2. A feeder whose part and slot are the same in both jobs is never removed or moved. Only a recorded
+   splice takes a shared or loaded reel out of its slot.
 3. When I finish the order, every slot that the new job needs holds one reel, with the right part.
-4. A reel is never assigned to two slots.
+4. A reel never serves two slots, as a pick or a standby, and a standby always has its slot's part.
 5. I can do each step when I reach it: I never load a full slot, or a reel that's still on the line.
 6. A step is ticked off only when I scan its reel.
-7. I'm warned of every reel that holds too few parts for the run.
+7. I'm warned of every slot whose reel and standbys hold too few parts for the run, and told of every
+   splice that it needs.
 8. Adding or dropping zeros at the front of a bank's number never changes which reels stay, come off
    or are loaded.
 9. A label that's read twice within two seconds never ticks off two steps.
 10. If I go back to picking and return with the same picks, I still visit each bank once, from left
     to right.
+11. Standbys never add, remove or reorder a step of the changeover.
+12. Recording takes from each slot's reels exactly what its boards used, or all they hold if that's
+    less, and changes no other count. All of it is saved, once, or none.
 
 ## Other rules
 - Banks are visited by name, T2 before T10 and 1R before 2F, but a bank comes before any that it
@@ -28,15 +34,22 @@ None.
 - A reel in a slot that the new job doesn't use stays there, unless it's picked for another slot.
 - A short reel is a warning, and never stops a changeover. No allowance is made for dropped parts.
 - A shared reel that's too short for the run stays, with a warning.
-- A run isn't deducted from its reels' quantities, so the warnings go by what the file says.
-- The changeover screen names six short slots and counts the rest. The check screen marks them all.
+- The pick screen names four short slots and the changeover screen six, and both count the rest. The
+  check screen marks them all.
+- A reel that came off in this changeover is on the shelf, so it can be a standby.
+- When Ctrl-S asks which slot, it offers the first that's short. The search stays as it is.
+- Two splices at one slot after the same number of boards are listed in the order they're used.
+- The boards built are refused, as `--boards` is, if a slot would use too many parts to count.
+- Confirming a recording first tries again to save any scan that's still unsaved.
+- If the disk fails so late that the file may have the recording, the screen says so. Confirming
+  again, or quitting, finds out and never deducts twice. If it still can't tell, the exit code is 1.
 - There's no order until every slot that the new job needs has a reel.
 - Steps are scanned in order. Only the reel is scanned, so the program can't see which slot it went in.
 - A repeat is ignored even if other labels, or a trip back to picking, come in between. It doesn't
   start the two seconds again, and nor does a wrong scan or a take-off on the check screen start them.
 - Time in which the program is busy, as with a slow save, doesn't count toward the two seconds.
 - The finished screen takes no scans, so it says nothing of a repeat.
-- A scan can't be undone. Once a reel is loaded, it stays, as a shared feeder does.
+- A scan can't be undone. Once a reel is loaded, it stays until the run, as a shared feeder does.
 - Going back to picking keeps the scans so far. The next order is a new walk of what's left, in which
   the banks after the half-done one go by the usual rule. A take-off on the check screen isn't a step.
 - Picks aren't saved, so after a restart the reels that weren't loaded yet are picked again.
