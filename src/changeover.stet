@@ -88,6 +88,7 @@ pub fn Changeover.scan(edit self, label: Str, now: Duration) -> Step? {
 
   claim if result is none { identical(self, old self) } else { @done == old @done + 1 }
   claim @steps == old @steps and identical(@kit.picks, old @kit.picks)
+  claim identical(@kit.standbys, old @kit.standbys)
   claim identical(@kit.line.slots, old @kit.line.slots)
   claim identical(@kit.line.reels, old @kit.line.reels)
 

@@ -220,3 +220,30 @@ test "with any new picks, the last step's bank goes first unless it needs anothe
 
   expect resumed.steps == if has_to_wait { usual } else { here + elsewhere }
 }
+
+test "standbys change no step, and each stays on the shelf for its slot" (
+  plans: List<SlotPlan>,
+  choices: List<(u8, u8)>,
+) {
+  plain = start_anyway(generated_kit(plans))
+  var kit = copy plain.kit
+  line = plain.kit.line
+  slots = line.slots.by_id.ids().filter(slot => kit.reel_for(slot) is not none)
+  if slots.is_empty() { return }
+
+  for (slot_choice, reel_choice) in choices {
+    slot = slots[slot_choice % slots.size]
+    free = line.reels.by_id.ids()
+      .filter(reel => line.fits(slot, reel) and kit.standby_refusal(reel) is none)
+    if not free.is_empty() { kit.add_standby(slot, free[reel_choice % free.size]) }
+  }
+
+  var walk = Changeover.start(kit) else panic("a standby made an obstacle")
+  expect walk.steps == plain.steps
+
+  while advance(edit walk, walk.done * 3s) is not none {}
+  for slot in slots {
+    expect walk.kit.standbys_of(slot) == kit.standbys_of(slot)
+    expect kit.standbys_of(slot).all(reel => walk.kit.line.slot_of(reel) is none)
+  }
+}

@@ -20,12 +20,16 @@ pub fn reel_named(line: Line, label: Str) -> Id<Reel> {
   line.reels.find(label) else panic("there's no reel {label}")
 }
 
-// Like `line_of`, with picks such as "A-1=r1 A-2=r2".
+// Like `line_of`, with picks such as "A-1=r1 A-2=r2+r3", where r3 is a standby. For a slot that has
+// its reel already, that's "A-2=+r3".
 pub fn kit_of(reels: Str, job: Str, picks: Str = "") -> Kit {
   var kit = Kit.new(line_of(reels, job))
   for pick in picks.words() {
-    (place, some(label)) = pick.cut('=') else panic("{pick} isn't a pick")
-    kit.pick(slot_named(kit.line, place), reel_named(kit.line, label))
+    (place, some(chosen)) = pick.cut('=') else panic("{pick} isn't a pick")
+    slot = slot_named(kit.line, place)
+    labels = chosen.split('+').list()
+    if labels[0] != "" { kit.pick(slot, reel_named(kit.line, labels[0])) }
+    for label in labels[1..] { kit.add_standby(slot, reel_named(kit.line, label)) }
   }
 
   kit
@@ -34,7 +38,10 @@ pub fn kit_of(reels: Str, job: Str, picks: Str = "") -> Kit {
 // Lists the picks as `kit_of` takes them.
 pub fn picks_of(kit: Kit) -> Text {
   kit.line.slots.by_id.ids()
-    .filter_map(slot => "{kit.line.place(slot)}={kit.line.label(try kit.reel_for(slot))}")
+    .filter_map(slot => {
+      standbys = kit.standbys_of(slot).map(reel => "+{kit.line.label(reel)}").join("")
+      "{kit.line.place(slot)}={kit.line.label(try kit.reel_for(slot))}{standbys}"
+    })
     .sorted()
     .join(" ")
 }

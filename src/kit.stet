@@ -1,4 +1,5 @@
-// The operator's selection: which reel each of the new job's slots is to end up with.
+// The operator's selection: which reel each of the new job's slots is to end up with, and which
+// reels wait on the shelf to be spliced on when that one runs out.
 import idmap { Id, Pairs }
 import ./history { History }
 import ./line { Line, Reel, Slot, is_move }
@@ -6,6 +7,8 @@ import ./line { Line, Reel, Slot, is_move }
 pub type Kit {
   pub readonly line: Line,
   pub readonly picks: Pairs<Slot, Reel>,
+  // Each slot's standbys, in the order that they're used.
+  pub readonly standbys: Map<Id<Slot>, List<Id<Reel>>> = Map(),
   // It's kept here so that it outlasts a trip back to picking.
   pub history: History = History.new(),
 }
@@ -26,6 +29,28 @@ pub type Kit {
     if @line.is_ready(slot) { @picks.right_of(slot) == @line.reel_in(slot) }
   }
 
+  // A standby waits on the shelf for a slot that has a reel. It holds some of that slot's part, and
+  // isn't picked.
+  claim every slot: Id<Slot> {
+    every reel in standbys_in(@standbys, slot) {
+      @line.fits(slot, reel)
+        and @line.reels.at(reel).quantity > 0
+        and @line.slot_of(reel) is none
+        and @picks.left_of(reel) is none
+        and @picks.right_of(slot) is not none
+    }
+  }
+
+  // No reel is a standby twice, for one slot or for two.
+  claim every slot: Id<Slot> { is_distinct(standbys_in(@standbys, slot)) }
+  claim every a: Id<Slot> {
+    every b: Id<Slot> {
+      every reel in standbys_in(@standbys, a) {
+        if standbys_in(@standbys, b).has(reel) { a == b }
+      }
+    }
+  }
+
   // Whatever is done to a kit, a slot that has the right part keeps its reel.
   claim every method { keeps_shared_feeders(old @line, @line) }
 
@@ -38,8 +63,21 @@ pub spec fn keeps_shared_feeders(before: Line, after: Line) -> Bool {
   }
 }
 
+spec fn standbys_in(standbys: Map<Id<Slot>, List<Id<Reel>>>, slot: Id<Slot>) -> [Id<Reel>] {
+  if standbys.get(slot) is some(reels) { reels } else { [] }
+}
+
+pub spec fn is_distinct(reels: [Id<Reel>]) -> Bool {
+  every k in 0..reels.size {
+    every i in 0..k { reels[i] != reels[k] }
+  }
+}
+
 // Why a reel can't be picked for a slot.
-pub type Refusal = wrong_part | slot_is_ready | reel_stays
+pub type Refusal = wrong_part | slot_is_ready | reel_stays | reel_is_standby
+
+// Why a reel can't be a standby for any slot.
+pub type StandbyRefusal = on_the_line(Id<Slot>) | picked(Id<Slot>) | standby(Id<Slot>) | empty
 
 // Starts with the feeders that both jobs share, and nothing else.
 pub fn Kit.new(take line: Line) -> Kit {
@@ -70,6 +108,21 @@ pub fn Kit.new(take line: Line) -> Kit {
 pub fn Kit.reel_for(self, slot: Id<Slot>) -> Id<Reel>? { @picks.right_of(slot) }
 
 pub fn Kit.slot_for(self, reel: Id<Reel>) -> Id<Slot>? { @picks.left_of(reel) }
+
+pub fn Kit.standbys_of(self, slot: Id<Slot>) -> [Id<Reel>] {
+  if @standbys.get(slot) is some(reels) { reels } else { [] }
+}
+
+// Returns the slot that the reel is a standby for.
+pub fn Kit.standby_slot(self, reel: Id<Reel>) -> Id<Slot>? {
+  claim every slot: Id<Slot> { (result == slot) == @standbys_of(slot).has(reel) }
+
+  for slot, reels in @standbys {
+    if reels.has(reel) { return slot }
+  }
+
+  none
+}
 
 // Returns whether the reel is already in a slot where the new job needs its part.
 pub fn Kit.stays(self, reel: Id<Reel>) -> Bool {
@@ -106,24 +159,68 @@ pub fn Kit.refusal(self, slot: Id<Slot>, reel: Id<Reel>) -> Refusal? {
   if not @line.fits(slot, reel) { return :wrong_part }
   if @stays(reel) { return :reel_stays }
   if @line.is_ready(slot) { return :slot_is_ready }
+  if @standby_slot(reel) is not none { return :reel_is_standby }
   none
 }
 
-// Assigns the reel to the slot, in place of any earlier pick that has either.
+// Assigns the reel to the slot, in place of any earlier pick that has either. The slot keeps its
+// standbys.
 pub fn Kit.pick(edit self, slot: Id<Slot>, reel: Id<Reel>) {
   require @refusal(slot, reel) is none
 
   claim @reel_for(slot) == reel and identical(@line, old @line)
+  claim @standbys_of(slot) == (old self).standbys_of(slot)
 
+  if @slot_for(reel) != slot { @unpick(reel) }
   @picks.put(slot, reel)
 }
 
+// Puts back a picked reel, and its slot's standbys with it.
 pub fn Kit.unpick(edit self, reel: Id<Reel>) {
   require not @stays(reel)
 
   claim @slot_for(reel) is none and identical(@line, old @line)
+  claim every slot: Id<Slot> {
+    if (old self).reel_for(slot) == reel {
+      @standbys_of(slot).is_empty()
+    } else {
+      @standbys_of(slot) == (old self).standbys_of(slot)
+    }
+  }
 
-  _ = @picks.remove_right(reel)
+  if @picks.remove_right(reel) is some(slot) { _ = @standbys.swap_remove(slot) }
+}
+
+pub fn Kit.standby_refusal(self, reel: Id<Reel>) -> StandbyRefusal? {
+  if @line.slot_of(reel) is some(slot) { return :on_the_line(slot) }
+  if @slot_for(reel) is some(slot) { return :picked(slot) }
+  if @standby_slot(reel) is some(slot) { return :standby(slot) }
+  if @line.reels.at(reel).quantity == 0 { return :empty }
+  none
+}
+
+// Makes the reel the slot's last standby.
+pub fn Kit.add_standby(edit self, slot: Id<Slot>, reel: Id<Reel>) {
+  require @line.fits(slot, reel), @reel_for(slot) is not none, @standby_refusal(reel) is none
+
+  claim identical(self, Kit { ..old self, standbys: @standbys })
+  claim @standbys_of(slot) == (old self).standbys_of(slot) + [reel]
+  claim every other: Id<Slot> {
+    if other != slot { @standbys_of(other) == (old self).standbys_of(other) }
+  }
+
+  @standbys.get_or_insert(slot, []).push(reel)
+}
+
+// Puts back a standby. The others keep their order.
+pub fn Kit.remove_standby(edit self, reel: Id<Reel>) {
+  claim identical(self, Kit { ..old self, standbys: @standbys })
+  claim every slot: Id<Slot> {
+    @standbys_of(slot) == (old self).standbys_of(slot).filter(other => other != reel)
+  }
+
+  slot = @standby_slot(reel) else return
+  @standbys[slot] = @standbys_of(slot).filter(other => other != reel)
 }
 
 // Moves the slot's reel to the shelf. A slot that has the right part is never emptied.
@@ -131,6 +228,7 @@ pub fn Kit.take_off(edit self, slot: Id<Slot>, reel: Id<Reel>) {
   require @line.reel_in(slot) == reel, not @line.is_ready(slot)
 
   claim is_move(old @line, @line, reel, none) and identical(@picks, old @picks)
+  claim identical(@standbys, old @standbys)
 
   @line.unmount(slot)
 }
@@ -140,6 +238,7 @@ pub fn Kit.load(edit self, slot: Id<Slot>, reel: Id<Reel>) {
   require @reel_for(slot) == reel
 
   claim is_move(old @line, @line, reel, slot) and identical(@picks, old @picks)
+  claim identical(@standbys, old @standbys)
 
   @line.mount(slot, reel)
 }

@@ -33,3 +33,33 @@ test "a wrong part is refused, and so is a pick that would disturb a shared feed
   )
   expect kit.refusal(slot_named(kit.line, place), reel_named(kit.line, label)) == refusal
 }
+
+const spares = reels + " r4,R,50,, r5,R,50,, r6,R,50,C,1 r7,R,0,,"
+
+test "standbys keep their order when one is put back" {
+  var kit = kit_of(spares, job, "A-1=+r5+r2+r4+r3")
+  kit.remove_standby(reel_named(kit.line, "r2"))
+  expect picks_of(kit) == "A-1=shared+r5+r4+r3"
+}
+
+test "a slot's standbys are put back when it loses its pick, but not when it gets another" {
+  var kit = kit_of(spares, job, "A-1=+r5 A-2=r2+r3")
+  kit.unpick(reel_named(kit.line, "r2"))
+  expect picks_of(kit) == "A-1=shared+r5" and kit.standby_slot(reel_named(kit.line, "r3")) is none
+  expect picks_of(kit_of(spares, job, "A-2=r2+r3 A-3=r2 A-2=r4")) == "A-1=shared A-2=r4 A-3=r2"
+  expect picks_of(kit_of(spares, job, "A-2=r2+r3 A-2=r4")) == "A-1=shared A-2=r4+r3"
+}
+
+test "a standby has to be on the shelf, free and not empty, and then it can't be picked" {
+  kit = kit_of(spares, job, "A-2=r2+r3")
+  (a2, a3) = (slot_named(kit.line, "A-2"), slot_named(kit.line, "A-3"))
+  (label, refusal): (Str, StandbyRefusal?) = each(
+    ("r6", :on_the_line(slot_named(kit.line, "C-1"))),
+    ("r2", :picked(a2)),
+    ("r3", :standby(a2)),
+    ("r7", :empty),
+    ("r4", none),
+  )
+  expect kit.standby_refusal(reel_named(kit.line, label)) == refusal
+  expect kit.refusal(a3, reel_named(kit.line, "r3")) == :reel_is_standby
+}

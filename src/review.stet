@@ -47,6 +47,7 @@ pub fn Review.scan(edit self, label: Str) {
   }
 
   claim identical(@kit.picks, old @kit.picks) and identical(@kit.history, old @kit.history)
+  claim identical(@kit.standbys, old @kit.standbys)
 
   if @kit.line.reels.find(label) is some(reel) and @is_out_of_reach(reel) {
     @take_off(reel)
