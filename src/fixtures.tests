@@ -2,12 +2,12 @@
 import idmap { Id }
 import ./kit { Kit }
 import ./line { Line, Reel, Slot }
-import ./sheets
+import ./sheets { Positive }
 
-// Reads a line for a run of 10 boards. The rows are separated by spaces, and have no header.
-pub fn line_of(reels: Str, job: Str) -> Line {
+// Reads a line for a run of this many boards. The rows are separated by spaces, and have no header.
+pub fn line_of(reels: Str, job: Str, boards: Positive = 10) -> Line {
   var line = sheets.read_reels("reel,part,quantity,bank,slot\n" + reels.replace(" ", "\n"))
-  sheets.read_job(edit line, "bank,slot,part,per_board\n" + job.replace(" ", "\n"), 10)
+  sheets.read_job(edit line, "bank,slot,part,per_board\n" + job.replace(" ", "\n"), boards)
   line
 }
 
@@ -22,8 +22,8 @@ pub fn reel_named(line: Line, label: Str) -> Id<Reel> {
 
 // Like `line_of`, with picks such as "A-1=r1 A-2=r2+r3", where r3 is a standby. For a slot that has
 // its reel already, that's "A-2=+r3".
-pub fn kit_of(reels: Str, job: Str, picks: Str = "") -> Kit {
-  var kit = Kit.new(line_of(reels, job))
+pub fn kit_of(reels: Str, job: Str, picks: Str = "", boards: Positive = 10) -> Kit {
+  var kit = Kit.new(line_of(reels, job, boards))
   for pick in picks.words() {
     (place, some(chosen)) = pick.cut('=') else panic("{pick} isn't a pick")
     slot = slot_named(kit.line, place)

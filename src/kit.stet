@@ -124,6 +124,11 @@ pub fn Kit.standby_slot(self, reel: Id<Reel>) -> Id<Slot>? {
   none
 }
 
+// Returns the slot that has the reel as its pick or as a standby.
+pub fn Kit.slot_served_by(self, reel: Id<Reel>) -> Id<Slot>? {
+  @slot_for(reel) else @standby_slot(reel)
+}
+
 // Returns whether the reel is already in a slot where the new job needs its part.
 pub fn Kit.stays(self, reel: Id<Reel>) -> Bool {
   @line.slot_of(reel) is some(slot) and @line.fits(slot, reel)

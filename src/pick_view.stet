@@ -2,8 +2,9 @@
 import idmap { Id }
 import extra/term_ui as ui
 import extra/tui { Run, Style }
-import ./line { Reel }
-import ./picker { Picker }
+import ./kit { Kit }
+import ./line { Reel, Slot }
+import ./picker { Picker, SlotChoice }
 import ./search
 import ./widgets {
   column, muted, note_column, part_column, plain, quantity_column, reel_column, slot_column,
@@ -19,6 +20,7 @@ pub fn show(edit picker: Picker) {
     picker.search(typed)
     reel_table(edit picker)
     if is_entered { picker.toggle_selected() }
+    if ui.is_pressed(:char('s'), mods: :ctrl) { picker.make_selected_standby() }
     if ui.is_pressed(:escape) { picker.search("") }
   })
 
@@ -50,14 +52,23 @@ fn reel_cell(picker: Picker, reel: Id<Reel>, field: Size) {
   line = picker.kit.line
   slot = picker.likely_slot(reel)
   is_picked = picker.kit.slot_for(reel) is not none
-  is_usable = slot is some(wanted) and not line.is_ready(wanted)
-  style = if not is_usable { muted } else if is_picked { style_of(:good) } else { plain }
+  is_standby = picker.kit.standby_slot(reel) is not none
+  is_usable = is_standby or (slot is some(wanted) and not line.is_ready(wanted))
+  style = if not is_usable {
+    muted
+  } else if is_picked or is_standby {
+    style_of(:good)
+  } else {
+    plain
+  }
+
   match field {
-    0 => ui.label(if is_picked { "✓" } else { "" }, style: style)
+    0 => ui.label(if is_picked { "✓" } else if is_standby { "+" } else { "" }, style: style)
     1 => ui.styled_text(highlighted(line.reels.at(reel).part, picker.typed, style))
     2 => ui.text(line.label(reel), style: style)
     3 => widgets.quantity_cell(line, reel, style)
     4 => ui.text(slots_text(picker, reel), style: style)
+    _ if is_standby => widgets.standby_cell(picker.kit, reel, style)
     _ if slot is some(wanted) and (is_usable or is_picked) =>
       widgets.source_cell(line, wanted, reel, style)
     _ if line.slot_of(reel) is some(current) => ui.text("in {line.place(current)}", style: style)
@@ -70,7 +81,11 @@ fn slots_text(picker: Picker, reel: Id<Reel>) -> Text {
   slot = picker.likely_slot(reel) else return "none"
   place = picker.kit.line.place(slot)
   others = picker.slots_wanting(reel).size - 1
-  if others == 0 or picker.kit.slot_for(reel) is not none { "{place}" } else { "{place} +{others}" }
+  if others == 0 or picker.kit.slot_served_by(reel) is not none {
+    "{place}"
+  } else {
+    "{place} +{others}"
+  }
 }
 
 // Underlines the characters that matched, since part numbers often differ by only one.
@@ -104,16 +119,11 @@ fn slot_dialog(edit picker: Picker) {
   line = picker.kit.line
   var is_accepted = false
   ui.dialog("slot", "Choose a slot", () => {
-    ui.text("Which slot is {line.label(choice.reel)} for?")
+    role = if choice.role is :standby { " a standby" } else { "" }
+    ui.text("Which slot is {line.label(choice.reel)}{role} for?")
     selected = ui.list("slots", choice.slots.size, choice.selected, height: :at_most(10), row => {
       slot = choice.slots[row]
-      var text = "{line.place(slot)}"
-      if picker.kit.reel_for(slot) is some(other) { text += ", in place of {line.label(other)}" }
-      if line.shortfall(slot, choice.reel) is some(lacking) {
-        text += ", {lacking.with_commas()} short"
-      }
-
-      ui.text(text)
+      ui.text(choice_text(picker.kit, choice, slot))
     })
 
     if edit picker.choice is some(open) { open.selected = selected }
@@ -122,4 +132,21 @@ fn slot_dialog(edit picker: Picker) {
   })
 
   if is_accepted { picker.accept_choice() }
+}
+
+// For a pick, this says how short the slot would be, and for a standby, how short it is now.
+fn choice_text(kit: Kit, choice: SlotChoice, slot: Id<Slot>) -> Text {
+  var text = "{kit.line.place(slot)}", first_reel = choice.reel
+  if kit.reel_for(slot) is some(picked) {
+    match choice.role {
+      :pick => text += ", in place of {kit.line.label(picked)}"
+      :standby => first_reel = picked
+    }
+  }
+
+  if kit.line.shortfall(slot, first_reel) is some(lacking) {
+    text += ", {lacking.with_commas()} short"
+  }
+
+  text
 }

@@ -1,13 +1,15 @@
 // The first stage, in which the operator searches for reels and picks them.
 import idmap { Id }
-import ./kit { Kit }
+import ./kit { Kit, StandbyRefusal }
 import ./line { Reel, Slot }
 import ./names { name_order }
 import ./notice { Notice }
 import ./search { Catalog }
 
+pub type Role = pick | standby
+
 // The question of which slot a reel is for, when several want its part.
-pub data SlotChoice { reel: Id<Reel>, slots: List<Id<Slot>>, selected: Size }
+pub data SlotChoice { reel: Id<Reel>, role: Role, slots: List<Id<Slot>>, selected: Size }
 
 pub type Picker {
   pub readonly kit: Kit,
@@ -47,16 +49,16 @@ pub fn Picker.slots_wanting(self, reel: Id<Reel>) -> [Id<Slot>] {
   @catalog.slots_wanting(@kit.line.reels.at(reel).part)
 }
 
-// Returns the slot that the reel is picked for, or else the one that it would most likely go to.
+// Returns the slot that the reel serves, or else the one that it would most likely go to.
 pub fn Picker.likely_slot(self, reel: Id<Reel>) -> Id<Slot>? {
   slots = @slots_wanting(reel)
-  @kit.slot_for(reel)
+  @kit.slot_served_by(reel)
     else slots.first_where(slot => @kit.is_open(slot))
     else slots.first_where(slot => not @kit.line.is_ready(slot))
     else slots.first()
 }
 
-// Picks the selected reel, or puts it back if it's picked already.
+// Picks the selected reel, or puts it back if it's a pick or a standby already.
 pub fn Picker.toggle_selected(edit self) {
   reel = @matches.get(@selected) else return @refuse("No reel matches.")
   label = copy @kit.line.label(reel)
@@ -64,8 +66,16 @@ pub fn Picker.toggle_selected(edit self) {
     return @refuse("Both jobs use {label} where it is, so it stays.")
   }
 
-  if @kit.slot_for(reel) is not none {
+  if @kit.slot_for(reel) is some(slot) {
+    count = @kit.standbys_of(slot).size
+    others = if count > 0 { ", with {count.with_noun("standby", "standbys")}" } else { "" }
     @kit.unpick(reel)
+    @notice = Notice { tone: :good, text: "Put {label} back{others}." }
+    return
+  }
+
+  if @kit.standby_slot(reel) is not none {
+    @kit.remove_standby(reel)
     @notice = Notice { tone: :good, text: "Put {label} back." }
     return
   }
@@ -78,13 +88,45 @@ pub fn Picker.toggle_selected(edit self) {
     [only] => @pick(only, reel)
     else => {
       selected = slots.find_where(slot => @kit.is_open(slot)) else 0
-      @choice = SlotChoice { reel, slots, selected }
+      @choice = SlotChoice { reel, role: :pick, slots, selected }
     }
   }
 }
 
+pub fn Picker.make_selected_standby(edit self) {
+  reel = @matches.get(@selected) else return @refuse("No reel matches.")
+  if @kit.standby_refusal(reel) is some(reason) { return @refuse(@describe(reel, reason)) }
+  if @slots_wanting(reel).is_empty() { return @refuse("The new job doesn't use that part.") }
+
+  slots = @slots_wanting(reel).filter(slot => @kit.reel_for(slot) is not none)
+  match slots {
+    [] => @refuse("No slot for that part has a reel yet. Pick one before its standbys.")
+    [only] => @add_standby(only, reel)
+    else => {
+      selected = slots.find_where(slot => @kit.is_short(slot)) else 0
+      @choice = SlotChoice { reel, role: :standby, slots, selected }
+    }
+  }
+}
+
+fn Picker.describe(self, reel: Id<Reel>, reason: StandbyRefusal) -> Text {
+  line = @kit.line
+  label = line.label(reel)
+  match reason {
+    :on_the_line(slot) => "{label} is in {line.place(slot)}, and a standby has to be on the shelf."
+    :picked(slot) => "{label} is picked for {line.place(slot)}, so it can't be a standby."
+    :standby(slot) => "{label} is already a standby for {line.place(slot)}."
+    :empty => "{label} holds no parts, so it can't be a standby."
+  }
+}
+
 pub fn Picker.accept_choice(edit self) {
-  if @choice.take() is some(choice) { @pick(choice.slots[choice.selected], choice.reel) }
+  choice = @choice.take() else return
+  slot = choice.slots[choice.selected]
+  match choice.role {
+    :pick => @pick(slot, choice.reel)
+    :standby => @add_standby(slot, choice.reel)
+  }
 }
 
 // The search is cleared for the next part, unless this one is still needed in another slot.
@@ -94,6 +136,12 @@ fn Picker.pick(edit self, slot: Id<Slot>, reel: Id<Reel>) {
 
   done = "Picked {@kit.line.label(reel)} for {@kit.line.place(slot)}"
   @notice = notice.for_reel(@kit.line, slot, reel, done)
+}
+
+fn Picker.add_standby(edit self, slot: Id<Slot>, reel: Id<Reel>) {
+  @kit.add_standby(slot, reel)
+  done = "{@kit.line.label(reel)} is a standby for {@kit.line.place(slot)}"
+  @notice = Notice { tone: :good, text: "{done}." }
 }
 
 fn Picker.refuse(edit self, take reason: Text) { @notice = notice.refusal(reason) }

@@ -6,10 +6,15 @@ import ./notice { Notice }
 import ./order { Obstacle, obstacles }
 import ./route { has_no_repeats, route }
 
+// A row of the list is about a slot's own reel, or one of its standbys.
+pub data Row { slot: Id<Slot>, standby: Id<Reel>? }
+
 pub type Review {
   pub readonly kit: Kit,
   // The slots that the new job needs, in the order of the walk.
   pub readonly slots: List<Id<Slot>>,
+  // Those slots, each followed by its standbys.
+  pub readonly rows: List<Row>,
   pub readonly obstacles: List<Obstacle>,
   pub readonly short_count: Size,
   pub selected: Size = 0,
@@ -26,7 +31,13 @@ pub type Review {
 pub fn Review.new(take kit: Kit) -> Review {
   slots = route(kit).filter(slot => kit.line.slots.at(slot).need is not none)
   short_count = slots.count(slot => kit.is_short(slot))
-  Review { slots, obstacles: obstacles(kit), short_count, kit }
+  var rows = List<Row>()
+  for slot in slots {
+    rows.push(Row { slot, standby: none })
+    for reel in kit.standbys_of(slot) { rows.push(Row { slot, standby: reel }) }
+  }
+
+  Review { slots, rows, obstacles: obstacles(kit), short_count, kit }
 }
 
 pub fn Review.is_out_of_reach(self, reel: Id<Reel>) -> Bool {

@@ -1,9 +1,7 @@
 // The screen on which the selection is checked.
-import idmap { Id }
 import extra/term_ui as ui
-import ./line { Slot }
 import ./order { Obstacle }
-import ./review { Review }
+import ./review { Review, Row }
 import ./widgets {
   muted, note_column, part_column, plain, quantity_column, reel_column, slot_column, style_of,
 }
@@ -26,29 +24,31 @@ fn slot_table(edit review: Review) {
   review.selected = ui.table_list(
     "slots",
     columns,
-    review.slots.size,
+    review.rows.size,
     review.selected,
     takes_focus: false,
-    (row, field) => slot_cell(review, review.slots[row], field),
+    (row, field) => slot_cell(review, review.rows[row], field),
   )
 }
 
-fn slot_cell(review: Review, slot: Id<Slot>, field: Size) {
+fn slot_cell(review: Review, row: Row, field: Size) {
   line = review.kit.line
+  slot = row.slot
   need = line.slots.at(slot).need else panic("only the job's slots are listed")
-  picked = review.kit.reel_for(slot)
-  style = match picked {
-    some(_) if line.is_ready(slot) => muted
+  listed = row.standby else review.kit.reel_for(slot)
+  style = match listed {
+    some(reel) if line.reel_in(slot) == reel => muted
     some(reel) if not review.is_out_of_reach(reel) => plain
     else => style_of(:refusal)
   }
 
-  match (field, picked) {
+  match (field, listed) {
     (0, _) => ui.text("{line.place(slot)}", style: style)
     (1, _) => ui.text(need.part, style: style)
     (2, some(reel)) => ui.text(line.label(reel), style: style)
     (2, none) => ui.label("no reel", style: style)
     (3, some(reel)) => widgets.quantity_cell(line, reel, style)
+    (_, some(reel)) if row.standby is not none => widgets.standby_cell(review.kit, reel, style)
     (_, some(reel)) => widgets.source_cell(line, slot, reel, style)
     (_, none) => ui.label("")
   }

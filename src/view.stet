@@ -29,6 +29,10 @@ pub fn show(edit app: App, now: Duration) {
     is_quit
   })
 
+  if app.stage is :picking(picker) and picker.choice is none {
+    ui.label("Ctrl-S make the reel a standby", style: muted)
+  }
+
   ui.label("{key_help(app)}Ctrl-Q quit", style: muted)
 }
 

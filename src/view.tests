@@ -5,6 +5,7 @@ import ./sheets
 
 const down = "\x1b[B"
 const escape = "\x1b"
+const ctrl_s = "\x13"
 
 type Bench { app: App, session: ui.Session, now: Duration = 0s }
 
@@ -302,7 +303,21 @@ test "no keys or scans disturb a shared feeder, on a screen of any size" (
   rows: u8,
 ) {
   set_time_limit(120s)
-  keys = ["\r", "\t", "\t\r", escape, down, "\x1b[F", "e", "k1\r", "o1\r", "r1\r", "r2\r", "x1\r"]
+  keys = [
+    "\r",
+    "\t",
+    "\t\r",
+    escape,
+    down,
+    "\x1b[F",
+    "e",
+    "k1\r",
+    "o1\r",
+    "r1\r",
+    "r2\r",
+    "x1\r",
+    ctrl_s,
+  ]
   var bench = Bench.new(each(sample(), complete_kit()), (Int(columns), Int(rows)))
   for choice in choices {
     _ = bench.press(keys[choice % keys.size])
@@ -444,4 +459,88 @@ test "so does one who has to swap reels between banks and within one, wherever t
   other_way = SlotPlan { before: :capacitor, after: :resistor, takes_spare: false, is_short: false }
   stays = SlotPlan { ..one_way, after: :resistor }
   check_operator([one_way, other_way, stays, one_way, stays, other_way], each(0..=8))
+}
+
+// Each of these runs is planned as 100 boards.
+fn one_short_reel(picks: Str = "") -> Kit {
+  kit_of("R1,P,100,A,1 R2,P,150,, R3,P,500,,", "A,1,P,3", picks, boards: 100)
+}
+
+fn two_slots(picks: Str = "") -> Kit {
+  kit_of(
+    "R1,P,50,, R2,P,30,, R3,P,400,, R4,P,100,C,1 R5,P,0,,",
+    "A,1,P,1 A,2,P,1",
+    picks,
+    boards: 100,
+  )
+}
+
+// Selects the reel on the pick screen, and then presses the keys.
+fn Bench.press_on(edit self, label: Str, keys: Str) -> Text {
+  :picking(picker) = edit @app.stage else panic("this isn't the pick screen")
+  picker.selected =
+    picker.matches.find(reel_named(picker.kit.line, label)) else panic("{label} isn't listed")
+  @press(keys)
+}
+
+test "Ctrl-S makes standbys, both screens show whose they are, and Enter puts one back" {
+  var bench = Bench.new(one_short_reel())
+  expect bench.press("").contains("Ctrl-S make the reel a standby")
+  expect bench.press_on("R3", ctrl_s).contains("R3 is a standby for A-1.")
+  expect bench.press_on("R2", ctrl_s)
+    .contains("+ P R2 150 A-1 standby 2\n+ P R3 500 A-1 standby 1\n")
+  expect bench.press("\t").contains("\nA-1 P R3 500 standby 1\nA-1 P R2 150 standby 2\n")
+
+  _ = bench.press(escape)
+  expect bench.press_on("R3", "\r").contains("Put R3 back.")
+  expect picks_of(bench.app.kit()) == "A-1=R1+R2"
+}
+
+test "a reel that can't be a standby is refused with the reason" {
+  (picks, label, reason) = each(
+    ("", "R3", "No slot for that part has a reel yet."),
+    ("A-1=R1 A-2=R2", "R1", "R1 is picked for A-1, so it can't be a standby."),
+    ("A-1=R1 A-2=R2", "R4", "R4 is in C-1, and a standby has to be on the shelf."),
+    ("A-1=R1 A-2=R2", "R5", "R5 holds no parts, so it can't be a standby."),
+    ("A-1=R1 A-2=R2+R3", "R3", "R3 is already a standby for A-2."),
+  )
+  var bench = Bench.new(two_slots(picks))
+  expect bench.press_on(label, ctrl_s).contains(reason) and picks_of(bench.app.kit()) == picks
+}
+
+test "so is a part that the job doesn't use, or no reel at all" {
+  var bench = Bench.new(sample())
+  expect bench.press("xtal{ctrl_s}").contains("The new job doesn't use that part.")
+  expect bench.press("zz{ctrl_s}").contains("No reel matches.")
+}
+
+test "Ctrl-S asks which slot only if several have a reel, and a standby goes back with the pick" {
+  var bench = Bench.new(two_slots("A-2=R2"))
+  expect bench.press_on("R3", ctrl_s).contains("R3 is a standby for A-2.")
+
+  bench = Bench.new(two_slots("A-1=R1 A-2=R2"))
+  dialog = bench.press_on("R3", ctrl_s)
+  expect dialog.contains("Which slot is R3 a standby for?") and dialog.contains("A-2, 70 short")
+  _ = bench.press("{ctrl_s}{escape}")
+  expect picks_of(bench.app.kit()) == "A-1=R1 A-2=R2"
+
+  _ = bench.press("{ctrl_s}{down}\r")
+  expect picks_of(bench.app.kit()) == "A-1=R1 A-2=R2+R3"
+  expect bench.press_on("R2", "\r").contains("Put R2 back, with 1 standby.")
+  expect picks_of(bench.app.kit()) == "A-1=R1"
+}
+
+test "a standby is a wrong scan, and is kept when its slot is loaded and after going back" {
+  var bench = Bench.new(two_slots("A-1=R1 A-2=R2+R3"))
+  expect bench.press("\t\rR1\rR3\r").contains("Wrong reel: that's R3. Scan R2.")
+  expect bench.press("R2\r").contains("2 of 2 done")
+  expect bench.press(escape).contains("+ P R3 400 A-2 standby 1")
+}
+
+test "a reel that has come off the line can be a standby for one that was loaded" {
+  var bench =
+    Bench.new(kit_of("R1,P,5,, R2,P,50,A,2 R3,Q,50,,", "A,1,P,1 A,2,Q,1", "A-1=R1 A-2=R3"))
+  _ = bench.press("\t\rR1\rR2\r{escape}")
+  expect bench.press_on("R2", ctrl_s).contains("R2 is a standby for A-1.")
+  expect bench.press("\t\r").contains("> A-2 Load R3 Q\n\n")
 }

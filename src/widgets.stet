@@ -2,6 +2,7 @@
 import idmap { Id }
 import extra/term_ui as ui
 import extra/tui { Style }
+import ./kit { Kit }
 import ./line { Line, Reel, Slot }
 import ./names { trimmed }
 import ./notice { Notice, Tone }
@@ -56,6 +57,13 @@ pub fn source_cell(line: Line, slot: Id<Slot>, reel: Id<Reel>, style: Style) {
   } else {
     ui.text(source, style: style)
   }
+}
+
+// Says where a standby comes in its slot's order.
+pub fn standby_cell(kit: Kit, reel: Id<Reel>, style: Style) {
+  slot = kit.standby_slot(reel) else panic("the reel is a standby")
+  position = kit.standbys_of(slot).find(reel) else panic("a standby's slot lists it")
+  ui.text("standby {position + 1}", style: style)
 }
 
 pub fn short_reels_warning(count: Size) {
