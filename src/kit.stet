@@ -148,16 +148,42 @@ pub fn Kit.has_steps(self, slot: Id<Slot>) -> Bool {
   not @line.is_ready(slot) and (@reel_for(slot) is not none or is_wanted)
 }
 
-// The reel that's picked for the slot holds too few parts for the run.
+// The reel and the slot's standbys hold fewer parts than the run takes from the slot.
+pub spec fn Kit.lacks_parts(self, slot: Id<Slot>, reel: Id<Reel>) -> Bool {
+  @line.slots.get(slot)?.need is some(need)
+    and @line.parts_on(reel) + @line.parts_on_all(@standbys_of(slot)) < need.count
+}
+
+// Returns how many parts the run would lack with this reel in this slot, and then the slot's
+// standbys, or none if they have enough.
+pub fn Kit.shortfall(self, slot: Id<Slot>, reel: Id<Reel>) -> Int? {
+  require @line.fits(slot, reel)
+
+  spec held = @line.parts_on(reel) + @line.parts_on_all(@standbys_of(slot))
+  claim @line.slots.at(slot).need is some(need) and match result {
+    some(lacking) => lacking > 0 and held + lacking == need.count
+    none => held >= need.count
+  }
+
+  var lacking = try @line.shortfall(slot, reel)
+  for standby in @standbys_of(slot) {
+    lacking -= @line.reels.at(standby).quantity
+    if lacking <= 0 { return none }
+  }
+
+  lacking
+}
+
+// The reel that's picked for the slot holds too few parts for the run, even with its standbys.
 pub spec fn Kit.needs_warning(self, slot: Id<Slot>) -> Bool {
-  @picks.right_of(slot) is some(reel) and @line.lacks_parts(slot, reel)
+  @picks.right_of(slot) is some(reel) and @lacks_parts(slot, reel)
 }
 
 pub fn Kit.is_short(self, slot: Id<Slot>) -> Bool {
   claim never panics
   claim result == @needs_warning(slot)
 
-  @reel_for(slot) is some(reel) and @line.shortfall(slot, reel) is not none
+  @reel_for(slot) is some(reel) and @shortfall(slot, reel) is not none
 }
 
 pub fn Kit.refusal(self, slot: Id<Slot>, reel: Id<Reel>) -> Refusal? {

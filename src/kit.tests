@@ -63,3 +63,9 @@ test "a standby has to be on the shelf, free and not empty, and then it can't be
   expect kit.standby_refusal(reel_named(kit.line, label)) == refusal
   expect kit.refusal(a3, reel_named(kit.line, "r3")) == :reel_is_standby
 }
+
+test "standbys that hold just enough cover a slot" {
+  (last, lacking): (Int, Int?) = each((2, 1), (3, none), (1 << 56, none))
+  kit = kit_of("r1,R,4,A,1 r2,R,3,, r3,R,{last},,", "A,1,R,1", "A-1=+r2+r3")
+  expect kit.shortfall(slot_named(kit.line, "A-1"), reel_named(kit.line, "r1")) == lacking
+}

@@ -167,12 +167,9 @@ pub fn Line.is_ready(self, slot: Id<Slot>) -> Bool {
   @reel_in(slot) is some(reel) and @fits(slot, reel)
 }
 
-// The reel holds fewer parts than the run takes from the slot.
-pub spec fn Line.lacks_parts(self, slot: Id<Slot>, reel: Id<Reel>) -> Bool {
-  @slots.get(slot)?.need is some(need)
-    and @reels.get(reel) is some(held)
-    and held.quantity < need.count
-}
+pub spec fn Line.parts_on(self, reel: Id<Reel>) -> Int { @reels.get(reel)?.quantity else 0 }
+
+pub spec fn Line.parts_on_all(self, reels: [Id<Reel>]) -> Int { reels.sum(reel => @parts_on(reel)) }
 
 // Returns how many parts the run would lack with this reel in this slot, or none if it has enough.
 pub fn Line.shortfall(self, slot: Id<Slot>, reel: Id<Reel>) -> Int? {

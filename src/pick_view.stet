@@ -12,6 +12,7 @@ import ./widgets {
 }
 
 const open_slots_shown = 4
+const short_slots_shown = 4
 
 pub fn show(edit picker: Picker) {
   ui.panel("Find reels", height: :fill, padding: (1, 0), () => {
@@ -24,7 +25,7 @@ pub fn show(edit picker: Picker) {
     if ui.is_pressed(:escape) { picker.search("") }
   })
 
-  open_slots(picker)
+  slots_to_settle(picker)
   widgets.notice_line(picker.notice)
   slot_dialog(edit picker)
 }
@@ -70,7 +71,7 @@ fn reel_cell(picker: Picker, reel: Id<Reel>, field: Size) {
     4 => ui.text(slots_text(picker, reel), style: style)
     _ if is_standby => widgets.standby_cell(picker.kit, reel, style)
     _ if slot is some(wanted) and (is_usable or is_picked) =>
-      widgets.source_cell(line, wanted, reel, style)
+      widgets.source_cell(picker.kit, wanted, reel, style)
     _ if line.slot_of(reel) is some(current) => ui.text("in {line.place(current)}", style: style)
     else => ui.label("shelf", style: style)
   }
@@ -102,14 +103,26 @@ fn highlighted(part: Str, typed: Str, style: Style) -> List<Run> {
 }
 
 // Tells the operator what to look for next.
-fn open_slots(picker: Picker) {
+fn slots_to_settle(picker: Picker) {
   kit = picker.kit
   open = picker.open_slots()
-  ui.panel("{open.size.with_noun("slot", "slots")} still to pick", padding: (1, 0), () => {
+  short = picker.short_slots()
+  var title = "{open.size.with_noun("slot", "slots")} still to pick"
+  if not short.is_empty() { title += ", {short.size.with_noun("slot", "slots")} short" }
+  ui.panel(title, padding: (1, 0), () => {
     if open.is_empty() { ui.label("Every slot has a reel.", style: style_of(:good)) }
     for slot in open.first_items(open_slots_shown) {
       need = kit.line.slots.at(slot).need else panic("an open slot has a need")
       ui.text("{kit.line.place(slot)}  {need.part}  needs {need.count.with_commas()}")
+    }
+
+    for slot in short.first_items(short_slots_shown) {
+      reel = kit.reel_for(slot) else panic("a short slot has a reel")
+      lacking = kit.shortfall(slot, reel) else panic("the slot is short")
+      ui.text(
+        "{kit.line.place(slot)}  {kit.line.reels.at(reel).part}  {lacking.with_commas()} short",
+        style: style_of(:warning),
+      )
     }
   })
 }
@@ -144,9 +157,7 @@ fn choice_text(kit: Kit, choice: SlotChoice, slot: Id<Slot>) -> Text {
     }
   }
 
-  if kit.line.shortfall(slot, first_reel) is some(lacking) {
-    text += ", {lacking.with_commas()} short"
-  }
+  if kit.shortfall(slot, first_reel) is some(lacking) { text += ", {lacking.with_commas()} short" }
 
   text
 }

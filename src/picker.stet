@@ -40,6 +40,10 @@ pub fn Picker.open_slots(self) -> List<Id<Slot>> {
   @slots_by_name.filter(slot => @kit.is_open(slot))
 }
 
+pub fn Picker.short_slots(self) -> List<Id<Slot>> {
+  @slots_by_name.filter(slot => @kit.is_short(slot))
+}
+
 pub fn Picker.search(edit self, typed: Str) {
   if typed == @typed { return }
   (@typed, @matches, @selected, @notice) = (typed, @catalog.find(typed), 0, none)
@@ -135,13 +139,14 @@ fn Picker.pick(edit self, slot: Id<Slot>, reel: Id<Reel>) {
   if not @slots_wanting(reel).any(other => @kit.is_open(other)) { @search("") }
 
   done = "Picked {@kit.line.label(reel)} for {@kit.line.place(slot)}"
-  @notice = notice.for_reel(@kit.line, slot, reel, done)
+  @notice = notice.for_reel(@kit, slot, reel, done)
 }
 
 fn Picker.add_standby(edit self, slot: Id<Slot>, reel: Id<Reel>) {
   @kit.add_standby(slot, reel)
+  picked = @kit.reel_for(slot) else panic("a slot with a standby has a reel")
   done = "{@kit.line.label(reel)} is a standby for {@kit.line.place(slot)}"
-  @notice = Notice { tone: :good, text: "{done}." }
+  @notice = notice.for_reel(@kit, slot, picked, done)
 }
 
 fn Picker.refuse(edit self, take reason: Text) { @notice = notice.refusal(reason) }

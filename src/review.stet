@@ -20,7 +20,7 @@ pub type Review {
   pub selected: Size = 0,
   pub notice: Notice? = none,
 }
-  // Every slot of the new job is listed once, and each one whose reel is short is counted.
+  // Every slot of the new job is listed once, and each one that's short is counted.
   claim has_no_repeats(@slots) and every slot: Id<Slot> {
     @slots.has(slot) == (@kit.line.slots.get(slot)?.need is not none)
   }

@@ -49,7 +49,7 @@ fn slot_cell(review: Review, row: Row, field: Size) {
     (2, none) => ui.label("no reel", style: style)
     (3, some(reel)) => widgets.quantity_cell(line, reel, style)
     (_, some(reel)) if row.standby is not none => widgets.standby_cell(review.kit, reel, style)
-    (_, some(reel)) => widgets.source_cell(line, slot, reel, style)
+    (_, some(reel)) => widgets.source_cell(review.kit, slot, reel, style)
     (_, none) => ui.label("")
   }
 }

@@ -544,3 +544,43 @@ test "a reel that has come off the line can be a standby for one that was loaded
   expect bench.press_on("R2", ctrl_s).contains("R2 is a standby for A-1.")
   expect bench.press("\t\r").contains("> A-2 Load R3 Q\n\n")
 }
+
+test "a slot is listed as short until its standbys cover it, and then it needs a splice" {
+  var bench = Bench.new(one_short_reel())
+  expect bench.press("").contains("\nA-1 P 200 short\n")
+
+  screen = bench.press_on("R2", ctrl_s)
+  expect screen.contains("\nA-1 P 50 short\n")
+  expect screen.contains("R2 is a standby for A-1, but it's 50 short for the run.")
+  expect bench.press("\t").contains("A-1 P R1 100 stays, 50 short\n")
+  expect bench.press("\r").contains("Too few parts for the run in A-1.")
+
+  _ = bench.press(escape)
+  expect not bench.press_on("R3", ctrl_s).contains("short")
+  checked = bench.press("\t")
+  expect checked.contains("A-1 P R1 100 stays, needs a splice\n")
+    and not checked.contains("too few")
+  finished = bench.press("\r")
+  expect finished.contains("0 of 0 done") and not finished.contains("Too few")
+}
+
+test "a standby only counts for its own slot, on every screen" {
+  var bench = Bench.new(two_slots("A-1=R1 A-2=R2+R3"))
+  screen = bench.press("")
+  expect screen.contains("1 slot short") and screen.contains("has a reel.\nA-1 P 50 short\n╰")
+  expect bench.press("\t")
+    .contains("A-1 P R1 50 shelf, 50 short\nA-2 P R2 30 shelf, needs a splice\n")
+  expect bench.press("\r").contains("> A-1 Load R1 P 50 short\nA-2 Load R2 P\n\n")
+  expect bench.press("R1\rR2\r").contains("for the run in A-1.\nLoaded R2 in A-2.\n")
+}
+
+test "short slots come after those still to pick, by name, and all are counted" {
+  reels = List.filled_by(5, i => "r{i},R,{i},T{10 - i},1").join(" ")
+  job = List.filled_by(5, i => "T{10 - i},1,R,1").join(" ")
+  var bench = Bench.new(kit_of(reels, "{job} Z,1,R,1"))
+  screen = bench.press("")
+  expect screen.contains("1 slot still to pick, 5 slots short")
+  expect screen.contains(
+    "\nZ-1 R needs 10\nT6-1 R 6 short\nT7-1 R 7 short\nT8-1 R 8 short\nT9-1 R 9 short\n"
+  )
+}

@@ -12,7 +12,7 @@ pub type Walk {
   pub selected: Size = 0,
   pub readonly notice: Notice? = none,
 }
-  // From the first step to the last, the warning takes in every short reel and no other.
+  // From the first step to the last, the warning takes in every short slot and no other.
   claim has_no_repeats(@short_slots) and every slot: Id<Slot> {
     @short_slots.has(slot) == @changeover.kit.needs_warning(slot)
   }
@@ -45,7 +45,7 @@ pub fn Walk.scan(edit self, label: Str, now: Duration) {
   place = line.place(step.slot)
   @notice = match step.action {
     :take_off => Notice { tone: :good, text: "Took {label} off {place}." }
-    :load => notice.for_reel(line, step.slot, step.reel, "Loaded {label} in {place}")
+    :load => notice.for_reel(@changeover.kit, step.slot, step.reel, "Loaded {label} in {place}")
   }
 }
 

@@ -64,7 +64,7 @@ fn step_cell(changeover: Changeover, row: Size, field: Size) {
       some(target) => ui.text("keep for {line.place(target)}", style: style)
       none => ui.label("to the shelf", style: style)
     }
-    _ if line.shortfall(step.slot, step.reel) is some(lacking) =>
+    _ if changeover.kit.shortfall(step.slot, step.reel) is some(lacking) =>
       ui.text("{lacking.with_commas()} short", style: style_of(:warning))
     else => ui.label("")
   }

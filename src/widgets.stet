@@ -45,15 +45,18 @@ pub fn quantity_cell(line: Line, reel: Id<Reel>, style: Style) {
 }
 
 // Says where a reel comes from to fill this slot, and warns if it's too short for the run.
-pub fn source_cell(line: Line, slot: Id<Slot>, reel: Id<Reel>, style: Style) {
+pub fn source_cell(kit: Kit, slot: Id<Slot>, reel: Id<Reel>, style: Style) {
+  line = kit.line
   source = match line.slot_of(reel) {
     none => "shelf"
     some(current) if current == slot => "stays"
     some(current) => "in {line.place(current)}"
   }
 
-  if line.shortfall(slot, reel) is some(lacking) {
+  if kit.shortfall(slot, reel) is some(lacking) {
     ui.text("{source}, {lacking.with_commas()} short", style: style_of(:warning))
+  } else if line.shortfall(slot, reel) is not none {
+    ui.text("{source}, needs a splice", style: style_of(:warning))
   } else {
     ui.text(source, style: style)
   }
