@@ -53,7 +53,7 @@ fn generated_kit(plans: [SlotPlan]) -> Kit {
     }
 
     if plan.after is some(part) {
-      line.add_need(place_of(index), Need { part: part.name, count: 5 })
+      line.add_need(place_of(index), Need { part: part.name, per_board: 1, count: 5 })
       line.add_reel("spare{index}", Reel { part: part.name, quantity: 9 }, none)
     }
   }

@@ -1,8 +1,8 @@
 // Helpers that the tests share.
 import idmap { Id }
 import ./kit { Kit }
-import ./line { Line, Reel, Slot }
-import ./sheets { Positive }
+import ./line { Line, Positive, Reel, Slot }
+import ./sheets
 
 // Reads a line for a run of this many boards. The rows are separated by spaces, and have no header.
 pub fn line_of(reels: Str, job: Str, boards: Positive = 10) -> Line {

@@ -1,10 +1,12 @@
 // The assembly line as it stands: its slots, what the new job needs in them, and where each reel
 // is.
 import idmap { Id, NamedIdMap, Pairs }
-import ./names { bank_key }
+import ./names { bank_key, name_order }
 
 // A bank's name, a reel's label or a part number.
 pub type Name = Text where not it.is_empty(), "can't be blank"
+
+pub type Positive = Int where it >= 1
 
 // Where a slot is. Within a bank, the numbers rise from left to right.
 pub data Place { bank: Name, number: Size }
@@ -13,8 +15,8 @@ Place is Shown {
   fn text(self) -> Text { "{@bank}-{@number}" }
 }
 
-// What the new job takes from one slot. `count` is for the whole run.
-pub data Need { part: Name, count: Size }
+// What the new job takes from one slot. `count` is for the whole run, as it's planned.
+pub data Need { part: Name, per_board: Positive, count: Size }
 
 // A slot that the new job doesn't use has no need.
 pub data Slot { place: Place, need: Need? = none }
@@ -140,6 +142,16 @@ pub fn Line.unmount(edit self, slot: Id<Slot>) {
 }
 
 pub fn Line.place(self, slot: Id<Slot>) -> read Place { @slots.at(slot).place }
+
+// Returns the slots by their banks' names, and then from left to right.
+pub fn Line.slots_by_name(self) -> List<Id<Slot>> {
+  claim every slot: Id<Slot> { result.has(slot) == @slots.has(slot) }
+
+  @slots.by_id.ids().sorted_by(slot => {
+    place = @place(slot)
+    (name_order(place.bank), place.number)
+  })
+}
 
 pub fn Line.label(self, reel: Id<Reel>) -> Str { @reels.name_of(reel) }
 

@@ -3,7 +3,7 @@ const a1 = Place { bank: "A", number: 1 }
 // Returns a line that needs 100 of R10K in A-1, and has this reel there.
 fn line_holding(reel: Reel) -> (Line, Id<Slot>, Id<Reel>) {
   var line = Line.new()
-  line.add_need(a1, Need { part: "R10K", count: 100 })
+  line.add_need(a1, Need { part: "R10K", per_board: 1, count: 100 })
   line.add_reel("r1", reel, a1)
   slot = line.slots.find(a1) else panic("the slot was added")
   (line, slot, line.reel_in(slot) else panic("the reel was mounted"))
@@ -29,7 +29,7 @@ test "a reel is short only if it has fewer parts than the run takes" {
 test "a slot has one need and one reel, and a label has one reel" {
   reel = Reel { part: "R10K", quantity: 100 }
   var line = line_holding(reel).0
-  expect line.add_need(a1, Need { part: "C1U", count: 1 }) fails :slot_listed_twice(_)
+  expect line.add_need(a1, Need { part: "C1U", per_board: 1, count: 1 }) fails :slot_listed_twice(_)
   expect line.add_reel("r2", reel, a1) fails :slot_is_full(_)
   expect line.add_reel("r1", reel, none) fails :reel_listed_twice("r1")
   expect line.reels.by_id.size() == 1

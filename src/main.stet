@@ -10,9 +10,9 @@ import terminal
 import extra/term_ui as ui
 import ./app { App }
 import ./kit { Kit }
-import ./line { Line, Slot }
+import ./line { Line, Positive, Slot }
 import ./saving { Saver }
-import ./sheets { Positive }
+import ./sheets
 import ./view
 
 // Picks the reels for a new job, and then guides the changeover.

@@ -2,7 +2,6 @@
 import idmap { Id }
 import ./kit { Kit, StandbyRefusal }
 import ./line { Reel, Slot }
-import ./names { name_order }
 import ./notice { Notice }
 import ./search { Catalog }
 
@@ -28,11 +27,7 @@ pub type Picker {
 
 pub fn Picker.new(take kit: Kit) -> Picker {
   catalog = Catalog.new(kit)
-  slots_by_name = kit.line.slots.by_id.ids().sorted_by(slot => {
-    place = kit.line.place(slot)
-    (name_order(place.bank), place.number)
-  })
-
+  slots_by_name = kit.line.slots_by_name()
   Picker { matches: catalog.find(""), kit, catalog, slots_by_name }
 }
 

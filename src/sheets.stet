@@ -1,10 +1,8 @@
 // The two CSV files: the reels, and the new job.
 import csv
 import idmap { Id }
-import ./line { Conflict, Line, Need, Place, Reel, is_same_place }
+import ./line { Conflict, Line, Need, Place, Positive, Reel, is_same_place }
 import ./names { trimmed }
-
-pub type Positive = Int where it >= 1
 
 // A cell that holds a name once it's trimmed.
 type NameCell = Text where not trimmed(it).is_empty(), "can't be blank"
@@ -114,6 +112,7 @@ fn add_job_row(edit line: Line, row: JobRow, boards: Positive, line_number: Int)
   claim if succeeds {
     line.need_at(place) is some(need)
       and need.part == trimmed(row.part)
+      and need.per_board == row.per_board
       and need.count == row.per_board * boards
   }
 
@@ -127,7 +126,7 @@ fn add_job_row(edit line: Line, row: JobRow, boards: Positive, line_number: Int)
   count = Size.of(i128(row.per_board) * boards)
     else fail invalid_row(line_number, "the run would take too many parts to count")
 
-  need = Need { part: trimmed(row.part), count }
+  need = Need { part: trimmed(row.part), per_board: row.per_board, count }
   line.add_need(place_at(row.bank, row.slot), need) catch conflict {
     fail invalid_row(line_number, describe(conflict))
   }

@@ -18,7 +18,7 @@ test "the two files describe one line, whatever their spacing, columns and banks
   var line = read_reels("\u{feff}Slot, Bank,note,reel,part,quantity\r\n03, a,x,r1, R10K ,70\r\n")
   read_job(edit line, job_header + "A,3,R10K,4\n", 25)
   slot = line.slots.find(Place { bank: "A", number: 3 }) else panic("the slot was read")
-  expect line.slots.at(slot).need == Need { part: "R10K", count: 100 }
+  expect line.slots.at(slot).need == Need { part: "R10K", per_board: 4, count: 100 }
   expect line.reel_in(slot) is some(reel) and line.shortfall(slot, reel) == 30
 }
 

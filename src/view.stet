@@ -41,6 +41,7 @@ fn key_help(app: App) -> Str {
   match app.stage {
     :picking(picker) if picker.choice is not none => "↑↓ select   Enter pick   Esc cancel   "
     :picking(_) => "↑↓ select   Enter pick or put back   Esc clear   Tab check   "
+    :walking(walk) if walk.shows_splices() => "↑↓ scroll   Tab other list   Esc back to picking   "
     :checking(_) | :walking(_) => "↑↓ scroll   Esc back to picking   "
   }
 }

@@ -584,3 +584,32 @@ test "short slots come after those still to pick, by name, and all are counted" 
     "\nZ-1 R needs 10\nT6-1 R 6 short\nT7-1 R 7 short\nT8-1 R 8 short\nT9-1 R 9 short\n"
   )
 }
+
+test "the splices are listed once the order is finished" {
+  var bench = Bench.new(two_slots("A-1=R1 A-2=R2+R3"))
+  expect not bench.press("\t\rR1\r").contains("splice")
+  expect bench.press("R2\r").contains("Slot Standby Part Splice\nA-2 R3 P after 30 boards\n\n")
+
+  bench = Bench.new(one_short_reel("A-1=+R2+R3"))
+  expect bench.press("\t\r").contains("\nA-1 R2 P after 33 boards\nA-1 R3 P after 83 boards\n\n")
+}
+
+// Each of 40 slots is loaded with a short reel, and has a standby. The run is for 100 boards.
+fn finished_with_many_splices() -> Bench {
+  reels = List.filled_by(40, i => "r{i},P,{i},, s{i},P,100,,").join(" ")
+  job = List.filled_by(40, i => "A,{i},P,1").join(" ")
+  picks = List.filled_by(40, i => "A-{i}=r{i}+s{i}").join(" ")
+  var bench = Bench.new(kit_of(reels, job, picks, boards: 100))
+  _ = bench.press("\t\r" + List.filled_by(40, i => "r{i}\r").join(""))
+  bench
+}
+
+test "the arrows scroll to every splice, and after Tab to every step" {
+  var bench = finished_with_many_splices()
+  expect bench.press("").contains("40 splices in the run")
+  for i in 0..40 {
+    expect bench.press(if i == 0 { "" } else { down }).contains("A-{i} s{i} P after {i} board")
+  }
+
+  expect bench.press("\t" + "\x1b[A".repeat(39)).contains("✓ A-0 Load r0")
+}

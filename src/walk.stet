@@ -4,12 +4,15 @@ import ./changeover { Changeover }
 import ./line { Slot }
 import ./notice { Notice }
 import ./route { has_no_repeats, route }
+import ./splices { Splice, splices }
 
 pub type Walk {
   pub readonly changeover: Changeover,
   // This includes shared feeders, which have no step that could warn of them.
   pub readonly short_slots: List<Id<Slot>>,
+  pub readonly splices: List<Splice>,
   pub selected: Size = 0,
+  pub selected_splice: Size = 0,
   pub readonly notice: Notice? = none,
 }
   // From the first step to the last, the warning takes in every short slot and no other.
@@ -19,8 +22,10 @@ pub type Walk {
 
 pub fn Walk.new(take changeover: Changeover) -> Walk {
   short_slots = route(changeover.kit).filter(slot => changeover.kit.is_short(slot))
-  Walk { changeover, short_slots }
+  Walk { splices: splices(changeover.kit), changeover, short_slots }
 }
+
+pub fn Walk.shows_splices(self) -> Bool { @changeover.is_finished() and not @splices.is_empty() }
 
 pub fn Walk.scan(edit self, label: Str, now: Duration) {
   spec is_repeat = (old @changeover).kit.history.is_repeat(label, now)

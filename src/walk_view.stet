@@ -2,7 +2,9 @@
 import extra/term_ui as ui
 import extra/tui { Style }
 import ./changeover { Changeover }
+import ./line { Line }
 import ./order { Action }
+import ./splices { Splice }
 import ./walk { Walk }
 import ./widgets {
   column, muted, note_column, part_column, plain, reel_column, slot_column, style_of,
@@ -26,6 +28,7 @@ pub fn show(edit walk: Walk, edit scanned: Text, now: Duration) {
     }
   })
 
+  if walk.shows_splices() { splice_table(edit walk) }
   short_reels(walk)
   widgets.notice_line(walk.notice)
 }
@@ -44,7 +47,7 @@ fn step_table(edit walk: Walk) {
     columns,
     walk.changeover.steps.size,
     walk.selected,
-    takes_focus: false,
+    takes_focus: walk.shows_splices(),
     (row, field) => step_cell(walk.changeover, row, field),
   )
 }
@@ -80,6 +83,35 @@ fn instruction(changeover: Changeover) {
   ui.text("Bank {place.bank}, slot {place.number}: {verb(step.action)} {reel}", style: Style {
     bold: true,
   })
+}
+
+fn splice_table(edit walk: Walk) {
+  columns = [
+    slot_column("Slot"),
+    column("Standby", :weighted(2)),
+    part_column,
+    note_column("Splice"),
+  ]
+  title = "{walk.splices.size.with_noun("splice", "splices")} in the run"
+  ui.panel(title, height: :fill, padding: (1, 0), () => {
+    ui.autofocus("splices")
+    walk.selected_splice = ui.table_list(
+      "splices",
+      columns,
+      walk.splices.size,
+      walk.selected_splice,
+      (row, field) => ui.text(splice_cell(walk.changeover.kit.line, walk.splices[row], field)),
+    )
+  })
+}
+
+fn splice_cell(line: Line, splice: Splice, field: Size) -> Text {
+  match field {
+    0 => "{line.place(splice.slot)}"
+    1 => line.label(splice.standby)
+    2 => line.reels.at(splice.standby).part
+    else => "after {splice.boards.with_noun("board", "boards")}"
+  }
 }
 
 fn short_reels(walk: Walk) {
