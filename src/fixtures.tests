@@ -1,5 +1,6 @@
 // Helpers that the tests share.
 import idmap { Id }
+import ./changeover { Changeover }
 import ./kit { Kit }
 import ./line { Line, Positive, Reel, Slot }
 import ./sheets
@@ -44,4 +45,14 @@ pub fn picks_of(kit: Kit) -> Text {
     })
     .sorted()
     .join(" ")
+}
+
+// Scans every step of the kit's order.
+pub fn finished(kit: Kit) -> Changeover {
+  var changeover = Changeover.start(kit) else panic("the kit has an obstacle")
+  while changeover.next_step() is some(step) {
+    _ = changeover.scan(kit.line.label(step.reel), changeover.done * 3s)
+  }
+
+  changeover
 }

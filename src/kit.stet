@@ -113,6 +113,18 @@ pub fn Kit.standbys_of(self, slot: Id<Slot>) -> [Id<Reel>] {
   if @standbys.get(slot) is some(reels) { reels } else { [] }
 }
 
+// Returns the slot's pick and then its standbys, which is the order that they're used in.
+pub fn Kit.reels_of(self, slot: Id<Slot>) -> List<Id<Reel>> {
+  claim match @picks.right_of(slot) {
+    some(reel) => result == [reel] + standbys_in(@standbys, slot)
+    none => result.is_empty()
+  }
+
+  var reels: List<Id<Reel>> = [@reel_for(slot) else return []]
+  reels.extend(@standbys_of(slot))
+  reels
+}
+
 // Returns the slot that the reel is a standby for.
 pub fn Kit.standby_slot(self, reel: Id<Reel>) -> Id<Slot>? {
   claim every slot: Id<Slot> { (result == slot) == @standbys_of(slot).has(reel) }
