@@ -3,6 +3,7 @@ import csv
 import idmap { Id }
 import ./line { Conflict, Line, Need, Place, Positive, Reel, is_same_place }
 import ./names { trimmed }
+import ./recording { Change }
 
 // A cell that holds a name once it's trimmed.
 type NameCell = Text where not trimmed(it).is_empty(), "can't be blank"
@@ -132,10 +133,39 @@ fn add_job_row(edit line: Line, row: JobRow, boards: Positive, line_number: Int)
   }
 }
 
+// What to write in one column of a reel's row.
+data Cell { column: Text, value: Text }
+
+fn place_cells(place: Place?) -> List<Cell> {
+  (bank, number): (Text, Text) = match place {
+    some(mounted) => (mounted.bank, "{mounted.number}")
+    none => ("", "")
+  }
+
+  [Cell { column: "bank", value: bank }, Cell { column: "slot", value: number }]
+}
+
 // Returns the reels file with these reels where `line` has them. All else is kept byte for byte.
 pub fn with_moves(text: Str, line: Line, moved: [Id<Reel>]) -> Text {
+  with_cells(text, line, Map.of(moved, reel => (reel, place_cells(line.place_of(reel)))))
+}
+
+// Returns the reels file with the counts and places that a run has changed, and all else as it was.
+pub fn with_run(text: Str, line: Line, changes: [Change]) -> Text {
+  with_cells(text, line, Map.of(changes, change => {
+    var cells = List<Cell>()
+    if change.slot != line.slot_of(change.reel) { cells = place_cells(change.place(line)) }
+    if change.quantity != line.reels.at(change.reel).quantity {
+      cells.push(Cell { column: "quantity", value: "{change.quantity}" })
+    }
+
+    (change.reel, cells)
+  }))
+}
+
+fn with_cells(text: Str, line: Line, cells: Map<Id<Reel>, List<Cell>>) -> Text {
   updated = {
-    csv.with_changes(text, csv.Writer.for_programs(','), place_changes(text, line, moved))
+    csv.with_changes(text, csv.Writer.for_programs(','), cell_changes(text, line, cells))
   } catch e {
     fail InvalidSheet { message: "{e}" }
   }
@@ -145,24 +175,18 @@ pub fn with_moves(text: Str, line: Line, moved: [Id<Reel>]) -> Text {
   updated
 }
 
-fn place_changes(text: Str, line: Line, moved: [Id<Reel>]) -> List<csv.Change> {
+fn cell_changes(text: Str, line: Line, cells: Map<Id<Reel>, List<Cell>>) -> List<csv.Change> {
   var reader = open_sheet(text, csv.column_names<ReelRow>())
   label_column = column_of(reader, "reel")
-  bank_column = column_of(reader, "bank")
-  slot_column = column_of(reader, "slot")
 
-  var unseen = Set.of(moved), changes = List<csv.Change>()
+  var unseen = Set.of(cells.keys()), changes = List<csv.Change>()
   while reader.next() {
     reel = line.reels.find(trimmed(reader.row[label_column])) else continue
     if not unseen.swap_remove(reel) { continue }
 
-    (bank, number): (Text, Text) = match line.slot_of(reel) {
-      some(slot) => (line.place(slot).bank, "{line.place(slot).number}")
-      none => ("", "")
+    for cell in cells[reel] {
+      changes.push(:set(reader.row_number, column_of(reader, cell.column), cell.value))
     }
-
-    changes.push(:set(reader.row_number, bank_column, bank))
-    changes.push(:set(reader.row_number, slot_column, number))
   }
 
   if unseen.keys().first() is some(reel) {
