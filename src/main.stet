@@ -84,7 +84,7 @@ fn main() -> u8 {
     return io.report(1, "kitting: {system.unquoted_line(e.message)}")
   }
 
-  var app = App.new(Kit.new(line))
+  var app = App.new(Kit.new(line), options.boards)
   var saver = Saver.new(options.reels.path())
   exit_code: u8 = match run_on_screen(edit app, edit saver) {
     :quit => 0

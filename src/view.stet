@@ -2,6 +2,7 @@
 import extra/term_ui as ui
 import ./app { App }
 import ./pick_view
+import ./record_view
 import ./review_view
 import ./walk_view
 import ./widgets { muted, style_of }
@@ -11,15 +12,17 @@ pub fn show(edit app: App, now: Duration) {
     :picking(picker) => pick_view.show(edit picker)
     :checking(review) => review_view.show(edit review, edit app.scanned)
     :walking(walk) => walk_view.show(edit walk, edit app.scanned, now)
+    :recording(recorder) => record_view.show(edit recorder, edit app.scanned)
   }
 
   is_ready = app.stage is :checking(review) and review.obstacles.is_empty()
   if is_ready and ui.is_pressed(:enter) { app.go_to_walking() }
+  if app.is_finished() and ui.is_pressed(:char('r'), mods: :ctrl) { app.go_to_recording() }
 
   if app.stage is :picking(_) {
     if ui.is_pressed(:tab) { app.go_to_checking() }
   } else if ui.is_pressed(:escape) {
-    app.go_to_picking()
+    if app.stage is :recording(_) { app.cancel_recording() } else { app.go_to_picking() }
   }
 
   // This works in a dialog too.
@@ -33,6 +36,7 @@ pub fn show(edit app: App, now: Duration) {
     ui.label("Ctrl-S make the reel a standby", style: muted)
   }
 
+  if app.is_finished() { ui.label("Ctrl-R record the run", style: muted) }
   ui.label("{key_help(app)}Ctrl-Q quit", style: muted)
 }
 
@@ -43,6 +47,8 @@ fn key_help(app: App) -> Str {
     :picking(_) => "↑↓ select   Enter pick or put back   Esc clear   Tab check   "
     :walking(walk) if walk.shows_splices() => "↑↓ scroll   Tab other list   Esc back to picking   "
     :checking(_) | :walking(_) => "↑↓ scroll   Esc back to picking   "
+    :recording(recorder) if recorder.preview is none => "Enter preview   Esc cancel   "
+    :recording(_) => "↑↓ scroll   Esc cancel   "
   }
 }
 
