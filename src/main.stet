@@ -4,6 +4,7 @@
 import cli
 import idmap { Id }
 import io
+import printf
 import screen_io { ScreenIo }
 import system
 import terminal
@@ -11,11 +12,13 @@ import extra/term_ui as ui
 import ./app { App }
 import ./kit { Kit }
 import ./line { Line, Positive, Slot }
+import ./recorder { Recorder }
+import ./recording { Recording }
 import ./saving { Saver }
 import ./sheets
 import ./view
 
-// Picks the reels for a new job, and then guides the changeover.
+// Picks the reels for a new job, guides the changeover, and then records the run.
 data Options {
   reels: cli.File,   // CSV with the columns reel, part, quantity, bank and slot, kept up to date
   job: cli.File,     // CSV with the columns bank, slot, part and per_board
@@ -59,6 +62,7 @@ fn run_on_screen(edit app: App, edit saver: Saver) -> ui.Ending {
       waited += Clock.monotonic() - waiting_since
       view.show(edit app, waited)
       saver.keep_up(app.kit().line)
+      if edit app.stage is :recording(recorder) { record_if_confirmed(edit recorder, edit saver) }
       if saver.problem is some(problem) { view.show_unsaved(problem) }
       waiting_since = Clock.monotonic()
     })
@@ -67,6 +71,41 @@ fn run_on_screen(edit app: App, edit saver: Saver) -> ui.Ending {
   // If a signal stopped the program, it exits by that signal once main has returned.
   if received is some(signal) { Signals.exit_with_signal(signal) }
   ending
+}
+
+fn record_if_confirmed(edit recorder: Recorder, edit saver: Saver) {
+  recording = recorder.take_confirmed() else return
+  problem = saver.record(recorder.changeover.kit.line, recording) else return ui.quit()
+  outcome = if saver.run is :in_doubt(_) { "Can't tell if it was recorded" } else { "Not recorded" }
+  recorder.refuse("{outcome}: {problem}. Press Ctrl-R to try again, or Ctrl-Q to quit.")
+}
+
+fn print_recording(recording: Recording, line: Line) {
+  Console.print("Recorded {recording.boards.with_noun("board")}.")
+  for row in recording.describe_changes(line) + recording.warnings(line) {
+    Console.print(printf.replace_control_chars(row))
+  }
+}
+
+// Says what became of the run and the scans. Returns whether the file is known to be up to date.
+fn report_at_exit(edit saver: Saver, line: Line) -> Bool {
+  if saver.settle_doubt(line) is some(problem) {
+    Log.line("kitting: can't tell if the run was recorded: {system.unquoted_line(problem)}")
+  }
+
+  // A recording has checked the scans itself, and the reels that it moved would now look lost.
+  match saver.run {
+    :unrecorded => save_at_exit(edit saver, line)
+    :recorded(recording) => {
+      print_recording(recording, line)
+      true
+    }
+    :in_doubt(recording) => {
+      Log.line("Check that the reels file has these changes:")
+      for row in recording.describe_changes(line) { Log.line("  {system.unquoted_line(row)}") }
+      false
+    }
+  }
 }
 
 // Tries once more to save what couldn't be saved. Returns whether the file is up to date.
@@ -93,5 +132,5 @@ fn main() -> u8 {
     io.report(1, "kitting: can't use the terminal: {e}")
   }
 
-  if save_at_exit(edit saver, app.kit().line) { exit_code } else { 1 }
+  if report_at_exit(edit saver, app.kit().line) { exit_code } else { 1 }
 }

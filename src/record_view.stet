@@ -7,6 +7,9 @@ pub fn show(edit recorder: Recorder, edit typed: Text) {
   ui.panel("Record the run", height: :fill, padding: (1, 0), () => {
     if recorder.preview is some(preview) {
       preview_list(preview)
+
+      // This can't be Enter, which a scanner would press.
+      if ui.is_pressed(:char('r'), mods: :ctrl) { recorder.confirm() }
     } else {
       question(edit recorder, edit typed)
     }

@@ -15,6 +15,7 @@ pub type Recorder {
   // It's none until the number of boards has been entered.
   pub readonly preview: Preview? = none,
   pub readonly notice: Notice? = none,
+  is_confirmed: Bool = false,
 }
   // Nothing is recorded until every step has been scanned.
   claim @changeover.done == @changeover.steps.size
@@ -38,6 +39,17 @@ pub fn Recorder.enter_boards(edit self, typed: Str) {
   warnings = recording.warnings(@changeover.kit.line)
   rows = warnings + recording.describe_changes(@changeover.kit.line)
   (@preview, @notice) = (Preview { recording, rows, warning_count: warnings.size }, none)
+}
+
+pub fn Recorder.confirm(edit self) {
+  proved require @preview is not none
+
+  @is_confirmed = true
+}
+
+// Returns the recording that was previewed, once for each time that it's confirmed.
+pub fn Recorder.take_confirmed(edit self) -> Recording? {
+  if replace(edit @is_confirmed, false) { @preview?.recording } else { none }
 }
 
 pub fn Recorder.refuse(edit self, take reason: Text) { @notice = notice.refusal(reason) }
