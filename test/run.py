@@ -5,7 +5,7 @@ import pathlib
 import shutil
 import time
 
-from terminal import Terminal
+from terminal import RECORD, STANDBY, Terminal
 
 sample = pathlib.Path(__file__).resolve().parent.parent / "sample"
 for name in ["reels.csv", "job.csv"]:
@@ -16,6 +16,7 @@ terminal.type("071k\r", until="Picked R2001 for A-3.")
 terminal.type("106k\r", until="Picked R2004 for A-4.")
 terminal.type("bss\r", until="Picked R1005 for A-6.")
 terminal.type("tlv\r", until="Every slot has a reel.")
+terminal.type("104k\x1b[B" + STANDBY, until="R2006 is a standby for A-2.")
 terminal.type("\t", until="Ready.")
 terminal.type("\r", until="0 of 7 done")
 terminal.type("R1005\rR1005\r", until="Ignored R1005 as a repeat.")
@@ -30,4 +31,10 @@ assert mounted == {
     "A1": "R1001", "A2": "R1002", "A3": "R2001", "A4": "R2004", "A5": "R1004", "A6": "R1005",
     "B2": "R1006", "B4": "R2007",
 }, mounted
-terminal.quit()
+
+terminal.type("", until="after 200 boards")
+terminal.type(RECORD + "240\r", until="Press Ctrl-R to record 240 boards")
+assert "R2006: 4,000 on the shelf → 3,640 in A-2" in terminal.quit(RECORD)
+with open("reels.csv") as file:
+    rows = file.read().splitlines()
+assert "R1002,GRM188R71H104KA93D,0,," in rows and "R2006,GRM188R71H104KA93D,3640,A,2" in rows, rows

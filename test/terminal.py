@@ -10,7 +10,7 @@ import termios
 
 ESCAPE_SEQUENCE = re.compile(rb"\x1b\[[0-9;?]*[A-Za-z]")
 REDRAW = "\x0c"
-QUIT = "\x11"
+QUIT, RECORD, STANDBY = "\x11", "\x12", "\x13"
 
 
 class Terminal:
@@ -33,11 +33,14 @@ class Terminal:
         os.write(self.keyboard, (keys + REDRAW).encode())
         self.wait_for(until)
 
-    def quit(self):
-        os.write(self.keyboard, QUIT.encode())
+    def quit(self, key=QUIT):
+        """Presses a key that ends the program, and returns what it prints."""
+        os.write(self.keyboard, key.encode())
+        output = b""
         try:
-            while os.read(self.keyboard, 65536):
-                pass
+            while chunk := os.read(self.keyboard, 65536):
+                output += chunk
         except OSError:
             pass  # On Linux, this is how a read says that the program has closed the terminal.
         assert self.program.wait(30) == 0
+        return output.decode()
