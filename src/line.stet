@@ -146,6 +146,9 @@ pub fn Line.place(self, slot: Id<Slot>) -> read Place { @slots.at(slot).place }
 // Returns the slots by their banks' names, and then from left to right.
 pub fn Line.slots_by_name(self) -> List<Id<Slot>> {
   claim every slot: Id<Slot> { result.has(slot) == @slots.has(slot) }
+  claim every k in 0..result.size {
+    every i in 0..k { result[i] != result[k] }
+  }
 
   @slots.by_id.ids().sorted_by(slot => {
     place = @place(slot)

@@ -168,3 +168,10 @@ proof fn part_of_walk(line: Line, stops: [Id<Slot>], positions: [Int], made: [Id
 
   claim is_one_walk(line, made)
 }
+
+// Standbys never add, remove or reorder a step.
+pub proof fn standbys_change_no_step(a: Kit, b: Kit) {
+  require identical(a.line, b.line), identical(a.picks, b.picks), identical(a.history, b.history)
+
+  claim order(a) == order(b)
+}

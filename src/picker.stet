@@ -20,6 +20,8 @@ pub type Picker {
   catalog: Catalog,
   slots_by_name: List<Id<Slot>>,
 }
+  claim every slot: Id<Slot> { @slots_by_name.has(slot) == @kit.line.slots.has(slot) }
+
   // Picking moves no reel, and forgets no scan.
   claim every method {
     identical(@kit.line, old @kit.line) and identical(@kit.history, old @kit.history)
@@ -36,6 +38,8 @@ pub fn Picker.open_slots(self) -> List<Id<Slot>> {
 }
 
 pub fn Picker.short_slots(self) -> List<Id<Slot>> {
+  claim every slot: Id<Slot> { result.has(slot) == @kit.needs_warning(slot) }
+
   @slots_by_name.filter(slot => @kit.is_short(slot))
 }
 
@@ -130,7 +134,7 @@ pub fn Picker.accept_choice(edit self) {
 
 // The search is cleared for the next part, unless this one is still needed in another slot.
 fn Picker.pick(edit self, slot: Id<Slot>, reel: Id<Reel>) {
-  @kit.pick(slot, reel)
+  @kit.pick(slot, reel)  // allow(slow-guard): it looks through the standbys once, for one key
   if not @slots_wanting(reel).any(other => @kit.is_open(other)) { @search("") }
 
   done = "Picked {@kit.line.label(reel)} for {@kit.line.place(slot)}"
@@ -138,7 +142,7 @@ fn Picker.pick(edit self, slot: Id<Slot>, reel: Id<Reel>) {
 }
 
 fn Picker.add_standby(edit self, slot: Id<Slot>, reel: Id<Reel>) {
-  @kit.add_standby(slot, reel)
+  @kit.add_standby(slot, reel)  // allow(slow-guard): as in `pick`
   picked = @kit.reel_for(slot) else panic("a slot with a standby has a reel")
   done = "{@kit.line.label(reel)} is a standby for {@kit.line.place(slot)}"
   @notice = notice.for_reel(@kit, slot, picked, done)

@@ -49,9 +49,9 @@ pub fn Recording.of(changeover: Changeover, boards: Positive) -> Recording? {
 
   // Each slot of the job is taken from once, whether it's shared or not.
   claim if result is some(recording) {
-    slots = recording.uses.map(use => use.slot)
-    recording.boards == boards and has_no_repeats(slots) and every slot: Id<Slot> {
-      slots.has(slot) == (kit.line.slots.get(slot)?.need is not none)
+    listed = recording.uses.map(use => use.slot)
+    recording.boards == boards and has_no_repeats(listed) and every slot: Id<Slot> {
+      listed.has(slot) == (kit.line.slots.get(slot)?.need is not none)
     }
   }
 
@@ -63,7 +63,11 @@ pub fn Recording.of(changeover: Changeover, boards: Positive) -> Recording? {
 
   line = changeover.kit.line
   var uses = List<SlotUse>()
-  for slot in line.slots_by_name() {
+  slots = line.slots_by_name()
+  for at, slot in slots {
+    invariant uses.map(use => use.slot)
+      == slots[..at].filter(done => line.slots.get(done)?.need is not none)
+
     need = line.slots.at(slot).need else continue
     used = try Size.of(i128(need.per_board) * boards)
     uses.push(use_parts(changeover.kit, slot, used))
@@ -76,7 +80,25 @@ fn use_parts(kit: Kit, slot: Id<Slot>, used: Size) -> SlotUse {
   claim result.slot == slot and takes_exactly(kit, result, used) and goes_in_order(kit, result)
 
   var changes = List<Change>(), unaccounted = used
-  for reel in kit.reels_of(slot) {
+  reels = kit.reels_of(slot)
+  prove every i in 1..reels.size {
+    reels[i] == kit.standbys_of(slot)[i - 1] and kit.line.parts_on(reels[i]) > 0
+  }
+
+  for at, reel in reels {
+    invariant unaccounted == max(used - kit.line.parts_on_all(reels[..at]), 0)
+    invariant changes.sum(change => kit.line.parts_on(change.reel) - change.quantity)
+      == used - unaccounted
+    invariant changes.size == at and every i in 0..at {
+      changes[i].reel == reels[i]
+        and changes[i].slot is none
+        and if i < at - 1 or unaccounted > 0 { changes[i].quantity == 0 }
+    }
+
+    invariant if at > 0 and unaccounted < used {
+      changes[at - 1].quantity < kit.line.parts_on(reels[at - 1])
+    }
+
     if unaccounted == 0 { break }
     held = kit.line.reels.at(reel).quantity
     taken = min(held, unaccounted)

@@ -7,7 +7,7 @@ import ./line { Reel, Slot }
 pub data Splice { slot: Id<Slot>, standby: Id<Reel>, boards: Size }
 
 // The planned run uses up the slot's reel and the standbys before this one, and needs more.
-spec fn is_due(kit: Kit, splice: Splice) -> Bool {
+pub spec fn is_due(kit: Kit, splice: Splice) -> Bool {
   standbys = kit.standbys_of(splice.slot)
   need = kit.line.slots.get(splice.slot)?.need else return false
   reel = kit.reel_for(splice.slot) else return false
@@ -21,9 +21,17 @@ pub fn splices(kit: Kit) -> List<Splice> {
   claim every splice: Splice { result.has(splice) == is_due(kit, splice) }
   claim every k in 1..result.size { result[k - 1].boards <= result[k].boards }
 
-  kit.line.slots_by_name()
-    .flat_map(slot => splices_at(kit, slot))
-    .sorted_by(splice => splice.boards)
+  var found = List<Splice>()
+  slots = kit.line.slots_by_name()
+  for at, slot in slots {
+    invariant every splice: Splice {
+      found.has(splice) == (slots[..at].has(splice.slot) and is_due(kit, splice))
+    }
+
+    found.extend(splices_at(kit, slot))
+  }
+
+  found.sorted_by(splice => splice.boards)
 }
 
 fn splices_at(kit: Kit, slot: Id<Slot>) -> List<Splice> {
@@ -34,8 +42,16 @@ fn splices_at(kit: Kit, slot: Id<Slot>) -> List<Splice> {
   reel = kit.reel_for(slot) else return []
   need = kit.line.slots.at(slot).need else panic("a slot with a reel has a need")
   var found = List<Splice>(), earlier: Int = kit.line.reels.at(reel).quantity
-  for standby in kit.standbys_of(slot) {
-    if earlier >= need.count { break }
+  standbys = kit.standbys_of(slot)
+  for at, standby in standbys {
+    invariant min(earlier, need.count)
+      == min(kit.line.parts_on(reel) + kit.line.parts_on_all(standbys[..at]), need.count)
+    invariant every splice: Splice {
+      found.has(splice)
+        == (splice.slot == slot and standbys[..at].has(splice.standby) and is_due(kit, splice))
+    }
+
+    if earlier >= need.count { continue }
     found.push(Splice { slot, standby, boards: earlier / need.per_board })
     earlier += kit.line.reels.at(standby).quantity
   }

@@ -4,7 +4,7 @@ import ./changeover { Changeover }
 import ./line { Slot }
 import ./notice { Notice }
 import ./route { has_no_repeats, route }
-import ./splices { Splice, splices }
+import ./splices { Splice, is_due, splices }
 
 pub type Walk {
   pub readonly changeover: Changeover,
@@ -19,6 +19,9 @@ pub type Walk {
   claim has_no_repeats(@short_slots) and every slot: Id<Slot> {
     @short_slots.has(slot) == @changeover.kit.needs_warning(slot)
   }
+
+  // The splices that were worked out at the start are still the right ones at the end.
+  claim every splice: Splice { @splices.has(splice) == is_due(@changeover.kit, splice) }
 
 pub fn Walk.new(take changeover: Changeover) -> Walk {
   short_slots = route(changeover.kit).filter(slot => changeover.kit.is_short(slot))
