@@ -312,6 +312,15 @@ test "whatever the disk does, and even if the power then fails, a run is recorde
   shift.check()
 }
 
+test "a power cut at any point leaves all of the recording or none" {
+  run_as_written()
+  var shift = saved_shift()
+  Fs.power_loss_after = each(0..20)
+  _ = shift.record()
+  Disk.restart(each(0..9))
+  shift.check()
+}
+
 test "if the disk fails once the file has been replaced, the next try finds the recording" {
   run_as_written()
   var shift = saved_shift()
