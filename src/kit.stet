@@ -110,6 +110,9 @@ pub fn Kit.reel_for(self, slot: Id<Slot>) -> Id<Reel>? { @picks.right_of(slot) }
 pub fn Kit.slot_for(self, reel: Id<Reel>) -> Id<Slot>? { @picks.left_of(reel) }
 
 pub fn Kit.standbys_of(self, slot: Id<Slot>) -> [Id<Reel>] {
+  // The claims about warnings and splices rest on this function, so it's tied to the kit's own.
+  claim result == standbys_in(@standbys, slot)
+
   if @standbys.get(slot) is some(reels) { reels } else { [] }
 }
 
