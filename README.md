@@ -2,7 +2,8 @@
 
 A full-screen terminal for swapping reels on a surface-mount line. Find reels by typing pieces of
 their part numbers, check the selection, and then follow a changeover order that walks each bank once
-from left to right. Feeders that both jobs share stay put.
+from left to right. Feeders that both jobs share stay put. Short reels can be given standbys, and after
+the run, the parts that it used can be taken off the reels' counts.
 
 ## Running it
 
@@ -12,15 +13,35 @@ from left to right. Feeders that both jobs share stay put.
 
 1. **Pick.** Type `071k` and press Enter, and do the same for `106k`, `bss` and `tlv`. Spaces
    separate fragments. Up and Down choose among the matches, and Enter puts a picked reel back.
-2. **Check.** Tab shows each slot with its reel, and warns of reels too short for the run. If the walk
-   would reach a reel only after the slot that needs it, pick another, or take it off now and scan it.
+   Slots that are short are listed after those still to pick. A-2 is one, so type `104k`, go down to
+   `R2006` and press Ctrl-S. It's now a standby, which waits on the shelf to be spliced on.
+2. **Check.** Tab shows each slot with its reels, and marks those that are short or need a splice.
+   If the walk would reach a reel only after the slot that needs it, pick another, or take it off now
+   and scan it.
 3. **Change over.** Enter shows the order. Scan each step's reel, or type its label and Enter,
    starting with `R1005`. Scanners sometimes read twice, so for two seconds after a label ticks off a
-   step, that label is ignored as a repeat.
+   step, that label is ignored as a repeat. The finished screen lists the splices that the run needs.
+4. **Record the run.** On the finished screen, press Ctrl-R, and type how many boards were built, or
+   nothing for the planned number. Enter previews the changes, a second Ctrl-R saves them and exits,
+   and Esc cancels.
 
 Esc goes back to picking, and Ctrl-Q quits. When you return, the bank of your last step comes first if
 it has steps left, unless it now needs a reel that's still in another bank. After a restart the order
 is made afresh, so it may leave a half-done bank and come back to it.
+
+**The program can't tell whether an earlier start recorded the same run.** If you record it again, its
+parts are deducted again. Quitting without recording changes no count.
+
+## Standbys
+
+A standby is a reel on the shelf that holds some parts and isn't picked, for a slot that has a reel. A
+slot's standbys are used in the order they were added, and their parts count toward what it needs. Enter
+puts one back, and putting back a slot's pick puts back all of them. A restart forgets them, so add
+them again before you record a run that used them.
+
+Recording takes each slot's parts from its reel, and then from its standbys. The last reel that gave a
+part ends up in the slot, and those before it go to the shelf with 0. If a slot used more than they
+held, they all go to 0, with a warning.
 
 ## The files
 
@@ -38,9 +59,12 @@ as are `T02L` and `t2l`. There's no list of banks, so names that differ in any o
 and `T-2`, are different banks.
 
 **Each scan updates the bank and slot in the reels file,** so a restart or the next changeover
-begins from the line as it is. Quantities are never changed. If a scan can't be saved, or someone
-saves an older copy over it, the screen says so by the next scan, and the moves to enter by hand are
-printed at exit.
+begins from the line as it is. If a scan can't be saved, or someone saves an older copy over it, the
+screen says so by the next scan, and the moves to enter by hand are printed at exit.
+
+**Only recording a run changes quantities.** Nothing is recorded if the file can't be saved, if a scan
+is unsaved or lost, or if the file now has another part, count or place for a reel that would change.
+The screen says why, and Ctrl-R tries again. Other edits to the file are kept.
 
 ## What's proved
 
@@ -56,11 +80,14 @@ The order:
 - There's an order whenever every slot has a pick and some single walk, with the banks in any order,
   would reach each reel in time. Otherwise there's none, and each obstacle that's listed is real for
   the walk that the program chose.
+- It's the same whatever the standbys are.
 
 Reels and scans:
-- A feeder that has the same part and slot in both jobs is in no step, and nothing moves its reel,
-  including a scan on the check screen. Once a reel is loaded, nothing moves that either.
-- A reel is never assigned to two slots, or to a slot that needs another part.
+- A feeder that has the same part and slot in both jobs is in no step, and no pick or scan moves its
+  reel, even on the check screen. Once a reel is loaded, none moves that either.
+- A reel never serves two slots, as a pick or a standby, or a slot that needs another part.
+- A standby is always on the shelf, holds some parts, and is for a slot that has a pick. Adding one puts
+  it last, putting one back keeps the others' order, and scans leave them as they are.
 - A scan ticks off the next step if it's that step's reel and isn't a repeat, and otherwise changes
   nothing. It moves that reel as the step says, and no other.
 - A scan is a repeat exactly when its label ticked off a step at most two seconds before, even in an
@@ -72,17 +99,32 @@ Reels and scans:
   they stay due and the problem is recorded.
 
 Short reels:
-- A row of the job needs its `per_board` times the number of boards, and a reel's shortfall is exactly
-  what that exceeds its quantity by.
-- The check screen's count and the changeover's list take in every picked or shared reel that's short,
-  and no other, though the screen names only the first six. The notice for a reel that's picked or
-  loaded is a warning exactly when it's short.
+- A row of the job needs its `per_board` times the number of boards, and a slot's shortfall is exactly
+  what that exceeds the parts on its reel and its standbys by.
+- The pick screen's list, the check screen's count and the changeover's list take in every slot that's
+  short, and no other, though the lists name only the first few. The notice for a reel that's picked or
+  loaded is a warning exactly when its slot is short.
+- The splices are just those that the planned run reaches, each with the whole boards that its slot's
+  earlier reels can build, and the fewest boards come first.
+
+Recording:
+- Its screen only opens once every step is ticked off.
+- It takes from each slot of the job exactly what its boards used, or all that its reels hold if that's
+  less, and the rest is what's unaccounted for. It changes no reel but a slot's own and its standbys.
+- They're used in order. The last that gave a part ends up in the slot, and those before it on the shelf
+  with 0.
+- It's only written when no scan is due to be saved or known to be lost. It's never written once the
+  run is recorded, or while an earlier try is in doubt.
 
 The proofs are about the line as the program knows it. They start at the rows that were read, and stop
 before anything is drawn or written. So these are only tested:
 - Reading the files and the command line, including which spellings count as the same name.
 - That each scan starts a save, what it writes, even if the disk or the power fails, and that a scan
   which the file has lost is reported.
+- What a recording writes and prints, that it's refused if the file has changed, and that all of it is
+  saved, once, or none, even if the disk or the power fails or two terminals record at once.
+- The order of splices that tie, and the mark on a reel that needs one. The splices and the recording
+  are also compared with a model that places one part at a time.
 - The time that each scan is given, including when it has to wait for a slow save.
 - The search, which reel and slot a key picks, and that banks otherwise go by name.
 - That going back with the same picks leaves the whole changeover as one walk.
@@ -90,5 +132,5 @@ before anything is drawn or written. So these are only tested:
   operator does just what the screen says, and is compared with a plain model after each scan.
 - The built program, with 100,000 reels and 10,000 slots.
 
-Three things are checked at run time: that the job needs at least one slot, that a pick is allowed, and
-that a save leaves a valid reels file.
+Three things are checked at run time: that the job needs at least one slot, that a pick or a standby
+is allowed, and that a save leaves a valid reels file.
