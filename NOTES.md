@@ -1,8 +1,7 @@
 # Notes
 
 ## Open questions about the spec
-1. If I pick another reel in place of a slot's pick, should its standbys be put back? For now they're
-   kept, since the slot still has a reel. They're only put back when the slot is left with no pick.
+None.
 
 ## Rules that must always hold
 1. I visit each bank once, and within a bank I go from left to right.
@@ -22,6 +21,9 @@
 11. Standbys never add, remove or reorder a step of the changeover.
 12. Recording takes from each slot's reels exactly what its boards used, or all they hold if that's
     less, and changes no other count. All of it is saved, once, or none.
+13. A reel that Ctrl-P picked is warned of, put back, loaded and recorded just as if I'd picked it by
+    hand.
+14. Ctrl-P moves no reel, and leaves the reels file as it was.
 
 ## Other rules
 - Banks are visited by name, T2 before T10 and 1R before 2F, but a bank comes before any that it
@@ -37,6 +39,12 @@
 - The pick screen names four short slots and the changeover screen six, and both count the rest. The
   check screen marks them all.
 - A reel that came off in this changeover is on the shelf, so it can be a standby.
+- Picking another reel in place of a slot's pick keeps the slot's standbys.
+- Ctrl-P's "anywhere" leaves out a reel that's picked, is a standby or stays in its slot (rules 2 and 4).
+- Ctrl-P doesn't look ahead. An earlier slot gets the fullest reel even if a later one then goes short,
+  and a reel on the line is picked even if it has to come off beforehand.
+- Ctrl-P says that there's nothing to pick only if every slot has a reel. If slots are left and it finds
+  no reel for any, it warns that it picked 0.
 - When Ctrl-S asks which slot, it offers the first that's short. The search stays as it is.
 - Two splices at one slot after the same number of boards are listed in the order they're used.
 - The boards built are refused, as `--boards` is, if a slot would use too many parts to count.
