@@ -15,6 +15,7 @@ the run, the parts that it used can be taken off the reels' counts.
    separate fragments. Up and Down choose among the matches, and Enter puts a picked reel back.
    Slots that are short are listed after those still to pick. A-2 is one, so type `104k`, go down to
    `R2006` and press Ctrl-S. It's now a standby, which waits on the shelf to be spliced on.
+   To skip the searches, press Ctrl-P, which picks a reel for every slot that's still to pick.
 2. **Check.** Tab shows each slot with its reels, and marks those that are short or need a splice.
    If the walk would reach a reel only after the slot that needs it, pick another, or take it off now
    and scan it.
@@ -31,6 +32,16 @@ is made afresh, so it may leave a half-done bank and come back to it.
 
 **The program can't tell whether an earlier start recorded the same run.** If you record it again, its
 parts are deducted again. Quitting without recording changes no count.
+
+## Picking the rest
+
+Ctrl-P goes through the slots that are still to pick, in the order that they're listed. Each gets the
+fullest free reel of its part on the shelf, if that holds enough for the run. Otherwise it gets the
+fullest on the shelf or the line, even if that's short. Of equal reels, one on the shelf goes first, and
+then the first in the reels file. A reel is free unless it's empty, picked, a standby or a shared feeder.
+
+The screen says how many reels were picked, and warns if any of them is short or a slot is left. Ctrl-P
+adds no standbys and ignores the search, and its picks can be put back like any others.
 
 ## Standbys
 

@@ -6,6 +6,7 @@ import tasks
 import unix { FakeTerminal }
 import extra/tui
 
+const pick_the_rest = "\x10"
 const quit = "\x11"
 const record = "\x12"
 const standby = "\x13"
@@ -476,4 +477,35 @@ test "a recording that's in doubt is never made twice, and the exit says what be
   } else {
     expect exit_code == 1 and Log.lines.last() == "  R3: 500 on the shelf → 450 in A-1"
   }
+}
+
+test "Ctrl-P doesn't write the reels file, whether it picks from the shelf or the line" {
+  run_as_written()
+  Env.arguments = ["reels.csv", "job.csv", "--boards", "100"]
+  rows = each("R1,P,200,, R2,P,900,, R3,Q,500,,", "R1,P,99,, R2,P,900,A,2 R3,Q,500,B,1")
+  write_sheets(rows, "A,1,P,1 A,2,Q,1")
+  Fs.free_bytes = 0  // Any save would be reported.
+  (exit_code, screens) = operate([turn(pick_the_rest), turn(pick_the_rest)])
+  expect screens[0].contains("Picked 2 reels.") and screens[1].contains("There's nothing to pick.")
+  expect exit_code == 0 and Log.lines.is_empty() and Fs.files["reels.csv"] == reels_file(rows)
+}
+
+test "reels that Ctrl-P picked are warned of, loaded and recorded as those picked by hand are" {
+  run_as_written()
+  Env.arguments = ["reels.csv", "job.csv", "--boards", "100"]
+  write_sheets("R1,P,50,, R2,Q,500,A,1", "A,1,P,1 A,2,Q,1")
+  (exit_code, screens) = operate([
+    turn(each(pick_the_rest, "p\rq\r") + "\t"),
+    turn("\r"),
+    turn("R2\rR1\r", 3s),
+    turn("R2\r"),
+    turn("{record}\r{record}"),
+  ])
+  expect screens[0].contains("A-1 P R1 50 shelf, 50 short\nA-2 Q R2 500 in A-1\n")
+  expect screens[1].contains(
+    "> A-1 Take off R2 Q keep for A-2\nA-1 Load R1 P 50 short\nA-2 Load R2 Q\n\n"
+  )
+  expect screens[2].contains("Loaded R1 in A-1, but it's 50 short for the run.")
+  expect screens[3].contains("Too few parts for the run in A-1.")
+  expect exit_code == 0 and Fs.files["reels.csv"] == reels_file("R1,P,0,A,1 R2,Q,400,A,2")
 }

@@ -16,3 +16,19 @@ pub fn for_reel(kit: Kit, slot: Id<Slot>, reel: Id<Reel>, done: Str) -> Notice {
   lacking = kit.shortfall(slot, reel) else return Notice { tone: :good, text: "{done}." }
   Notice { tone: :warning, text: "{done}, but it's {lacking.with_commas()} short for the run." }
 }
+
+// Says how many reels were picked at once, how many of those are short, and how many slots are
+// left.
+pub fn for_the_rest(picked: Size, short: Size, left: Size) -> Notice {
+  if picked == 0 and left == 0 {
+    return Notice { tone: :good, text: "There's nothing to pick." }
+  }
+
+  var text = "Picked {picked.with_noun("reel")}"
+  if short > 0 {
+    text += ", but {short.with_noun("is", "are")} short for the run"
+  }
+
+  text += ". {left.with_noun("slot is", "slots are")} still to pick."
+  Notice { tone: if short > 0 or left > 0 { :warning } else { :good }, text }
+}

@@ -22,6 +22,7 @@ pub fn show(edit picker: Picker) {
     reel_table(edit picker)
     if is_entered { picker.toggle_selected() }
     if ui.is_pressed(:char('s'), mods: :ctrl) { picker.make_selected_standby() }
+    if ui.is_pressed(:char('p'), mods: :ctrl) { picker.pick_the_rest() }
     if ui.is_pressed(:escape) { picker.search("") }
   })
 

@@ -1,5 +1,6 @@
 // The first stage, in which the operator searches for reels and picks them.
 import idmap { Id }
+import ./autopick
 import ./kit { Kit, StandbyRefusal }
 import ./line { Reel, Slot }
 import ./notice { Notice }
@@ -94,6 +95,14 @@ pub fn Picker.toggle_selected(edit self) {
       @choice = SlotChoice { reel, role: :pick, slots, selected }
     }
   }
+}
+
+// Picks a reel for each slot that's still to pick, in the order that they're listed.
+pub fn Picker.pick_the_rest(edit self) {
+  open = @open_slots()
+  filled = autopick.pick_for(edit @kit, open)
+  short = filled.count(slot => @kit.is_short(slot))
+  @notice = notice.for_the_rest(picked: filled.size, short: short, left: open.size - filled.size)
 }
 
 pub fn Picker.make_selected_standby(edit self) {

@@ -33,7 +33,7 @@ pub fn show(edit app: App, now: Duration) {
   })
 
   if app.stage is :picking(picker) and picker.choice is none {
-    ui.label("Ctrl-S make the reel a standby", style: muted)
+    ui.label("Ctrl-P pick the rest   Ctrl-S make the reel a standby", style: muted)
   }
 
   if app.is_finished() { ui.label("Ctrl-R record the run", style: muted) }
