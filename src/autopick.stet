@@ -16,7 +16,7 @@ pub fn pick_for(edit kit: Kit, slots: [Id<Slot>]) -> List<Id<Slot>> {
     edit shelved = on_shelf.get_or_insert(need.part, [])
     edit mounted = on_line.get_or_insert(need.part, [])
     reel = take_best(kit.line, need.count, edit shelved, edit mounted) else continue
-    kit.pick(slot, reel)
+    kit.pick(slot, reel)  // allow(slow-guard): it only looks through the standbys
     filled.push(slot)
   }
 

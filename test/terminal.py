@@ -10,7 +10,7 @@ import termios
 
 ESCAPE_SEQUENCE = re.compile(rb"\x1b\[[0-9;?]*[A-Za-z]")
 REDRAW = "\x0c"
-QUIT, RECORD, STANDBY = "\x11", "\x12", "\x13"
+PICK_THE_REST, QUIT, RECORD, STANDBY = "\x10", "\x11", "\x12", "\x13"
 
 
 class Terminal:
