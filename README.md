@@ -109,6 +109,13 @@ Reels and scans:
 - Each scan's move goes on the list to be saved. A save is given all that are due, and if it fails,
   they stay due and the problem is recorded.
 
+Ctrl-P:
+- Each slot that's still to pick gets the reel that the rule above gives it, of those that the earlier
+  slots left. So it's never left with no reel while one of its part is free, or short while a fuller
+  one is.
+- It only picks free reels. It moves none, and changes no earlier pick, no standby and not the search.
+- Its notice is a warning exactly when a slot is left, or one of the new picks is short.
+
 Short reels:
 - A row of the job needs its `per_board` times the number of boards, and a slot's shortfall is exactly
   what that exceeds the parts on its reel and its standbys by.
@@ -137,7 +144,9 @@ before anything is drawn or written. So these are only tested:
 - The order of splices that tie, and the mark on a reel that needs one. The splices and the recording
   are also compared with a model that places one part at a time.
 - The time that each scan is given, including when it has to wait for a slow save.
-- The search, which reel and slot a key picks, and that banks otherwise go by name.
+- The search, which reel and slot Enter and Ctrl-S pick, and that banks otherwise go by name.
+- That Ctrl-P takes the slots by name, only works on the pick screen and writes nothing, and the counts
+  in its notice. Its picks are also compared with a plain model.
 - That going back with the same picks leaves the whole changeover as one walk.
 - The keys, and the words on the screens, including the warnings. On generated lines, a simulated
   operator does just what the screen says, and is compared with a plain model after each scan.

@@ -3,8 +3,7 @@ import ./fixtures { kit_of, picks_of }
 // Returns the kit after its open slots have been given reels.
 fn with_rest_picked(take kit: Kit) -> Kit {
   open = kit.line.slots_by_name().filter(slot => kit.is_open(slot))
-  filled = pick_for(edit kit, open)
-  expect filled == open.filter(slot => not kit.is_open(slot))
+  pick_for(edit kit, open)
   kit
 }
 

@@ -17,14 +17,18 @@ pub fn for_reel(kit: Kit, slot: Id<Slot>, reel: Id<Reel>, done: Str) -> Notice {
   Notice { tone: :warning, text: "{done}, but it's {lacking.with_commas()} short for the run." }
 }
 
-// Says how many reels were picked at once, how many of those are short, and how many slots are
-// left.
-pub fn for_the_rest(picked: Size, short: Size, left: Size) -> Notice {
-  if picked == 0 and left == 0 {
+// Says what became of the slots that were still to pick, after trying to pick them all at once.
+pub fn for_the_rest(kit: Kit, slots: [Id<Slot>]) -> Notice {
+  claim (result.tone is :warning)
+    == any slot in slots { kit.reel_for(slot) is none or kit.needs_warning(slot) }
+
+  if slots.is_empty() {
     return Notice { tone: :good, text: "There's nothing to pick." }
   }
 
-  var text = "Picked {picked.with_noun("reel")}"
+  left = slots.count(slot => kit.reel_for(slot) is none)
+  short = slots.count(slot => kit.is_short(slot))
+  var text = "Picked {(slots.size - left).with_noun("reel")}"
   if short > 0 {
     text += ", but {short.with_noun("is", "are")} short for the run"
   }

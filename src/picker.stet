@@ -1,9 +1,10 @@
 // The first stage, in which the operator searches for reels and picks them.
 import idmap { Id }
-import ./autopick
+import ./autopick { has_best_picks, is_free, only_adds_picks }
 import ./kit { Kit, StandbyRefusal }
 import ./line { Reel, Slot }
 import ./notice { Notice }
+import ./route { has_no_repeats }
 import ./search { Catalog }
 
 pub type Role = pick | standby
@@ -22,6 +23,7 @@ pub type Picker {
   slots_by_name: List<Id<Slot>>,
 }
   claim every slot: Id<Slot> { @slots_by_name.has(slot) == @kit.line.slots.has(slot) }
+  claim has_no_repeats(@slots_by_name)
 
   // Picking moves no reel, and forgets no scan.
   claim every method {
@@ -35,6 +37,10 @@ pub fn Picker.new(take kit: Kit) -> Picker {
 }
 
 pub fn Picker.open_slots(self) -> List<Id<Slot>> {
+  claim has_no_repeats(result) and every slot: Id<Slot> {
+    result.has(slot) == (@kit.line.slots.has(slot) and @kit.is_open(slot))
+  }
+
   @slots_by_name.filter(slot => @kit.is_open(slot))
 }
 
@@ -99,10 +105,30 @@ pub fn Picker.toggle_selected(edit self) {
 
 // Picks a reel for each slot that's still to pick, in the order that they're listed.
 pub fn Picker.pick_the_rest(edit self) {
+  spec listed = (old self).open_slots()
+  claim has_best_picks(old @kit, @kit, listed)
+
+  // It undoes nothing that the operator did, and never picks a reel that's empty or in use.
+  claim only_adds_picks(old @kit, @kit)
+  claim @typed == old @typed and @matches == old @matches and @selected == old @selected
+
+  // None of those slots is left with no reel while one is free, or short while a fuller one is.
+  claim every slot in listed {
+    every reel: Id<Reel> {
+      if is_free(@kit, reel) and @kit.line.fits(slot, reel) {
+        @kit.reel_for(slot) is some(picked)
+          and if @kit.needs_warning(slot) { @kit.line.parts_on(picked) >= @kit.line.parts_on(reel) }
+      }
+    }
+  }
+
+  claim @notice is some(said)
+    and (said.tone is :warning)
+      == any slot in listed { @kit.reel_for(slot) is none or @kit.needs_warning(slot) }
+
   open = @open_slots()
-  filled = autopick.pick_for(edit @kit, open)
-  short = filled.count(slot => @kit.is_short(slot))
-  @notice = notice.for_the_rest(picked: filled.size, short: short, left: open.size - filled.size)
+  autopick.pick_for(edit @kit, open)
+  @notice = notice.for_the_rest(@kit, open)
 }
 
 pub fn Picker.make_selected_standby(edit self) {
