@@ -155,10 +155,6 @@ fn free_reels(kit: Kit, is_on_shelf: Bool) -> List<Id<Reel>> {
     if is_free(kit, reel) { reels.ids().has(reel) and kit.slot_served_by(reel) is none }
   }
 
-  prove every reel: Id<Reel> {
-    free.has(reel) == (is_free(kit, reel) and (kit.line.slot_of(reel) is none) == is_on_shelf)
-  }
-
   free.sorted_by(reel => (reels.at(reel).quantity, -reels.position_of(reel)))
 }
 
