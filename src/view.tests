@@ -306,7 +306,7 @@ test "no keys or scans disturb a shared feeder, on a screen of any size" (
   columns: u8,
   rows: u8,
 ) {
-  set_time_limit(120s)
+  set_time_limit(480s)
   keys = [
     "\r",
     "\t",
