@@ -79,6 +79,10 @@ The screen says why, and Ctrl-R tries again. Other edits to the file are kept.
 
 ## What's proved
 
+The proofs are about the line as the program knows it, from the files that it read at the start and the
+scans since. It can't see which slot a reel really went in, or that someone has since corrected a
+reel's part or count in the file.
+
 The order:
 - It visits each bank once, and never goes left within a bank. Reels that come off on the check screen
   aren't part of it, and going back to picking or restarting begins a new order.
@@ -88,9 +92,9 @@ The order:
   line, or takes off a reel that isn't there.
 - It only takes off a reel that's in the way, or that's picked for another slot.
 - When it's finished, every slot that the new job needs holds a reel with the right part.
-- There's an order whenever every slot has a pick and some single walk, with the banks in any order,
-  would reach each reel in time. Otherwise there's none, and each obstacle that's listed is real for
-  the walk that the program chose.
+- There's an order exactly when every slot has a pick, and one walk, with the banks in any order, could
+  reach each reel before it's needed. If there's none, each problem that's listed is real: a slot with
+  no pick, or a reel that the program's walk reaches too late.
 - It's the same whatever the standbys are.
 
 Reels and scans:
@@ -102,26 +106,27 @@ Reels and scans:
 - A scan ticks off the next step if it's that step's reel and isn't a repeat, and otherwise changes
   nothing. It moves that reel as the step says, and no other.
 - A scan is a repeat exactly when its label ticked off a step at most two seconds before, even in an
-  earlier order. So no label ticks off two steps within two seconds, by the times that it's given.
-- On the check screen, a scan only takes off a reel that's listed as out of reach. Picking, and going
-  from one screen to another, move no reel.
+  earlier order. So no label ticks off two steps within two seconds. A take-off on the check screen
+  isn't a step, so reading that label again at once can tick off its load.
+- On the check screen, a scan only takes off a reel that the walk would reach too late. Picking, and
+  going from one screen to another, move no reel.
 - Making the order and handling a scan can't panic. That doesn't cover drawing or saving.
-- Each scan's move goes on the list to be saved. A save is given all that are due, and if it fails,
-  they stay due and the problem is recorded.
+- No save skips a scan. If one fails, the failure is noted, and the next save includes its scans.
 
 Ctrl-P:
-- Each slot that's still to pick gets the reel that the rule above gives it, of those that the earlier
-  slots left. So it's never left with no reel while one of its part is free, or short while a fuller
-  one is.
-- It only picks free reels. It moves none, and changes no earlier pick, no standby and not the search.
+- Each slot that's still to pick gets the reel that "Picking the rest" describes, of those that the
+  earlier slots left. So none of them is left with no reel while one of its part is free, or short
+  while a fuller one is.
+- It only picks free reels, and moves none. Earlier picks, standbys and the search stay as they were.
 - Its notice is a warning exactly when a slot is left, or one of the new picks is short.
 
 Short reels:
-- A row of the job needs its `per_board` times the number of boards, and a slot's shortfall is exactly
-  what that exceeds the parts on its reel and its standbys by.
+- A slot needs its `per_board` times the number of boards. If its reel and standbys hold less, it's
+  short by exactly the difference.
 - The pick screen's list, the check screen's count and the changeover's list take in every slot that's
-  short, and no other, though the lists name only the first few. The notice for a reel that's picked or
-  loaded is a warning exactly when its slot is short.
+  short, and no other, though the lists name only the first few.
+- The notice for a reel is a warning exactly when its slot is short. That it comes up when the reel is
+  picked by hand or loaded is only tested.
 - The splices are just those that the planned run reaches, each with the whole boards that its slot's
   earlier reels can build, and the fewest boards come first.
 
@@ -129,14 +134,16 @@ Recording:
 - Its screen only opens once every step is ticked off.
 - It takes from each slot of the job exactly what its boards used, or all that its reels hold if that's
   less, and the rest is what's unaccounted for. It changes no reel but a slot's own and its standbys.
-- They're used in order. The last that gave a part ends up in the slot, and those before it on the shelf
-  with 0.
-- It's only written when no scan is due to be saved or known to be lost. It's never written once the
-  run is recorded, or while an earlier try is in doubt.
+- A slot's reels are used in order. The last that gave a part ends up in the slot, and those before it
+  on the shelf with 0.
+- It's never written while a scan is unsaved, or has been reported as lost.
+- It's never written again while the program knows that an earlier try went through, or may have. That
+  it finds this out is only tested, and a restart forgets it.
 
-The proofs are about the line as the program knows it. They start at the rows that were read, and stop
-before anything is drawn or written. So these are only tested:
-- Reading the files and the command line, including which spellings count as the same name.
+The proofs start at the rows that were read, and stop before anything is drawn or written. So these are
+only tested:
+- Reading the files, the command line and the number of boards built, including which spellings count
+  as the same name.
 - That each scan starts a save, what it writes, even if the disk or the power fails, and that a scan
   which the file has lost is reported.
 - What a recording writes and prints, that it's refused if the file has changed, and that all of it is
@@ -144,7 +151,9 @@ before anything is drawn or written. So these are only tested:
 - The order of splices that tie, and the mark on a reel that needs one. The splices and the recording
   are also compared with a model that places one part at a time.
 - The time that each scan is given, including when it has to wait for a slow save.
-- The search, which reel and slot Enter and Ctrl-S pick, and that banks otherwise go by name.
+- The search, and which reel and slot Enter and Ctrl-S pick.
+- That banks go by name where no other rule orders them. Two banks that swap reels are an exception:
+  the later name goes first (see REVIEWS.md).
 - That Ctrl-P takes the slots by name, only works on the pick screen and writes nothing, and the counts
   in its notice. Its picks are also compared with a plain model.
 - That going back with the same picks leaves the whole changeover as one walk.
@@ -152,5 +161,5 @@ before anything is drawn or written. So these are only tested:
   operator does just what the screen says, and is compared with a plain model after each scan.
 - The built program, with 100,000 reels and 10,000 slots.
 
-Three things are checked at run time: that the job needs at least one slot, that a pick or a standby
-is allowed, and that a save leaves a valid reels file.
+Three things are checked each time, as the program runs: that the job needs at least one slot, that a
+pick or a standby is allowed, and that a save leaves a valid reels file.
