@@ -69,3 +69,70 @@ I saw each of these. Most are gaps that README.md or NOTES.md names, but they co
    warning and exit code 0. A save also leaves a hard link to the file with the old contents.
 7. **Should Ctrl-P look ahead?** With reels of 900 and 200, and slots that need 100 and then 500, it
    leaves the second slot 300 short, though swapping them covers both. It does warn.
+
+## 2027-01-07, a second look, at 815527d
+
+I read all of the program's code, and drove the built program where the review above didn't. I found
+one bug, which needs a stalled terminal. Nothing panicked, and no count came out wrong. The code hasn't
+changed since that review, so its bugs and questions are still open.
+
+What I tried:
+- 150 random lines, each taken through three jobs in a row, with the file compared to a separate model
+  after every scan and recording. That came to 1,910 steps, 375 trips back to picking, 176 restarts after
+  `kill -9`, 349 standbys and 296 recordings. Names held quotes and commas, and the columns were shuffled.
+- Clicks, paging, the focus around the dialog, Ctrl-Z, signals with a scan unsaved, keys typed behind a
+  recording, and a terminal that stops taking output.
+- What spreadsheets write: `1.000`, `"4,200"`, `5.0`, `7" reel`, `,,,,`, semicolons, Latin-1 and UTF-16.
+  Each was read rightly or refused. Escape codes in names, and part numbers that differ by one character.
+- A limit on the file's size, a name of 254 characters, and the file's mode, owner and attributes after a
+  save. Two terminals with different jobs. I ran as root, so I couldn't try a save that's denied.
+- 100,000 reels, with 10,000 banks in a ring, or with one part in 10,000 slots. Each key took about 0.1 s
+  or less, and typing a search of 20 characters took 0.6 s.
+
+### Bug
+
+**If the terminal stalls, a label that's read twice ticks off two steps.**
+
+    reel,part,quantity,bank,slot        bank,slot,part,per_board
+    R1,P,500,A,1                        A,2,P,1
+
+With `--boards 100`, press Ctrl-P, Tab and Enter. Hold the terminal's output, by `tcflow(fd, TCOOFF)` on
+the program's side of a pseudo-terminal. Send `R1` and Enter, and again 0.1 s later. Wait 3 s, and let the
+output go with `TCOON`.
+- Right: 1 of 2 done, "Ignored R1 as a repeat.", and R1 on the shelf in the file. NOTES.md's rule 9 says
+  that a label read twice within two seconds never ticks off two steps, and another rule there says that
+  time in which the program is busy doesn't count.
+- Seen: "Finished. Every slot has the right part.", with no warning. The file has R1 in A-2, though the
+  reel is still in my hand, and a scan can't be undone.
+
+It happened every time with a stall of 2.5 s or more, unless both reads arrived in one piece, and not with
+1.5 s. It also happens without `tcflow`, if the terminal just stops reading and its buffer fills during
+the first read. On 80×24, that took 44 to 46 presses of the arrows, and no other count from 0 to 119.
+So it should be rare, and most likely over a slow or stalling link.
+
+### For the owner to decide
+
+I saw each of these. The numbers follow on from the review above.
+
+8. **Should "Finished" check the shared feeders against the file?** My job keeps R1 (P) in A-1, and loads
+   R2 in A-2. While my order was open, a second terminal swapped R1 for R3 (S), and saved that. I scanned
+   R2, and it said "Finished. Every slot has the right part." The file that it had just saved has S in
+   A-1. NOTES.md says that others' edits aren't seen until a restart, but this one could build boards with
+   the wrong part.
+9. **Should one deleted row stop every later save?** R0 is in A-1 and is empty, and the stores delete its
+   row after I've started. I take it off, and load R2 and R3. It warns "Not saved: reel R0 is no longer
+   listed", but neither load is saved, and the run can't be recorded. At exit I'm told to enter all three
+   moves by hand, including the deleted reel's.
+10. **Should a scan on the pick screen be recognized as a label?** It's taken as a search and Enter, so
+    it can change another reel's pick. Reel `1005` holds `RC0603FR-0710KL`, and reel `1006` holds
+    `GRM1005C1H100J` and is picked, with a standby. Scanning `1005` gives "Put 1006 back, with 1 standby."
+    With other counts, it replaced a full pick with a short one. The screen does say what it did.
+11. **Should recording notice a corrected count on a reel that it thinks is empty?** R1 is in A-1 with 0,
+    and during the run its count is corrected to 900. Recording 100 boards warns that 100 parts are
+    unaccounted for, exits with 0, and leaves R1 with 900. Had it started with 1, it would be refused.
+12. **Should a retried save overrule a correction by hand?** R1's take-off couldn't be saved, since the file
+    had gone. The file was put back, with R1 entered in C-9. The next scan moved R1 to the shelf, with no
+    warning. If the first save had worked, the same edit would be reported and kept.
+13. **Should "Which slot" go by name?** It lists the slots as the files first mention them, such as B-2,
+    A-10, A-2, while the list below it has A-2, A-10, B-2. So with all three short, Ctrl-S and Enter give
+    the standby to B-2. NOTES.md only says "the first that's short".
