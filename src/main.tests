@@ -509,3 +509,63 @@ test "reels that Ctrl-P picked are warned of, loaded and recorded as those picke
   expect screens[3].contains("Too few parts for the run in A-1.")
   expect exit_code == 0 and Fs.files["reels.csv"] == reels_file("R1,P,0,A,1 R2,Q,400,A,2")
 }
+
+const all_right = "Finished. Every slot has the right part."
+const escape = "\x1b[27u"  // Unlike a bare Esc, this can be followed at once by another key.
+
+// Like `write_sheets`, for a run of 100 boards.
+fn plan_100_boards(reel_rows: Str, job_rows: Str) {
+  Env.arguments = ["reels.csv", "job.csv", "--boards", "100"]
+  write_sheets(reel_rows, job_rows)
+}
+
+fn edit_reels(from: Str, to: Str) {
+  text = Fs.files["reels.csv"].utf8_lossy()
+  expect text.contains(from)
+  Fs.files["reels.csv"] = text.replace(from, to).into_bytes()
+}
+
+test "the finished screen warns of the slots whose reels someone has corrected in the file" {
+  run_as_written()
+  plan_100_boards("R2,Q,500,, R3,S,500,, R4,T,500,,", "A,1,Q,1 A,2,S,1 A,3,T,1")
+  turns = [turn("{pick_the_rest}\t\r"), turn("R2\rR3\rR4\r")]
+  (exit_code, screens) =
+    operate_while(turns, 0.5s, () => edit_reels("R2,Q,500,,\nR3,S,500", "R2,X,500,,\nR3,S,5"))
+  expect screens[1].contains("3 of 3 done") and not screens[1].contains("right part")
+  expect screens[1].contains("the reels file now differs for A-1, A-2. Quit and start again.")
+  expect exit_code == 0
+  expect Fs.files["reels.csv"] == reels_file("R2,X,500,A,1 R3,S,5,A,2 R4,T,500,A,3")
+  expect operate([turn("")]).1[0].contains("\nA-1 Q needs 100\nA-2 S 95 short\n")
+}
+
+test "it warns of a shared feeder that another terminal has swapped, but not of other reels" {
+  run_as_written()
+  (rows, verdict) = each(
+    ("R1,P,500,, R2,Q,500,, R3,S,500,A,1", "now differs for A-1. Quit and start again."),
+    ("R1,P,500,A,1 R2,Q,500,, R3,S,7,, R9,P,500,,", all_right),
+  )
+  plan_100_boards("R1,P,500,A,1 R2,Q,500,, R3,S,500,,", "A,1,P,1 A,2,Q,1")
+  turns = [turn("{pick_the_rest}\t\r"), turn("R2\r")]
+  (exit_code, screens) =
+    operate_while(turns, 0.5s, () => Fs.files["reels.csv"] = reels_file(rows).into_bytes())
+  expect screens[1].contains(verdict) and exit_code == 0
+}
+
+test "the file is checked each time that the finished screen opens, even with no steps" {
+  run_as_written()
+  plan_100_boards("R1,P,50,A,1 R2,P,500,,", "A,1,P,1")
+  reopen = turn(each("{escape}\t\r", record + escape))
+  turns = [turn("{down}{standby}\t"), turn("\r"), reopen, reopen]
+  (exit_code, screens) = operate_while(turns, 0.5s, () => {
+    edit_reels("R2,P", "R2,X")
+    _ = tasks.sleep(1s)
+    edit_reels("R2,X", "R2,P")
+    _ = tasks.sleep(1s)
+    _ = Fs.files.swap_remove("reels.csv")
+  })
+
+  expect screens[1].contains("now differs for A-1.") and not screens[1].contains("right part")
+  expect screens[2].contains(all_right)
+  expect screens[3].contains("couldn't check") and not screens[3].contains("right part")
+  expect exit_code == 0 and not Fs.files.has("reels.csv")
+}
