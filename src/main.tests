@@ -569,3 +569,67 @@ test "the file is checked each time that the finished screen opens, even with no
   expect screens[3].contains("couldn't check") and not screens[3].contains("right part")
   expect exit_code == 0 and not Fs.files.has("reels.csv")
 }
+
+// The reels file after a changeover to P in A-1 and Q in A-2, with the slot that each reel serves.
+table Stock | part: Str | place: Str | serves: Str {
+  kept      | "P"       | "A,1"      | "A-1"
+  waiting   | "P"       | ","        | "A-1"
+  loaded    | "Q"       | "A,2"      | "A-2"
+  removed   | "Z"       | ","        | ""
+  idle      | "Z"       | "B,1"      | ""
+  spare     | "Q"       | ","        | ""
+}
+
+type Edit = other_part | other_count | shelved | moved | deleted | respelled
+
+// A reel on the shelf has "," for its place, and so has one with no row.
+fn Stock.place_after(self, change: Edit?) -> Text {
+  match change {
+    some(:shelved | :deleted) => ","
+    some(:moved) => "C,{Int(self)}"
+    else => @place
+  }
+}
+
+fn Stock.row(self, change: Edit? = none) -> Text? {
+  match change {
+    some(:deleted) => none
+    some(:other_part) => "{@name},X,500,{@place}"
+    some(:other_count) => "{@name},{@part},499,{@place}"
+    some(:respelled) => "{@name}\u{a0},{@part},0500,{@place.replace("A,", "a,0")}"
+    else => "{@name},{@part},500,{@place_after(change)}"
+  }
+}
+
+// What the finished screen should say of the file with these edits.
+fn verdict_after(edits: Map<Stock, Edit>) -> Text {
+  scanned: [Stock] = [:loaded, :removed]
+  if scanned.any(reel => reel.place_after(edits.get(reel)) != reel.place) {
+    return "couldn't check"
+  }
+
+  var slots = Stock.all
+    .filter(reel => reel.serves != "" and edits.get(reel) != :respelled)
+    .filter(reel => reel.row(edits.get(reel)) != reel.row())
+    .map(reel => reel.serves)
+  slots.dedup()
+  if slots.is_empty() { all_right } else { "now differs for {slots.join(", ")}. Quit" }
+}
+
+test "whatever others do to the file, every slot is only called right if the file agrees" (
+  edits: Map<Stock, Edit>,
+) {
+  run_as_written()
+  set_time_limit(120s)
+  plan_100_boards(
+    "kept,P,500,A,1 waiting,P,500,, loaded,Q,500,, removed,Z,500,A,2 idle,Z,500,B,1 spare,Q,500,,",
+    "A,1,P,1 A,2,Q,1",
+  )
+  edited = reels_file(Stock.all.filter_map(reel => reel.row(edits.get(reel))).join(" "))
+  turns = [turn("{pick_the_rest}p{down}{standby}\t\rremoved\rloaded\r"), turn("{escape}\t\r")]
+  (_, screens) = operate_while(turns, 0.5s, () => Fs.files["reels.csv"] = copy edited.bytes)
+  verdict = verdict_after(edits)
+  expect screens[0].contains(all_right) and screens[1].contains(verdict)
+  expect screens[1].contains("right part") == (verdict == all_right)
+  expect Fs.files["reels.csv"] == edited
+}
