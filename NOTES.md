@@ -24,6 +24,7 @@ None.
 13. A reel that Ctrl-P picked is warned of, put back, loaded and recorded just as if I'd picked it by
     hand.
 14. Ctrl-P moves no reel, and leaves the reels file as it was.
+15. I'm told that every slot has the right part only if the reels file agrees at that moment.
 
 ## Other rules
 - Banks are visited by name, T2 before T10 and 1R before 2F, but a bank comes before any that it
@@ -71,11 +72,13 @@ None.
   ignores a GS in a scan, so the rest matches.
 - The search lists reels that can be picked first, and is cleared once a part has no open slot.
 - The reels and the new job are two CSV files, and the old job is what the reels file has mounted.
-- A reels file describes one line. Others' edits to it are kept, but aren't seen until a restart.
+- A reels file describes one line. Others' edits to it are kept, but aren't used until a restart.
+- The finished screen checks the file as it opens, and not again while it stays open. It names six
+  slots that differ, by name. Its warning doesn't stop Ctrl-R, which has checks of its own.
 - If a save fails, the screen says so and the changeover goes on. It's tried again at the next move
   and at exit. If it still fails, the unsaved moves are printed, and the exit code is 1.
-- Each save, and the exit, checks that the file still has the earlier scans. One that someone has
-  undone or changed is reported as a failed save is, but isn't written again, since that could
-  overrule a correction by hand.
+- Each save, the finished screen and the exit check that the file still has the earlier scans. One
+  that someone has undone or changed is reported as a failed save is, but isn't written again, since
+  that could overrule a correction by hand.
 - The exit code is 0 after Ctrl-Q, even partway through, 130 after Ctrl-C, 1 for a bad file and 2 for
   a bad command line.

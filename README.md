@@ -73,6 +73,11 @@ and `T-2`, are different banks.
 begins from the line as it is. If a scan can't be saved, or someone saves an older copy over it, the
 screen says so by the next scan, and the moves to enter by hand are printed at exit.
 
+**The finished screen checks the reels file each time it opens.** It only says that every slot has the
+right part if the file has each slot's reel and standbys with the part, count and place that the
+program knows. Otherwise it names the slots that differ, and you should quit and start again. If the
+file can't be read, or a scan is unsaved or lost, it says that it couldn't check. It writes nothing.
+
 **Only recording a run changes quantities.** Nothing is recorded if the file can't be saved, if a scan
 is unsaved or lost, or if the file now has another part, count or place for a reel that would change.
 The screen says why, and Ctrl-R tries again. Other edits to the file are kept.

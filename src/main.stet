@@ -17,6 +17,7 @@ import ./recording { Recording }
 import ./saving { Saver }
 import ./sheets
 import ./view
+import ./walk { Walk }
 
 // Picks the reels for a new job, guides the changeover, and then records the run.
 data Options {
@@ -62,6 +63,7 @@ fn run_on_screen(edit app: App, edit saver: Saver) -> ui.Ending {
       waited += Clock.monotonic() - waiting_since
       view.show(edit app, waited)
       saver.keep_up(app.kit().line)
+      if edit app.stage is :walking(walk) { check_if_finished(edit walk, edit saver) }
       if edit app.stage is :recording(recorder) { record_if_confirmed(edit recorder, edit saver) }
       if saver.problem is some(problem) { view.show_unsaved(problem) }
       waiting_since = Clock.monotonic()
@@ -71,6 +73,12 @@ fn run_on_screen(edit app: App, edit saver: Saver) -> ui.Ending {
   // If a signal stopped the program, it exits by that signal once main has returned.
   if received is some(signal) { Signals.exit_with_signal(signal) }
   ending
+}
+
+fn check_if_finished(edit walk: Walk, edit saver: Saver) {
+  if walk.verdict is none and walk.changeover.is_finished() {
+    walk.verdict = saver.check(walk.changeover)
+  }
 }
 
 fn record_if_confirmed(edit recorder: Recorder, edit saver: Saver) {

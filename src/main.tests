@@ -85,7 +85,7 @@ test "with a full disk the changeover goes on, and its moves are printed at the 
   Stdin.after(1s, "res\r\t\rold\rnew\r")
   Stdin.after(2s, quit)
   expect main() == 1 and Fs.files["reels.csv"] == reels
-  expect Stdout.out.contains("Not saved") and Stdout.out.contains("Finished.")
+  expect Stdout.out.contains("Not saved") and Stdout.out.contains("Finished, but couldn't check")
   expect Log.lines.last_items(2) == ["  old is on the shelf", "  new is in A-1"]
 }
 
@@ -632,4 +632,31 @@ test "whatever others do to the file, every slot is only called right if the fil
   expect screens[0].contains(all_right) and screens[1].contains(verdict)
   expect screens[1].contains("right part") == (verdict == all_right)
   expect Fs.files["reels.csv"] == edited
+}
+
+test "slots that the warning has no room to name are counted" {
+  run_as_written()
+  reel_rows = List.filled_by(8, i => "r{i},P,500,A,{i + 1}").join(" ")
+  plan_100_boards(reel_rows, List.filled_by(8, i => "A,{8 - i},P,1").join(" "))
+  (_, screens) = operate_while([turn("\t"), turn("\r")], 0.5s, () => edit_reels("500", "400"))
+  expect screens[1].replace("\n", " ")
+    .contains("for A-1, A-2, A-3, A-4, A-5, A-6, and 2 more. Quit and start again.")
+}
+
+test "the check saves no scan, and believes a lost one that's been entered by hand" {
+  run_as_written()
+  turns = [turn("res\r\t\rold\rnew\r"), turn("{escape}\t\r"), turn("{escape}\t\r")]
+  Fs.free_bytes = 0
+  (_, unsaved) = operate_while(turns, 0.5s, () => Fs.free_bytes = 1 << 20)
+  expect unsaved.all(shown => shown.contains("couldn't check the reels file: a scan isn't saved."))
+
+  Fs.files["reels.csv"] = copy reels.bytes
+  (exit_code, screens) = operate_while(turns, 0.5s, () => {
+    edit_reels("RES,50,A,1", "RES,50,,")
+    _ = tasks.sleep(1s)
+    edit_reels("RES,50,,", "RES,50,A,1")
+  })
+
+  expect screens[1].contains("couldn't check") and screens[1].contains("Not saved")
+  expect screens[2].contains(all_right) and not screens[2].contains("Not saved") and exit_code == 0
 }

@@ -1,8 +1,10 @@
 // Keeps the reels file up to date, so that a restart or the next changeover sees the real line.
 import idmap { Id }
 import io
-import ./line { Line, Place, Reel }
-import ./recording { Recording, describe_stock }
+import ./changeover { Changeover }
+import ./line { Line, Reel }
+import ./listing { Verdict, difference, difference_from_known }
+import ./recording { Recording }
 import ./sheets { InvalidSheet }
 
 // How long a save waits for another terminal's.
@@ -45,7 +47,7 @@ pub fn Saver.save(edit self, line: Line) {
 
   @problem = none
   @write_due_moves(line)
-  if not line.moves.is_empty() { @read_back(line) }
+  @read_back(line)
 }
 
 // This reads the file again, since the stores may have changed a quantity or added a reel in the
@@ -73,6 +75,8 @@ fn text_of(contents: [u8]?) -> Str {
 // Someone may have saved an older copy over the file. That looks just like a correction by hand, so
 // it's reported and not undone.
 fn Saver.read_back(edit self, line: Line) {
+  if line.moves.is_empty() { return }
+
   @misplaced = misplaced_in(io.read_text(@path), line) catch e {
     (@misplaced, @problem) = (line.moves, @problem else "{e}")
     return
@@ -100,6 +104,27 @@ fn describe_move(line: Line, reel: Id<Reel>) -> Text {
     some(place) => "{line.label(reel)} is in {place}"
     none => "{line.label(reel)} is on the shelf"
   }
+}
+
+// Finds out whether the file, as it is now, agrees with a finished changeover.
+pub fn Saver.check(edit self, changeover: Changeover) -> Verdict {
+  require changeover.is_finished()
+
+  claim never uses files except [files.read]
+  claim if result is not :unknown(_) {
+    @problem is none and @saved_count == changeover.kit.line.moves.size
+  }
+
+  line = changeover.kit.line
+  if @saved_count != line.moves.size { return :unknown("a scan isn't saved") }
+
+  // A scan may have been lost, or entered again by hand, since the last save.
+  @problem = none
+  @read_back(line)
+  if @problem is some(problem) { return :unknown(problem) }
+
+  listed = sheets.read_reels(io.read_text(@path)) catch e { return :unknown("{e}") }
+  listing.verdict(listed, changeover)
 }
 
 // Saves all of the recording or none of it. Returns none once the file has a recording, and
@@ -177,27 +202,9 @@ pub fn Saver.settle_doubt(edit self, line: Line) -> Text? {
 // Describes a reel that the recording changes, and that isn't listed as the program knows it.
 fn difference_from_start(listed: Line, line: Line, recording: Recording) -> Text? {
   for change in recording.changes() {
-    reel = change.reel
-    found = difference(listed, line, reel, line.reels.at(reel).quantity, line.place_of(reel))
+    found = difference_from_known(listed, line, change.reel)
     if found is not none { return found }
   }
 
   none
-}
-
-// Says how `listed` has the reel, unless that's with its part, and this count and place.
-fn difference(listed: Line, line: Line, reel: Id<Reel>, quantity: Size, place: Place?) -> Text? {
-  label = line.label(reel)
-  row = listed.reels.find(label) else return "reel {label} is no longer listed"
-  found = listed.reels.at(row)
-  part = line.reels.at(reel).part
-  if found.part != part {
-    return "the file now has {label} as {found.part}, not {part}"
-  }
-
-  found_place = listed.place_of(row).map(mounted => line.spelled(mounted))
-  if found.quantity == quantity and found_place == place { return none }
-
-  "the file now has {label} with {describe_stock(found.quantity, found_place)}, "
-    + "not {describe_stock(quantity, place)}"
 }

@@ -2,6 +2,7 @@
 import idmap { Id }
 import ./changeover { Changeover }
 import ./line { Slot }
+import ./listing { Verdict }
 import ./notice { Notice }
 import ./route { has_no_repeats, route }
 import ./splices { Splice, is_due, splices }
@@ -14,6 +15,9 @@ pub type Walk {
   pub selected: Size = 0,
   pub selected_splice: Size = 0,
   pub readonly notice: Notice? = none,
+  // It's none until the last step is done and the reels file has been checked. Each visit to the
+  // finished screen has a new Walk, and so a new check.
+  pub verdict: Verdict? = none,
 }
   // From the first step to the last, the warning takes in every short slot and no other.
   claim has_no_repeats(@short_slots) and every slot: Id<Slot> {

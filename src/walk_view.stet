@@ -1,8 +1,9 @@
 // The screen that shows the order, and ticks off its steps.
+import idmap { Id }
 import extra/term_ui as ui
 import extra/tui { Style }
 import ./changeover { Changeover }
-import ./line { Line }
+import ./line { Line, Slot }
 import ./order { Action }
 import ./splices { Splice }
 import ./walk { Walk }
@@ -10,7 +11,7 @@ import ./widgets {
   column, muted, note_column, part_column, plain, reel_column, slot_column, style_of,
 }
 
-const short_slots_shown = 6
+const slots_named = 6
 
 table verb(action: Action) -> Str {
   :take_off => "Take off"
@@ -22,7 +23,7 @@ pub fn show(edit walk: Walk, edit scanned: Text, now: Duration) {
   ui.panel("Changeover: {done} of {total} done", height: :fill, padding: (1, 0), () => {
     step_table(edit walk)
     ui.separator()
-    instruction(walk.changeover)
+    instruction(walk)
     if not walk.changeover.is_finished() and widgets.scan_input(edit scanned) is some(label) {
       walk.scan(label, now)
     }
@@ -73,16 +74,28 @@ fn step_cell(changeover: Changeover, row: Size, field: Size) {
   }
 }
 
-fn instruction(changeover: Changeover) {
-  line = changeover.kit.line
-  step = changeover.next_step()
-    else return ui.label("Finished. Every slot has the right part.", style: style_of(:good))
-
+fn instruction(walk: Walk) {
+  line = walk.changeover.kit.line
+  step = walk.changeover.next_step() else return verdict(walk)
   place = line.place(step.slot)
   reel = "{line.label(step.reel)} ({line.reels.at(step.reel).part})"
   ui.text("Bank {place.bank}, slot {place.number}: {verb(step.action)} {reel}", style: Style {
     bold: true,
   })
+}
+
+fn verdict(walk: Walk) {
+  match walk.verdict {
+    none => ui.label("Finished. Checking the reels file.")
+    some(:agrees) => ui.label("Finished. Every slot has the right part.", style: style_of(:good))
+    some(:differs(slots)) => ui.text(
+      "Finished, but the reels file now differs for {first_few(walk.changeover.kit.line, slots)}. "
+        + "Quit and start again.",
+      style: style_of(:refusal),
+    )
+    some(:unknown(reason)) =>
+      ui.text("Finished, but couldn't check the reels file: {reason}.", style: style_of(:warning))
+  }
 }
 
 fn splice_table(edit walk: Walk) {
@@ -117,9 +130,14 @@ fn splice_cell(line: Line, splice: Splice, field: Size) -> Text {
 fn short_reels(walk: Walk) {
   if walk.short_slots.is_empty() { return }
 
-  line = walk.changeover.kit.line
-  var places = walk.short_slots.first_items(short_slots_shown).map(slot => "{line.place(slot)}")
-  hidden = walk.short_slots.size - places.size
+  places = first_few(walk.changeover.kit.line, walk.short_slots)
+  ui.text("Too few parts for the run in {places}.", style: style_of(:warning))
+}
+
+// Names the first few slots, and counts the rest.
+fn first_few(line: Line, slots: [Id<Slot>]) -> Text {
+  var places = slots.first_items(slots_named).map(slot => "{line.place(slot)}")
+  hidden = slots.size - places.size
   if hidden > 0 { places.push("and {hidden.with_commas()} more") }
-  ui.text("Too few parts for the run in {places.join(", ")}.", style: style_of(:warning))
+  places.join(", ")
 }
