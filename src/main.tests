@@ -660,3 +660,23 @@ test "the check saves no scan, and believes a lost one that's been entered by ha
   expect screens[1].contains("couldn't check") and screens[1].contains("Not saved")
   expect screens[2].contains(all_right) and not screens[2].contains("Not saved") and exit_code == 0
 }
+
+test "a repeat of a take-off on the check screen neither opens the order nor ticks off the load" {
+  run_as_written()
+  plan_100_boards("R1,P,500,A,2", "A,1,P,1")
+  turns = [
+    turn("p\r\t"),
+    turn("R1\r", 250ms),
+    turn("R1\r", 250ms),
+    turn("R1\r", 500ms),
+    turn("\rR1\r", 3s),
+    turn("R1\r"),
+  ]
+  (_, screens) =
+    operate_while(turns, 4s, () => { expect Fs.files["reels.csv"] == reels_file("R1,P,500,,") })
+
+  expect screens[3].contains("Check the selection")
+    and screens[3].contains("Ignored R1 as a repeat.")
+  expect screens[4].contains("0 of 1 done") and screens[5].contains("1 of 1 done")
+  expect Fs.files["reels.csv"] == reels_file("R1,P,500,A,1")
+}
