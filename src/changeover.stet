@@ -117,11 +117,10 @@ pub fn Changeover.scan(edit self, label: Str, now: Duration) -> Step? {
   if @kit.line.label(step.reel) != label or @kit.history.is_repeat(label, now) { return none }
 
   match step.action {
-    :take_off => @kit.take_off(step.slot, step.reel)
-    :load => @kit.load(step.slot, step.reel)
+    :take_off => @kit.take_off(step.slot, step.reel, now)
+    :load => @kit.load(step.slot, step.reel, now)
   }
 
-  @kit.history.add(Tick { label, bank: @kit.line.place(step.slot).bank, time: now })
   @done += 1
   step
 }

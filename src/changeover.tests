@@ -78,7 +78,10 @@ fn generated_kit(plans: [SlotPlan]) -> Kit {
 // Takes off the reels that are out of reach, as the check screen would, and makes the order.
 fn start_anyway(take kit: Kit) -> Changeover {
   while obstacles(kit).first() is some(:out_of_reach(_, reel)) {
-    kit.take_off(kit.line.slot_of(reel) else panic("a reel on the shelf is within reach"), reel)
+    kit.take_off_first(
+      kit.line.slot_of(reel) else panic("a reel on the shelf is within reach"),
+      reel,
+    )
   }
 
   Changeover.start(kit) else panic("every slot has a pick")
@@ -100,7 +103,7 @@ fn check_changeover(plans: [SlotPlan]) {
     source = kit.line.slot_of(reel) else panic("a reel on the shelf is within reach")
     expect not shared_places.has(kit.line.place(source))
     _ = held.swap_remove(kit.line.place(source))
-    kit.take_off(source, reel)
+    kit.take_off_first(source, reel)
   }
 
   var walk = Changeover.start(kit) else panic("no obstacle is left")

@@ -1,7 +1,7 @@
 // The operator's selection: which reel each of the new job's slots is to end up with, and which
 // reels wait on the shelf to be spliced on when that one runs out.
 import idmap { Id, Pairs }
-import ./history { History }
+import ./history { History, Tick }
 import ./line { Line, Reel, Slot, is_move }
 
 pub type Kit {
@@ -10,7 +10,7 @@ pub type Kit {
   // Each slot's standbys, in the order that they're used.
   pub readonly standbys: Map<Id<Slot>, List<Id<Reel>>> = Map(),
   // It's kept here so that it outlasts a trip back to picking.
-  pub history: History = History.new(),
+  pub readonly history: History = History.new(),
 }
   // A reel is never assigned to two slots.
   claim every a: Id<Slot> {
@@ -53,6 +53,22 @@ pub type Kit {
 
   // Whatever is done to a kit, a slot that has the right part keeps its reel.
   claim every method { keeps_shared_feeders(old @line, @line) }
+
+  // No reel moves without its label going in the history, where none is twice within two seconds.
+  claim every method { notes_every_move(old self, self) }
+
+// The history has gained the label of each reel that has moved, and nothing else.
+spec fn notes_every_move(before: Kit, after: Kit) -> Bool {
+  if after.line.moves == before.line.moves {
+    identical(after.history, before.history)
+  } else {
+    after.line.moves.last() is some(reel)
+      and after.line.moves == before.line.moves + [reel]
+      and after.history.ticks.last() is some(tick)
+      and after.history.ticks == before.history.ticks + [tick]
+      and tick.label == after.line.label(reel)
+  }
+}
 
 // Each slot that had the part that the new job needs there still has the same reel.
 pub spec fn keeps_shared_feeders(before: Line, after: Line) -> Bool {
@@ -269,8 +285,25 @@ pub fn Kit.remove_standby(edit self, reel: Id<Reel>) {
   @standbys[slot] = @standbys_of(slot).filter(other => other != reel)
 }
 
+// The history's entry for a step at this slot.
+fn Kit.step_tick(self, slot: Id<Slot>, reel: Id<Reel>, now: Duration) -> Tick {
+  Tick { label: @line.label(reel), bank: @line.place(slot).bank, time: now }
+}
+
 // Moves the slot's reel to the shelf. A slot that has the right part is never emptied.
-pub fn Kit.take_off(edit self, slot: Id<Slot>, reel: Id<Reel>) {
+pub fn Kit.take_off(edit self, slot: Id<Slot>, reel: Id<Reel>, now: Duration) {
+  require @line.reel_in(slot) == reel, not @line.is_ready(slot)
+  proved require not @history.is_repeat(@line.label(reel), now)
+
+  claim is_move(old @line, @line, reel, none) and identical(@picks, old @picks)
+  claim identical(@standbys, old @standbys)
+
+  @history.add(@step_tick(slot, reel, now))
+  @line.unmount(slot)
+}
+
+// Like `take_off`, for a reel that comes off on the check screen, which isn't a step.
+pub fn Kit.take_off_first(edit self, slot: Id<Slot>, reel: Id<Reel>) {
   require @line.reel_in(slot) == reel, not @line.is_ready(slot)
 
   claim is_move(old @line, @line, reel, none) and identical(@picks, old @picks)
@@ -280,11 +313,13 @@ pub fn Kit.take_off(edit self, slot: Id<Slot>, reel: Id<Reel>) {
 }
 
 // Puts a reel from the shelf in the empty slot that it was picked for.
-pub fn Kit.load(edit self, slot: Id<Slot>, reel: Id<Reel>) {
+pub fn Kit.load(edit self, slot: Id<Slot>, reel: Id<Reel>, now: Duration) {
   require @reel_for(slot) == reel
+  proved require not @history.is_repeat(@line.label(reel), now)
 
   claim is_move(old @line, @line, reel, slot) and identical(@picks, old @picks)
   claim identical(@standbys, old @standbys)
 
+  @history.add(@step_tick(slot, reel, now))
   @line.mount(slot, reel)
 }

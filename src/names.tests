@@ -52,7 +52,7 @@ fn start(mounted: [Row], job: [Row], version: Int) -> Changeover? {
   }
 
   while obstacles(kit).first() is some(:out_of_reach(_, reel)) {
-    kit.take_off(kit.line.slot_of(reel) else panic("it's on the line"), reel)
+    kit.take_off_first(kit.line.slot_of(reel) else panic("it's on the line"), reel)
   }
 
   Changeover.start(kit) else panic("each slot has a spare")

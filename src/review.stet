@@ -69,7 +69,7 @@ pub fn Review.scan(edit self, label: Str) {
 
 fn Review.take_off(edit self, reel: Id<Reel>) {
   source = @kit.line.slot_of(reel) else panic("a reel that's out of reach is on the line")
-  @kit.take_off(source, reel)
+  @kit.take_off_first(source, reel)
   self = Review.new(@kit)
   @notice = Notice {
     tone: :good,
