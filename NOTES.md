@@ -15,7 +15,7 @@ None.
    splice that it needs.
 8. Adding or dropping zeros at the front of a bank's number never changes which reels stay, come off
    or are loaded.
-9. A label that's read twice within two seconds never ticks off two steps.
+9. A label that's read twice within two seconds never moves its reel twice.
 10. If I go back to picking and return with the same picks, I still visit each bank once, from left
     to right.
 11. Standbys never add, remove or reorder a step of the changeover.
@@ -55,7 +55,9 @@ None.
 - There's no order until every slot that the new job needs has a reel.
 - Steps are scanned in order. Only the reel is scanned, so the program can't see which slot it went in.
 - A repeat is ignored even if other labels, or a trip back to picking, come in between. It doesn't
-  start the two seconds again, and nor does a wrong scan or a take-off on the check screen start them.
+  start the two seconds again, and nor does a wrong scan start them.
+- Once the check screen is ready, a scan that isn't a repeat opens the order, as Enter does, and ticks
+  off nothing.
 - Time in which the program is busy, as with a slow save, doesn't count toward the two seconds.
 - The finished screen takes no scans, so it says nothing of a repeat.
 - A scan can't be undone. Once a reel is loaded, it stays until the run, as a shared feeder does.

@@ -20,8 +20,9 @@ the run, the parts that it used can be taken off the reels' counts.
    If the walk would reach a reel only after the slot that needs it, pick another, or take it off now
    and scan it.
 3. **Change over.** Enter shows the order. Scan each step's reel, or type its label and Enter,
-   starting with `R1005`. Scanners sometimes read twice, so for two seconds after a label ticks off a
-   step, that label is ignored as a repeat. The finished screen lists the splices that the run needs.
+   starting with `R1005`. Scanners sometimes read twice, so for two seconds after a label moves its
+   reel, here or on the check screen, that label is ignored as a repeat. The finished screen lists the
+   splices that the run needs.
 4. **Record the run.** On the finished screen, press Ctrl-R, and type how many boards were built, or
    nothing for the planned number. Enter previews the changes, a second Ctrl-R saves them and exits,
    and Esc cancels.
@@ -110,9 +111,9 @@ Reels and scans:
   it last, putting one back keeps the others' order, and scans leave them as they are.
 - A scan ticks off the next step if it's that step's reel and isn't a repeat, and otherwise changes
   nothing. It moves that reel as the step says, and no other.
-- A scan is a repeat exactly when its label ticked off a step at most two seconds before, even in an
-  earlier order. So no label ticks off two steps within two seconds. A take-off on the check screen
-  isn't a step, so reading that label again at once can tick off its load.
+- A scan is a repeat exactly when its label moved its reel at most two seconds before, even on the
+  check screen or in an earlier order. So no label moves its reel twice within two seconds. That's by
+  the program's own clock, which is only tested.
 - On the check screen, a scan only takes off a reel that the walk would reach too late. Picking, and
   going from one screen to another, move no reel.
 - Making the order and handling a scan can't panic. That doesn't cover drawing or saving.

@@ -1,4 +1,4 @@
-import ./fixtures { kit_of, reel_named, slot_named }
+import ./fixtures { kit_of, long_ago, reel_named, slot_named }
 import ./line { Line, Need, Place, Reel }
 
 fn one_swap() -> Changeover {
@@ -81,6 +81,7 @@ fn start_anyway(take kit: Kit) -> Changeover {
     kit.take_off_first(
       kit.line.slot_of(reel) else panic("a reel on the shelf is within reach"),
       reel,
+      long_ago,
     )
   }
 
@@ -103,7 +104,7 @@ fn check_changeover(plans: [SlotPlan]) {
     source = kit.line.slot_of(reel) else panic("a reel on the shelf is within reach")
     expect not shared_places.has(kit.line.place(source))
     _ = held.swap_remove(kit.line.place(source))
-    kit.take_off_first(source, reel)
+    kit.take_off_first(source, reel, long_ago)
   }
 
   var walk = Changeover.start(kit) else panic("no obstacle is left")

@@ -5,6 +5,9 @@ import ./kit { Kit }
 import ./line { Line, Positive, Reel, Slot }
 import ./sheets
 
+// A take-off at this time doesn't make a repeat of a scan at time 0.
+pub const long_ago = -1h
+
 // Reads a line for a run of this many boards. The rows are separated by spaces, and have no header.
 pub fn line_of(reels: Str, job: Str, boards: Positive = 10) -> Line {
   var line = sheets.read_reels("reel,part,quantity,bank,slot\n" + reels.replace(" ", "\n"))

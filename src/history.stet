@@ -1,13 +1,14 @@
-// The steps that have been ticked off since the program started, in any of its orders.
+// The scans that have moved a reel since the program started, on any screen and in any order.
 
-// For this long after a label ticks off a step, another read of it is taken for a scanner's repeat.
+// For this long after a label moves its reel, another read of it is taken for a scanner's repeat.
 const repeat_time = 2s
 
-// `time` is how long the program had spent waiting for keys, in all.
-pub data Tick { label: Text, bank: Text, time: Duration }
+// `time` is how long the program had spent waiting for keys, in all. `bank` is the step's, and is
+// none for a take-off on the check screen.
+pub data Tick { label: Text, bank: Text?, time: Duration }
 
 pub type History { pub readonly ticks: List<Tick> = [] }
-  // No label ticks off two steps within two seconds.
+  // No label moves its reel twice within two seconds.
   claim every k in 0..@ticks.size {
     every i in 0..k {
       if @ticks[i].label == @ticks[k].label { @ticks[k].time - @ticks[i].time > 2s }
@@ -30,4 +31,14 @@ pub fn History.add(edit self, take tick: Tick) {
   @ticks.push(tick)
 }
 
-pub fn History.last_bank(self) -> Text? { @ticks.last()?.bank }
+// Returns the bank of the last step that was ticked off.
+pub fn History.last_bank(self) -> Text? {
+  claim every at in 0..@ticks.size {
+    if @ticks[at].bank is not none
+        and every later in at + 1..@ticks.size { @ticks[later].bank is none } {
+      result == @ticks[at].bank
+    }
+  }
+
+  (try @ticks.last_where(tick => tick.bank is not none)).bank
+}

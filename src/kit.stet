@@ -66,7 +66,7 @@ spec fn notes_every_move(before: Kit, after: Kit) -> Bool {
       and after.line.moves == before.line.moves + [reel]
       and after.history.ticks.last() is some(tick)
       and after.history.ticks == before.history.ticks + [tick]
-      and tick.label == after.line.label(reel)
+      and after.line.reels.find(tick.label) == reel
   }
 }
 
@@ -303,12 +303,14 @@ pub fn Kit.take_off(edit self, slot: Id<Slot>, reel: Id<Reel>, now: Duration) {
 }
 
 // Like `take_off`, for a reel that comes off on the check screen, which isn't a step.
-pub fn Kit.take_off_first(edit self, slot: Id<Slot>, reel: Id<Reel>) {
+pub fn Kit.take_off_first(edit self, slot: Id<Slot>, reel: Id<Reel>, now: Duration) {
   require @line.reel_in(slot) == reel, not @line.is_ready(slot)
+  proved require not @history.is_repeat(@line.label(reel), now)
 
   claim is_move(old @line, @line, reel, none) and identical(@picks, old @picks)
   claim identical(@standbys, old @standbys)
 
+  @history.add(Tick { label: @line.label(reel), bank: none, time: now })
   @line.unmount(slot)
 }
 

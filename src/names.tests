@@ -1,6 +1,7 @@
 import io
 import system { FakeDisk }
 import ./changeover { Changeover }
+import ./fixtures { long_ago }
 import ./kit { Kit }
 import ./order { obstacles }
 import ./saving { Saver }
@@ -52,7 +53,7 @@ fn start(mounted: [Row], job: [Row], version: Int) -> Changeover? {
   }
 
   while obstacles(kit).first() is some(:out_of_reach(_, reel)) {
-    kit.take_off_first(kit.line.slot_of(reel) else panic("it's on the line"), reel)
+    kit.take_off_first(kit.line.slot_of(reel) else panic("it's on the line"), reel, long_ago)
   }
 
   Changeover.start(kit) else panic("each slot has a spare")

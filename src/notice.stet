@@ -8,6 +8,8 @@ pub data Notice { tone: Tone, text: Text }
 
 pub fn refusal(take text: Text) -> Notice { Notice { tone: :refusal, text } }
 
+pub fn for_repeat(label: Str) -> Notice { refusal("Ignored {label} as a repeat.") }
+
 // Confirms that a reel is meant for a slot, with a warning if it's too short for the run, even with
 // the slot's standbys.
 pub fn for_reel(kit: Kit, slot: Id<Slot>, reel: Id<Reel>, done: Str) -> Notice {

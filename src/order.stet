@@ -113,8 +113,8 @@ fn steps_at(kit: Kit, slot: Id<Slot>) -> List<Step> {
 // The bank of the last step that was ticked off comes before all others, unless it needs one of
 // their reels.
 pub spec fn resumes_last_bank(kit: Kit, steps: [Step]) -> Bool {
-  if kit.history.ticks.last() is some(tick) and needs_no_other_bank(kit, tick.bank) {
-    comes_first(kit.line, tick.bank, steps.map(step => step.slot))
+  if kit.history.last_bank() is some(bank) and needs_no_other_bank(kit, bank) {
+    comes_first(kit.line, bank, steps.map(step => step.slot))
   }
 }
 

@@ -1,5 +1,6 @@
 // The second stage, in which the operator checks the selection before the order is made.
 import idmap { Id }
+import ./history { Tick }
 import ./kit { Kit, keeps_shared_feeders }
 import ./line { Reel, Slot, is_move }
 import ./notice { Notice }
@@ -29,6 +30,9 @@ pub type Review {
   claim @obstacles == obstacles(@kit)
 
 pub fn Review.new(take kit: Kit) -> Review {
+  claim never panics
+  claim identical(result.kit, kit)
+
   slots = route(kit).filter(slot => kit.line.slots.at(slot).need is not none)
   short_count = slots.count(slot => kit.is_short(slot))
   var rows = List<Row>()
@@ -47,29 +51,36 @@ pub fn Review.is_out_of_reach(self, reel: Id<Reel>) -> Bool {
 }
 
 // Records that the operator has taken off a reel which the walk would have reached too late.
-pub fn Review.scan(edit self, label: Str) {
+pub fn Review.scan(edit self, label: Str, now: Duration) {
+  spec is_repeat = (old @kit).history.is_repeat(label, now)
+
   claim never panics
   claim keeps_shared_feeders(old @kit.line, @kit.line)
 
-  // That reel goes to the shelf, and any other label changes nothing.
+  // That reel goes to the shelf, and starts the two seconds. Any other label changes nothing.
+  spec noted = old @kit.history.ticks + [Tick { label, bank: none, time: now }]
   claim match (old @kit).line.reels.find(label) {
-    some(reel) if (old self).is_out_of_reach(reel) => is_move(old @kit.line, @kit.line, reel, none)
+    some(reel) if (old self).is_out_of_reach(reel) and not is_repeat =>
+      is_move(old @kit.line, @kit.line, reel, none) and @kit.history.ticks == noted
     else => identical(@kit, old @kit)
   }
 
-  claim identical(@kit.picks, old @kit.picks) and identical(@kit.history, old @kit.history)
-  claim identical(@kit.standbys, old @kit.standbys)
+  claim identical(@kit.picks, old @kit.picks) and identical(@kit.standbys, old @kit.standbys)
 
-  if @kit.line.reels.find(label) is some(reel) and @is_out_of_reach(reel) {
-    @take_off(reel)
+  if @kit.history.is_repeat(label, now) {
+    @notice = notice.for_repeat(label)
+  } else if @kit.line.reels.find(label) is some(reel) and @is_out_of_reach(reel) {
+    @take_off(reel, now)
   } else {
     @notice = notice.refusal("{label} isn't a reel that has to come off first.")
   }
 }
 
-fn Review.take_off(edit self, reel: Id<Reel>) {
+fn Review.take_off(edit self, reel: Id<Reel>, now: Duration) {
+  proved require not @kit.history.is_repeat(@kit.line.label(reel), now)
+
   source = @kit.line.slot_of(reel) else panic("a reel that's out of reach is on the line")
-  @kit.take_off_first(source, reel)
+  @kit.take_off_first(source, reel, now)
   self = Review.new(@kit)
   @notice = Notice {
     tone: :good,

@@ -14,17 +14,17 @@ fn sample() -> Review {
 test "scanning a reel that's out of reach takes it off, once" {
   var review = sample()
   late = reel_named(review.kit.line, "late")
-  review.scan("late")
+  review.scan("late", 0s)
   expect review.kit.line.slot_of(late) is none and review.obstacles.is_empty()
 
-  review.scan("late")
+  review.scan("late", each(2s, 3s))
   expect review.kit.line.moves == [late]
 }
 
 test "no other scan takes a reel off" {
   label = each("shared", "early", "unused", "spare", "LATE", "")
   var review = sample()
-  review.scan(label)
+  review.scan(label, 0s)
   expect review.kit.line.moves.is_empty() and review.obstacles.size == 1
   expect review.notice == notice.refusal("{label} isn't a reel that has to come off first.")
 }

@@ -1,22 +1,46 @@
 // The screen on which the selection is checked.
 import extra/term_ui as ui
+import ./names { trimmed }
 import ./order { Obstacle }
 import ./review { Review, Row }
 import ./widgets {
   muted, note_column, part_column, plain, quantity_column, reel_column, slot_column, style_of,
 }
 
-pub fn show(edit review: Review, edit scanned: Text) {
+pub fn show(edit review: Review, edit scanned: Text, now: Duration) {
   ui.panel("Check the selection", height: :fill, padding: (1, 0), () => {
     slot_table(edit review)
     ui.separator()
     verdict(review)
     if review.obstacles.any(obstacle => obstacle is :out_of_reach(_, _)) {
-      if widgets.scan_input(edit scanned) is some(label) { review.scan(label) }
+      if widgets.scan_input(edit scanned) is some(label) { review.scan(label, now) }
+    } else {
+      catch_repeats(edit review, edit scanned, now)
     }
   })
 
   widgets.notice_line(review.notice)
+}
+
+// With nothing left to take off, there's no input. But a scanner may still repeat its last label,
+// and the Enter that ends it mustn't open the order. All other keys go on as usual.
+fn catch_repeats(edit review: Review, edit scanned: Text, now: Duration) {
+  ui.intercept_keys(event => {
+    match event {
+      :key(:char(char), :plain) => scanned.push_char(char)
+      :paste(text) => scanned.add(text)
+      :key(:enter, :plain) => {
+        entered = replace(edit scanned, "")
+        if review.kit.history.is_repeat(trimmed(entered), now) {
+          review.scan(trimmed(entered), now)
+          return true
+        }
+      }
+      else => {}
+    }
+
+    false
+  })
 }
 
 fn slot_table(edit review: Review) {

@@ -129,6 +129,7 @@ proof fn walk_carries_right(kit: Kit, stops: [Id<Slot>]) {
 
 proof fn walk_visits_givers_first(kit: Kit, stops: List<Id<Slot>>) {
   require is_whole_walk(kit.line, stops), reaches_every_reel(kit, stops)
+  require stops.size <= Size.max_items()
 
   claim any banks: List<Text> { lists_givers_first(kit, banks) }
 

@@ -10,7 +10,7 @@ import ./widgets { muted, style_of }
 pub fn show(edit app: App, now: Duration) {
   match edit app.stage {
     :picking(picker) => pick_view.show(edit picker)
-    :checking(review) => review_view.show(edit review, edit app.scanned)
+    :checking(review) => review_view.show(edit review, edit app.scanned, now)
     :walking(walk) => walk_view.show(edit walk, edit app.scanned, now)
     :recording(recorder) => record_view.show(edit recorder, edit app.scanned)
   }

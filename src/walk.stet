@@ -49,7 +49,12 @@ pub fn Walk.scan(edit self, label: Str, now: Duration) {
   ticked = @changeover.scan(label, now)
   @selected = @changeover.done
   step = ticked else {
-    @notice = notice.refusal(@mistake(label, now))
+    @notice = if @changeover.kit.history.is_repeat(label, now) {
+      notice.for_repeat(label)
+    } else {
+      notice.refusal(@mistake(label))
+    }
+
     return
   }
 
@@ -61,11 +66,9 @@ pub fn Walk.scan(edit self, label: Str, now: Duration) {
   }
 }
 
-// Says what's wrong with a label that didn't tick off a step.
-fn Walk.mistake(self, label: Str, now: Duration) -> Text {
+// Says what's wrong with a label that isn't a repeat, but didn't tick off a step.
+fn Walk.mistake(self, label: Str) -> Text {
   kit = @changeover.kit
-  if kit.history.is_repeat(label, now) { return "Ignored {label} as a repeat." }
-
   step = @changeover.next_step() else return "The changeover is finished."
   wanted = kit.line.label(step.reel)
   reel = kit.line.reels.find(label) else return "There's no reel {label}. Scan {wanted}."
