@@ -149,9 +149,27 @@ data Turn { keys: Text, wait: Duration }
 
 fn turn(keys: Str, wait: Duration = 1s) -> Turn { Turn { keys, wait } }
 
+// The terminal takes no output between these times, which count from the program's start.
+data Stall { start: Duration, end: Duration }
+
+type StallingTerminal { started: MonotonicTime, stalls: List<Stall> }
+
+StallingTerminal is Stdout {
+  forward write, flush
+
+  fn write_unbuffered(self, data: [u8], more_ms: Int) -> Stdout.write_unbuffered {
+    for stall in @stalls {
+      now = Clock.monotonic() - @started
+      if stall.start <= now < stall.end { _ = tasks.sleep(stall.end - now) }
+    }
+
+    Stdout.write_unbuffered(data, more_ms)
+  }
+}
+
 // Runs the program, and quits after the last turn. Returns the exit code, and the screen as each
 // turn ends. The fake keyboard has to be given all its keys before the program waits for them.
-fn operate(turns: [Turn]) -> (u8, List<Text>) {
+fn operate(turns: [Turn], stalls: [Stall] = []) -> (u8, List<Text>) {
   var elapsed = 0s
   for next in turns {
     Stdin.after(elapsed, next.keys)
@@ -159,12 +177,16 @@ fn operate(turns: [Turn]) -> (u8, List<Text>) {
   }
 
   Stdin.after(elapsed, quit)
-  tasks.all(main, () => turns.map(next => {
-    _ = tasks.sleep(next.wait - 1ms)
-    shown = screen()
-    _ = tasks.sleep(1ms)
-    shown
-  }))
+  stalling = StallingTerminal { started: Clock.monotonic(), stalls }
+  tasks.all(
+    () => with Stdout = stalling { main() },
+    () => turns.map(next => {
+      _ = tasks.sleep(next.wait - 1ms)
+      shown = screen()
+      _ = tasks.sleep(1ms)
+      shown
+    }),
+  )
 }
 
 test "bank 01 in the reels is bank 1 in the job" {
@@ -679,4 +701,20 @@ test "a repeat of a take-off on the check screen neither opens the order nor tic
     and screens[3].contains("Ignored R1 as a repeat.")
   expect screens[4].contains("0 of 1 done") and screens[5].contains("1 of 1 done")
   expect Fs.files["reels.csv"] == reels_file("R1,P,500,A,1")
+}
+
+test "a repeat is ignored even if it has to wait for a terminal that takes no output" {
+  run_as_written()
+  plan_100_boards("R1,P,500,A,1", "A,2,P,1")
+  turns = [turn("p\r\t\r"), turn("R1\r", 100ms), turn("R1\r", 6s), turn("R1\r")]
+  (_, screens) = tasks.all(
+    () => operate(turns, [Stall { start: 0.9s, end: 4.1s }]),
+    () => {
+      _ = tasks.sleep(5s)
+      expect Fs.files["reels.csv"] == reels_file("R1,P,500,,")
+    },
+  ).0
+  expect screens[1].contains("0 of 2 done")
+  expect screens[2].contains("1 of 2 done") and screens[2].contains("Ignored R1 as a repeat.")
+  expect screens[3].contains("2 of 2 done")
 }
