@@ -718,3 +718,22 @@ test "a repeat is ignored even if it has to wait for a terminal that takes no ou
   expect screens[2].contains("1 of 2 done") and screens[2].contains("Ignored R1 as a repeat.")
   expect screens[3].contains("2 of 2 done")
 }
+
+test "reads within two seconds tick off no label twice, whenever the terminal stalls" (
+  others: List<Label>,
+  first_stalled: u8,
+  extra_tenths: u8,
+) {
+  run_as_written()
+  set_time_limit(120s)
+
+  // The first two reads tick off steps, and the last would tick off the third.
+  labels = [Label.first, Label.second] + others.first_items(9) + [Label.first]
+  turns = [write_three_moves()]
+    + labels.map(label => turn("{label.name}\r", 150ms))
+    + [turn("", 13s), turn("first\r")]
+  start = 950ms + first_stalled % (labels.size - 1) * 150ms
+  (_, screens) = operate(turns, [Stall { start, end: start + 2.5s + extra_tenths % 70 * 100ms }])
+  expect screens[turns.size - 2].contains("2 of 6 done")
+  expect screens[turns.size - 1].contains("3 of 6 done")
+}
