@@ -58,7 +58,8 @@ None.
   start the two seconds again, and nor does a wrong scan start them.
 - Once the check screen is ready, a scan that isn't a repeat opens the order, as Enter does, and ticks
   off nothing.
-- Time in which the program is busy, as with a slow save, doesn't count toward the two seconds.
+- Time in which the program is busy or stopped, as with a slow save or Ctrl-Z, doesn't count toward the
+  two seconds.
 - The finished screen takes no scans, so it says nothing of a repeat.
 - A scan can't be undone. Once a reel is loaded, it stays until the run, as a shared feeder does.
 - Going back to picking keeps the scans so far. The next order is a new walk of what's left, in which

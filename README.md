@@ -34,6 +34,17 @@ is made afresh, so it may leave a half-done bank and come back to it.
 **The program can't tell whether an earlier start recorded the same run.** If you record it again, its
 parts are deducted again. Quitting without recording changes no count.
 
+## Repeats
+
+The two seconds only run while the program is listening for keys. Time in which the terminal takes no
+output, a save is slow or the program is stopped doesn't count, so a real scan just after such a delay
+may be ignored. Scan it again.
+
+**Some delays can't be seen, and could let a repeat through.** Keys are timed when they reach the
+program, so it misses a read that's held up in the scanner, the terminal or a network link. It only
+sees a frozen screen once the terminal refuses its output, and a link such as SSH may go on taking
+that. Nor does it notice being stopped for less than a tenth of a second.
+
 ## Picking the rest
 
 Ctrl-P goes through the slots that are still to pick, in the order that they're listed. Each gets the
@@ -156,7 +167,8 @@ only tested:
   saved, once, or none, even if the disk or the power fails or two terminals record at once.
 - The order of splices that tie, and the mark on a reel that needs one. The splices and the recording
   are also compared with a model that places one part at a time.
-- The time that each scan is given, including when it has to wait for a slow save.
+- The time that each scan is given, including when it has to wait for a slow save, a stalled terminal
+  or a program that's stopped.
 - The search, and which reel and slot Enter and Ctrl-S pick.
 - That banks go by name where no other rule orders them. Two banks that swap reels are an exception:
   the later name goes first (see REVIEWS.md).

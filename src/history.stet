@@ -1,10 +1,9 @@
 // The scans that have moved a reel since the program started, on any screen and in any order.
 
 // For this long after a label moves its reel, another read of it is taken for a scanner's repeat.
-const repeat_time = 2s
+pub const repeat_time = 2s
 
-// `time` is how long the program had spent waiting for keys, in all. `bank` is the step's, and is
-// none for a take-off on the check screen.
+// `time` is by the ScanClock. `bank` is the step's, or none for a take-off on the check screen.
 pub data Tick { label: Text, bank: Text?, time: Duration }
 
 pub type History { pub readonly ticks: List<Tick> = [] }

@@ -15,6 +15,7 @@ import ./line { Line, Positive, Slot }
 import ./recorder { Recorder }
 import ./recording { Recording }
 import ./saving { Saver }
+import ./scan_clock { Listened, ScanClock, TimedScreen }
 import ./sheets
 import ./view
 import ./walk { Walk }
@@ -55,19 +56,16 @@ fn read_line(options: Options) -> Line {
 
 // `ui.run` would copy the whole stock of reels for every key, so this runs without its undo.
 fn run_on_screen(edit app: App, edit saver: Saver) -> ui.Ending {
-  // The view's clock only runs while the program waits for keys. Otherwise a repeated scan that had
-  // to wait for a slow save would seem to have come seconds after the first.
-  var waited = 0s, waiting_since = Clock.monotonic()
-  (ending, received) = terminal.full_screen(time_to_stop, screen => with ScreenIo = screen.io() {
-    ui.run_without_undo((edit provider) => with ui.View = edit provider {
-      waited += Clock.monotonic() - waiting_since
-      view.show(edit app, waited)
-      saver.keep_up(app.kit().line)
-      if edit app.stage is :walking(walk) { check_if_finished(edit walk, edit saver) }
-      if edit app.stage is :recording(recorder) { record_if_confirmed(edit recorder, edit saver) }
-      if saver.problem is some(problem) { view.show_unsaved(problem) }
-      waiting_since = Clock.monotonic()
-    })
+  (ending, received) = terminal.full_screen(time_to_stop, screen => {
+    with ScanClock = Listened {}, ScreenIo = screen.io(), ScreenIo = TimedScreen {} {
+      ui.run_without_undo((edit provider) => with ui.View = edit provider {
+        view.show(edit app, ScanClock.now())
+        saver.keep_up(app.kit().line)
+        if edit app.stage is :walking(walk) { check_if_finished(edit walk, edit saver) }
+        if edit app.stage is :recording(recorder) { record_if_confirmed(edit recorder, edit saver) }
+        if saver.problem is some(problem) { view.show_unsaved(problem) }
+      })
+    }
   })
 
   // If a signal stopped the program, it exits by that signal once main has returned.

@@ -737,3 +737,12 @@ test "reads within two seconds tick off no label twice, whenever the terminal st
   expect screens[turns.size - 2].contains("2 of 6 done")
   expect screens[turns.size - 1].contains("3 of 6 done")
 }
+
+test "the time before a stall and after it counts toward the two seconds, but not the stall" {
+  run_as_written()
+  sim.set_max_delay(0ms)  // The times have to be exact.
+  (wait, done) = each((6490ms, "1 of 2 done"), (6510ms, "2 of 2 done"))
+  plan_100_boards("R1,P,500,A,1", "A,2,P,1")
+  turns = [turn("p\r\t\r"), turn("R1\r", 0.5s), turn("R9\r", wait), turn("R1\r")]
+  expect operate(turns, [Stall { start: 1.5s, end: 6.5s }]).1[3].contains(done)
+}
