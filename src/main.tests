@@ -746,3 +746,32 @@ test "the time before a stall and after it counts toward the two seconds, but no
   turns = [turn("p\r\t\r"), turn("R1\r", 0.5s), turn("R9\r", wait), turn("R1\r")]
   expect operate(turns, [Stall { start: 1.5s, end: 6.5s }]).1[3].contains(done)
 }
+
+// Deletes a row once the order is open, scans R0, R2 and R3, and tries to record the run.
+fn operate_without(row: Str) -> (u8, List<Text>) {
+  plan_100_boards("R0,Z,0,A,1 R2,Q,500,, R3,S,500,,", "A,1,Q,1 A,2,S,1")
+  turns = [turn("{pick_the_rest}\t\r"), turn("R0\r"), turn("R2\rR3\r"), turn("{record}\r{record}")]
+  operate_while(turns, 0.5s, () => edit_reels("{row}\n", ""))
+}
+
+test "a reel whose row is deleted comes off with nothing to report" {
+  run_as_written()
+  (exit_code, screens) = operate_without("R0,Z,0,A,1")
+  expect Fs.files["reels.csv"] == reels_file("R2,Q,400,A,1 R3,S,400,A,2")
+  expect not screens.any(shown => shown.contains("Not saved")) and screens[2].contains(all_right)
+  expect exit_code == 0 and Log.lines.is_empty()
+}
+
+test "if it's loaded, that move alone is unsaved" {
+  run_as_written()
+  (exit_code, screens) = operate_without("R2,Q,500,,")
+  expect Fs.files["reels.csv"] == reels_file("R0,Z,0,, R3,S,500,A,2")
+  expect screens[2].contains("Not saved: reel R2 is no longer listed")
+  expect screens[2].contains("couldn't check") and not screens[2].contains("right part")
+  expect screens[3].contains("Not recorded: reel R2 is no longer listed.")
+  expect exit_code == 1
+    and Log.lines == [
+      "kitting: can't save the reels: reel R2 is no longer listed. Enter these by hand:",
+      "  R2 is in A-1",
+    ]
+}
