@@ -137,7 +137,6 @@ test "two terminals that save at the same time lose neither's moves" {
 type Label = first | second | third
 
 type Event =
-  // The reel comes off if it's on the line, and otherwise goes in the first empty slot.
   | scan(Label)
   // Someone opens the file in a spreadsheet, and later saves their copy over it.
   | open_copy
@@ -150,6 +149,20 @@ const three_reels = header + "first,CAP,50,A,1,\r\nsecond,CAP,50,A,2,\r\nthird,C
 fn whereabouts(line: Line, label: Str) -> Text {
   slot = line.slot_of(reel_named(line, label)) else return "{label} is on the shelf"
   "{label} is in {line.place(slot)}"
+}
+
+// The reel comes off if it's on the line, and otherwise goes in the first empty slot. Returns false
+// if there's none.
+fn move(edit line: Line, label: Label) -> Bool {
+  reel = reel_named(line, label.name)
+  empty = line.slots.by_id.ids().first_where(slot => line.reel_in(slot) is none)
+  match (line.slot_of(reel), empty) {
+    (some(slot), _) => line.unmount(slot)
+    (none, some(slot)) => line.mount(slot, reel)
+    (none, none) => return false
+  }
+
+  true
 }
 
 // The operator is told of each reel that a restart would have in the wrong place, and is only
@@ -175,13 +188,7 @@ test "whenever others save the file, each scan is either in it or reported" (eve
       :open_copy => opened = io.read_text("reels.csv")
       :save_copy => write(opened)
       :scan(label) => {
-        reel = reel_named(line, label.name)
-        empty = line.slots.by_id.ids().first_where(slot => line.reel_in(slot) is none)
-        match (line.slot_of(reel), empty) {
-          (some(slot), _) => line.unmount(slot)
-          (none, some(slot)) => line.mount(slot, reel)
-          (none, none) => continue
-        }
+        if not move(edit line, label) { continue }
 
         saver.keep_up(line)
         check_report(saver, line)
@@ -191,6 +198,45 @@ test "whenever others save the file, each scan is either in it or reported" (eve
 
   saver.save(line)
   check_report(saver, line)
+}
+
+type StoresEvent = scan(Label) | delete_row(Label)
+type StoresEvents = List<StoresEvent> where it.size <= 12
+
+test "whichever rows are deleted, the others' scans are saved, and only a loaded reel is reported" (
+  events: StoresEvents,
+) {
+  run_as_written()
+  write(three_reels)
+  var line = sheets.read_reels(three_reels), saver = Saver.new("reels.csv"), deleted = Set<Label>()
+  for event in events {
+    match event {
+      :delete_row(label) => {
+        _ = deleted.add(label)
+        rows = io.read_text("reels.csv").lines().filter(row => not row.starts_with(label.name))
+        write(rows.join("\r\n") + "\r\n")
+        saver.save(line)
+      }
+      :scan(label) => if move(edit line, label) { saver.keep_up(line) }
+    }
+
+    saved = sheets.read_reels(io.read_text("reels.csv"))
+    var to_enter = List<Text>()
+    for label in Label.all {
+      reel = reel_named(line, label.name)
+      if not deleted.has(label) {
+        expect whereabouts(saved, label.name) == whereabouts(line, label.name)
+      } else {
+        expect saved.reels.find(label.name) is none
+        if line.moves.has(reel) and line.slot_of(reel) is not none {
+          to_enter.push(whereabouts(line, label.name))
+        }
+      }
+    }
+
+    expect saver.unsaved_moves(line).sorted() == to_enter.sorted()
+    expect (saver.problem is none) == to_enter.is_empty()
+  }
 }
 
 const stock = header
