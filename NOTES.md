@@ -80,6 +80,8 @@ None.
   slots that differ, by name. Its warning doesn't stop Ctrl-R, which has checks of its own.
 - If a save fails, the screen says so and the changeover goes on. It's tried again at the next move
   and at exit. If it still fails, the unsaved moves are printed, and the exit code is 1.
+- If a loaded reel's deleted row comes back, the next save writes its move. If the row of one that came
+  off comes back with a slot, that's a scan that someone has undone.
 - Each save, the finished screen and the exit check that the file still has the earlier scans. One
   that someone has undone or changed is reported as a failed save is, but isn't written again, since
   that could overrule a correction by hand.

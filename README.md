@@ -85,6 +85,9 @@ and `T-2`, are different banks.
 begins from the line as it is. If a scan can't be saved, or someone saves an older copy over it, the
 screen says so by the next scan, and the moves to enter by hand are printed at exit.
 
+A row that someone has deleted is never put back, and doesn't hold up other reels' scans. If that reel
+ends up on the shelf, there's nothing to report. If it's loaded, that move alone is unsaved.
+
 **The finished screen checks the reels file each time it opens.** It only says that every slot has the
 right part if the file has each slot's reel and standbys with the part, count and place that the
 program knows. Otherwise it names the slots that differ, and you should quit and start again. If the

@@ -70,7 +70,7 @@ pub fn difference(
   place: Place?,
 ) -> Text? {
   label = line.label(reel)
-  row = listed.reels.find(label) else return "reel {label} is no longer listed"
+  row = listed.reels.find(label) else return describe_unlisted(line, reel)
   found = listed.reels.at(row)
   part = line.reels.at(reel).part
   if found.part != part {
@@ -82,4 +82,8 @@ pub fn difference(
 
   "the file now has {label} with {describe_stock(found.quantity, found_place)}, "
     + "not {describe_stock(quantity, place)}"
+}
+
+pub fn describe_unlisted(line: Line, reel: Id<Reel>) -> Text {
+  "reel {line.label(reel)} is no longer listed"
 }

@@ -3,7 +3,7 @@ import idmap { Id }
 import io
 import ./changeover { Changeover }
 import ./line { Line, Reel }
-import ./listing { Verdict, difference, difference_from_known }
+import ./listing { Verdict, describe_unlisted, difference, difference_from_known }
 import ./recording { Recording }
 import ./sheets { InvalidSheet }
 
@@ -16,11 +16,11 @@ pub type RunState =
   | in_doubt(Recording)
   | recorded(Recording)
 
-// The counts are positions in the line's `moves`.
 pub type Saver {
   path: Path,
-  saved_count: Size = 0,
+  // How many of the line's `moves` it has tried to save, and those that it has to try again.
   tried_count: Size = 0,
+  unsaved: List<Id<Reel>> = [],
   // The reels that have moved, but that the file had somewhere else when it was last read.
   misplaced: List<Id<Reel>> = [],
   // Why the file may not have every move.
@@ -36,35 +36,69 @@ pub fn Saver.keep_up(edit self, line: Line) {
   if line.moves.size > @tried_count { @save(line) }
 }
 
+fn Saver.due_moves(self, line: Line) -> List<Id<Reel>> { @unsaved + line.moves[@tried_count..] }
+
 // Saves the moves that are due, and checks that the file still has the earlier ones.
 pub fn Saver.save(edit self, line: Line) {
-  // No move is skipped. Each stays due until a save that has it succeeds, and a failure is
-  // reported.
-  claim before sheets.with_moves(_, _, written) { written == line.moves[old @saved_count..] }
-  claim if @saved_count != old @saved_count { io.update returned _ }
-  claim @saved_count == line.moves.size
-    or (@saved_count == old @saved_count and @problem is not none)
+  // No move is skipped. Each stays due until it's written to its reel's row, unless the reel is on
+  // the shelf and has no row. Any that's still due is reported.
+  spec due = old @unsaved + line.moves[old @tried_count..]
+  claim before sheets.with_moves(_, _, written) { written == due }
+  claim due.is_empty()
+    or (last write_moves returned attempt and every reel in due {
+      @unsaved.has(reel)
+        or if attempt.unlisted.has(reel) {
+          line.slot_of(reel) is none
+        } else {
+          io.update returned _
+        }
+    })
+
+  claim @tried_count == line.moves.size and (@unsaved.is_empty() or @problem is not none)
 
   @problem = none
   @write_due_moves(line)
   @read_back(line)
 }
 
-// This reads the file again, since the stores may have changed a quantity or added a reel in the
-// meantime.
 fn Saver.write_due_moves(edit self, line: Line) {
-  moved = line.moves[@saved_count..]
-  if moved.is_empty() { return }
+  due = @due_moves(line)
+  if due.is_empty() { return }
 
   @tried_count = line.moves.size
-  io.update(@path, wait: busy_wait, contents => {
-    sheets.with_moves(text_of(contents), line, moved).into_bytes()
+  attempt = write_moves(@path, line, due)
+
+  // A reel with no row is in no slot as far as the file goes, which is right for one on the shelf.
+  @unsaved = due.filter(reel => {
+    if attempt.unlisted.has(reel) {
+      line.slot_of(reel) is not none
+    } else {
+      attempt.failure is not none
+    }
+  })
+
+  if @unsaved.first() is some(reel) {
+    @problem = attempt.failure else describe_unlisted(line, reel)
+  }
+}
+
+// Which reels were found to have no row, and why the others' moves weren't written, if they
+// weren't.
+data Attempt { unlisted: Set<Id<Reel>>, failure: Text? }
+
+// This reads the file again, since the stores may have changed a quantity, or added or deleted a
+// reel, in the meantime.
+fn write_moves(path: Path, line: Line, moved: [Id<Reel>]) -> Attempt {
+  var unlisted = Set<Id<Reel>>()
+  io.update(path, wait: busy_wait, contents => {
+    text = text_of(contents)
+    unlisted = sheets.unlisted(text, line, moved)
+    sheets.with_moves(text, line, moved).into_bytes()
   }) catch e {
-    @problem = "{e}"
-    return
+    return Attempt { unlisted, failure: "{e}" }
   }
 
-  @saved_count = line.moves.size
+  Attempt { unlisted, failure: none }
 }
 
 fn text_of(contents: [u8]?) -> Str {
@@ -96,7 +130,7 @@ fn describe_loss(line: Line, reel: Id<Reel>) -> Text {
 
 // Describes each move that the file may not have, so that it can be entered by hand.
 pub fn Saver.unsaved_moves(self, line: Line) -> List<Text> {
-  Set.of(@misplaced + line.moves[@saved_count..]).map(reel => describe_move(line, reel))
+  Set.of(@misplaced + @due_moves(line)).map(reel => describe_move(line, reel))
 }
 
 fn describe_move(line: Line, reel: Id<Reel>) -> Text {
@@ -106,17 +140,20 @@ fn describe_move(line: Line, reel: Id<Reel>) -> Text {
   }
 }
 
+// Every scan has been saved, and none was missing when the file was last read.
+spec fn Saver.has_saved_all(self, line: Line) -> Bool {
+  @tried_count == line.moves.size and @unsaved.is_empty() and @problem is none
+}
+
 // Finds out whether the file, as it is now, agrees with a finished changeover.
 pub fn Saver.check(edit self, changeover: Changeover) -> Verdict {
   require changeover.is_finished()
 
   claim never uses files except [files.read]
-  claim if result is not :unknown(_) {
-    @problem is none and @saved_count == changeover.kit.line.moves.size
-  }
+  claim if result is not :unknown(_) { @has_saved_all(changeover.kit.line) }
 
   line = changeover.kit.line
-  if @saved_count != line.moves.size { return :unknown("a scan isn't saved") }
+  if not @due_moves(line).is_empty() { return :unknown("a scan isn't saved") }
 
   // A scan may have been lost, or entered again by hand, since the last save.
   @problem = none
@@ -136,7 +173,7 @@ pub fn Saver.record(edit self, line: Line, recording: Recording) -> Text? {
   claim if old @run is :recorded(_) { io.update never called }
   claim Saver.write_run.calls.size <= 1
   claim before Saver.write_run(saver, _, _) {
-    saver.run is :unrecorded and saver.problem is none and saver.saved_count == line.moves.size
+    saver.run is :unrecorded and saver.has_saved_all(line)
   }
 
   var problem = @settle_doubt(line)

@@ -32,21 +32,51 @@ test "only the banks and slots change, and others' edits are kept" {
 
 test "a file that no longer agrees with the line is left alone, until it's mended" {
   run_as_written()
-  (edited, problem) = each(
-    (header + "old,CAP,50,A,1,\r\n", "reel new is no longer listed"),
-    (
-      after.replace("new", "other") + "new,RES,50,,,\r\n",
-      "another reel is already in slot A-1, on line 5",
-    ),
-  )
+  edited = after.replace("new", "other") + "new,RES,50,,,\r\n"
   write(edited)
   var saver = Saver.new("reels.csv")
   saver.keep_up(swapped())
-  expect saver.problem == problem and Fs.files["reels.csv"] == edited
+  expect saver.problem == "another reel is already in slot A-1, on line 5"
+  expect Fs.files["reels.csv"] == edited
 
   write(before)
   saver.save(swapped())
   expect saver.problem is none and Fs.files["reels.csv"] == after
+}
+
+test "the load of a reel that has no row is saved once its row is back" {
+  run_as_written()
+  write(header + "old,CAP,50,A,1,\r\n")
+  var saver = Saver.new("reels.csv")
+  saver.keep_up(swapped())
+  expect saver.problem == "reel new is no longer listed"
+  expect Fs.files["reels.csv"] == header + "old,CAP,50,,,\r\n"
+
+  write(after.replace("A,1", ","))
+  saver.save(swapped())
+  expect saver.problem is none and Fs.files["reels.csv"] == after
+}
+
+test "the take-off of a reel that has no row isn't reported even if the save fails" {
+  run_as_written()
+  write(header + "new,RES,50,,,\r\n")
+  Fs.free_bytes = 0
+  var saver = Saver.new("reels.csv")
+  saver.keep_up(swapped())
+  expect saver.problem is not none and saver.unsaved_moves(swapped()) == ["new is in A-1"]
+}
+
+test "but it's a lost scan if the row comes back with the reel in a slot" {
+  run_as_written()
+  write(header + "new,RES,50,,,\r\n")
+  var saver = Saver.new("reels.csv")
+  saver.keep_up(swapped())
+
+  restored = header + "new,RES,50,A,1,\r\nold,CAP,50,B,7,\r\n"
+  write(restored)
+  saver.save(swapped())
+  expect saver.problem is not none and saver.unsaved_moves(swapped()) == ["old is on the shelf"]
+  expect Fs.files["reels.csv"] == restored
 }
 
 test "a file that has gone, or isn't text, isn't replaced" {

@@ -145,7 +145,8 @@ fn place_cells(place: Place?) -> List<Cell> {
   [Cell { column: "bank", value: bank }, Cell { column: "slot", value: number }]
 }
 
-// Returns the reels file with these reels where `line` has them. All else is kept byte for byte.
+// Returns the reels file with these reels where `line` has them, if they have rows. All else is
+// kept byte for byte.
 pub fn with_moves(text: Str, line: Line, moved: [Id<Reel>]) -> Text {
   with_cells(text, line, Map.of(moved, reel => (reel, place_cells(line.place_of(reel)))))
 }
@@ -189,11 +190,20 @@ fn cell_changes(text: Str, line: Line, cells: Map<Id<Reel>, List<Cell>>) -> List
     }
   }
 
-  if unseen.keys().first() is some(reel) {
-    fail InvalidSheet { message: "reel {line.label(reel)} is no longer listed" }
+  changes
+}
+
+// Returns those of these reels that have no row in the reels file.
+pub fn unlisted(text: Str, line: Line, reels: [Id<Reel>]) -> Set<Id<Reel>> {
+  var reader = open_sheet(text, csv.column_names<ReelRow>())
+  label_column = column_of(reader, "reel")
+
+  var unseen = Map.of(reels, reel => (line.label(reel), reel))
+  while not unseen.is_empty() and reader.next() {
+    _ = unseen.swap_remove(trimmed(reader.row[label_column]))
   }
 
-  changes
+  Set.of(unseen.values())
 }
 
 fn column_of(reader: csv.Reader, name: Str) -> Size {
