@@ -813,3 +813,43 @@ test "so it does a repeat of a step, but Enter or any other scan still opens the
   expect screen.contains("Check the selection") and screen.contains("Ignored R1 as a repeat.")
   expect bench.press(each("\r", "R1\r", "R9\r")).contains("0 of 1 done")
 }
+
+// Reel 1005's label is also a piece of the part number on 1006 and 1007.
+fn labels_like_parts() -> Bench {
+  bench_of(
+    "1005,RC0603FR-0710KL,500,, 1006,GRM1005C1H100J,500,, 1007,GRM1005C1H100J,500,, "
+      + "1008,RC0603FR-0710KL,500,,",
+    "B,2,RC0603FR-0710KL,1 A,1,RC0603FR-0710KL,1 A,2,GRM1005C1H100J,1",
+    "A-2=1006+1007",
+  )
+}
+
+test "a label is listed above the parts that it matches, and Enter picks its reel at once" {
+  var bench = labels_like_parts()
+  (screen, selected) = bench.press_for_selection("1005")
+  expect screen.contains("Now\nRC0603FR-0710KL 1005 500 ") and selected.contains("RC0603FR")
+  expect screen.contains("shelf\n✓ GRM1005C1H100J 1006 500 A-2 shelf\n+ GRM1005C1H100J 1007 ")
+  expect bench.press("\r").contains("Picked 1005 for A-1.")
+
+  for (label, reason) in [
+    ("1005", "1005 is already picked for A-1."),
+    ("1006", "1006 is already picked for A-2."),
+    ("1007", "1007 is already a standby for A-2."),
+  ] {
+    refused = bench.press("{label}\r")
+    expect refused.contains(reason) and refused.contains("Type pieces of a part number")
+    expect picks_of(bench.app.kit()) == "A-1=1005 A-2=1006+1007"
+  }
+
+  expect bench.press("1008\r").contains("Picked 1008 for B-2.")
+  expect bench.press("GRM\r").contains("Put 1006 back, with 1 standby.")
+  expect picks_of(bench.app.kit()) == "A-1=1005 B-2=1008"
+}
+
+test "Ctrl-S on a label, and Enter on the rows below it, work as on any search" {
+  var bench = labels_like_parts()
+  expect bench.press("1005{down}\r").contains("Put 1006 back, with 1 standby.")
+  _ = bench.press(escape)
+  expect bench.press("1007\r1006{ctrl_s}").contains("\n1006\n")
+  expect picks_of(bench.app.kit()) == "A-2=1007+1006"
+}
