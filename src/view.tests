@@ -853,3 +853,48 @@ test "Ctrl-S on a label, and Enter on the rows below it, work as on any search" 
   expect bench.press("1007\r1006{ctrl_s}").contains("\n1006\n")
   expect picks_of(bench.app.kit()) == "A-2=1007+1006"
 }
+
+// Every label is a piece of each of these part numbers.
+const numbered_parts: List<Text> = ["P012345", "Q012345", "S012345"]
+
+// A reel whose label is its number, and what the operator did to it by hand before any scan.
+data NumberedReel { part: u8, is_mounted: Bool, by_hand: ByHand? }
+type ByHand = pick | standby
+
+test "a scan picks its own reel for the first open slot, or says why not, and changes no other" (
+  plans: [NumberedReel; 6],
+  scans: List<u8>,
+) {
+  set_time_limit(120s)
+  rows = List.filled_by(6, at => {
+    place = if plans[at].is_mounted { "T2,{at}" } else { "," }
+    "{at},{numbered_parts[plans[at].part % 3]},500,{place}"
+  })
+
+  var bench = bench_of(rows.join(" "), "T10,1,P012345,1 T2,1,P012345,1 T2,0,Q012345,1")
+  for at, plan in plans {
+    key = if (plan.by_hand else continue) is :pick { "\r" } else { ctrl_s }
+    if bench.press_on("{at}", key).contains("Which slot") { _ = bench.press("\r") }
+  }
+
+  for scan in scans.first_items(8) {
+    var expected = copy bench.app.kit()
+    reel = reel_named(expected.line, "{scan % 6}")
+    slot = ["T2-0", "T2-1", "T10-1"]
+      .map(name => slot_named(expected.line, name))
+      .first_where(open => {
+        expected.slot_served_by(reel) is none
+          and expected.is_open(open)
+          and expected.line.fits(open, reel)
+      })
+
+    if slot is some(open) { expected.pick(open, reel) }
+
+    screen = bench.press("{scan % 6}\r")
+    expect picks_of(bench.app.kit()) == picks_of(expected)
+    expect screen.contains("Type pieces of a part number") and not screen.contains("Which slot")
+    expect bench.app.stage is :picking(picker)
+      and picker.notice is some(said)
+      and (said.tone is :refusal) == (slot is none)
+  }
+}
