@@ -25,6 +25,7 @@ None.
     hand.
 14. Ctrl-P moves no reel, and leaves the reels file as it was.
 15. I'm told that every slot has the right part only if the reels file agrees at that moment.
+16. Scanning a label into an empty search never changes another reel's pick or standby.
 
 ## Other rules
 - Banks are visited by name, T2 before T10 and 1R before 2F, but a bank comes before any that it

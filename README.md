@@ -15,7 +15,7 @@ the run, the parts that it used can be taken off the reels' counts.
    separate fragments. Up and Down choose among the matches, and Enter puts a picked reel back.
    Slots that are short are listed after those still to pick. A-2 is one, so type `104k`, go down to
    `R2006` and press Ctrl-S. It's now a standby, which waits on the shelf to be spliced on.
-   To skip the searches, press Ctrl-P, which picks a reel for every slot that's still to pick.
+   You can also scan a reel to pick it. To skip the searches, press Ctrl-P, which picks a reel for every slot that's still to pick.
 2. **Check.** Tab shows each slot with its reels, and marks those that are short or need a splice.
    If the walk would reach a reel only after the slot that needs it, pick another, or take it off now
    and scan it.
@@ -33,6 +33,17 @@ is made afresh, so it may leave a half-done bank and come back to it.
 
 **The program can't tell whether an earlier start recorded the same run.** If you record it again, its
 parts are deducted again. Quitting without recording changes no count.
+
+## Picking by scanning
+
+When the search is exactly a reel's label, that reel is listed first and selected. Enter on it clears
+the search, and picks it for the first listed slot that's still to pick and needs its part. If there's
+none, or the reel is already picked, is a standby or stays, the screen says why and no pick changes.
+
+**A label wins over a fragment.** If `1005` is a label, Enter picks that reel, and the parts that
+contain 1005 are listed below it. **A scan needs an empty search,** so press Esc first if anything is
+typed there. A label that's added to other text, or isn't in the reels file, is taken as fragments, and
+Enter acts on the first match.
 
 ## Repeats
 

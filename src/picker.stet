@@ -2,10 +2,13 @@
 import idmap { Id }
 import ./autopick { has_best_picks, is_free, only_adds_picks }
 import ./kit { Kit, StandbyRefusal }
-import ./line { Reel, Slot }
+import ./line { Line, Reel, Slot }
+import ./names { trimmed }
 import ./notice { Notice }
 import ./route { has_no_repeats }
 import ./search { Catalog }
+
+const unused_part = "The new job doesn't use that part."
 
 pub type Role = pick | standby
 
@@ -25,10 +28,18 @@ pub type Picker {
   claim every slot: Id<Slot> { @slots_by_name.has(slot) == @kit.line.slots.has(slot) }
   claim has_no_repeats(@slots_by_name)
 
+  // A label wins over any part that it's a piece of.
+  claim if reel_labeled(@kit.line, @typed) is some(reel) { @matches.first() == reel }
+
   // Picking moves no reel, and forgets no scan.
   claim every method {
     identical(@kit.line, old @kit.line) and identical(@kit.history, old @kit.history)
   }
+
+// Returns the reel whose label is the whole search, as it is after a scan.
+fn reel_labeled(line: Line, typed: Str) -> Id<Reel>? {
+  if typed.is_empty() { none } else { line.reels.find(trimmed(typed)) }
+}
 
 pub fn Picker.new(take kit: Kit) -> Picker {
   catalog = Catalog.new(kit)
@@ -51,8 +62,17 @@ pub fn Picker.short_slots(self) -> List<Id<Slot>> {
 }
 
 pub fn Picker.search(edit self, typed: Str) {
+  claim @typed == typed and identical(@kit, old @kit)
+  claim if typed != old @typed { @selected == 0 }
+
   if typed == @typed { return }
-  (@typed, @matches, @selected, @notice) = (typed, @catalog.find(typed), 0, none)
+
+  var matches = @catalog.find(typed)
+  if reel_labeled(@kit.line, typed) is some(reel) {
+    matches = [reel] + matches.filter(other => other != reel)
+  }
+
+  (@typed, @matches, @selected, @notice) = (typed, matches, 0, none)
 }
 
 pub fn Picker.slots_wanting(self, reel: Id<Reel>) -> [Id<Slot>] {
@@ -68,13 +88,19 @@ pub fn Picker.likely_slot(self, reel: Id<Reel>) -> Id<Slot>? {
     else slots.first()
 }
 
-// Picks the selected reel, or puts it back if it's a pick or a standby already.
+// Picks the selected reel, or puts it back if it's a pick or a standby already. A reel that was
+// found by its label is never put back.
 pub fn Picker.toggle_selected(edit self) {
-  reel = @matches.get(@selected) else return @refuse("No reel matches.")
-  label = copy @kit.line.label(reel)
-  if @kit.stays(reel) {
-    return @refuse("Both jobs use {label} where it is, so it stays.")
+  // A scan changes no standby, and no pick but to give its own reel to a slot that had none.
+  claim if reel_labeled(old @kit.line, old @typed) is some(scanned) and old @selected == 0 {
+    @typed == "" and only_picks(old @kit, @kit, scanned)
   }
+
+  reel = @matches.get(@selected) else return @refuse("No reel matches.")
+  if reel_labeled(@kit.line, @typed) == reel { return @pick_scanned(reel) }
+
+  label = copy @kit.line.label(reel)
+  if @kit.stays(reel) { return @refuse(describe_staying(label)) }
 
   if @kit.slot_for(reel) is some(slot) {
     count = @kit.standbys_of(slot).size
@@ -90,7 +116,7 @@ pub fn Picker.toggle_selected(edit self) {
     return
   }
 
-  if @slots_wanting(reel).is_empty() { return @refuse("The new job doesn't use that part.") }
+  if @slots_wanting(reel).is_empty() { return @refuse(unused_part) }
 
   slots = @slots_wanting(reel).filter(slot => @kit.refusal(slot, reel) is none)
   match slots {
@@ -101,6 +127,43 @@ pub fn Picker.toggle_selected(edit self) {
       @choice = SlotChoice { reel, role: :pick, slots, selected }
     }
   }
+}
+
+fn describe_staying(label: Str) -> Text { "Both jobs use {label} where it is, so it stays." }
+
+spec fn only_picks(before: Kit, after: Kit, reel: Id<Reel>) -> Bool {
+  identical(after.standbys, before.standbys) and every slot: Id<Slot> {
+    after.reel_for(slot) == before.reel_for(slot)
+      or (before.reel_for(slot) is none and after.reel_for(slot) == reel)
+  }
+}
+
+// A scanner presses Enter by itself, and may read twice, so this asks nothing and undoes nothing.
+// The search is cleared for the next scan.
+fn Picker.pick_scanned(edit self, reel: Id<Reel>) {
+  claim @typed == "" and only_picks(old @kit, @kit, reel)
+
+  @search("")
+  if @scan_refusal(reel) is some(reason) { return @refuse(reason) }
+
+  slot = @open_slots().first_where(open => @kit.line.fits(open, reel))
+    else return @refuse("Every slot for that part already has a reel.")
+  @pick(slot, reel)
+}
+
+fn Picker.scan_refusal(self, reel: Id<Reel>) -> Text? {
+  claim if result is none { @kit.slot_for(reel) is none }
+
+  line = @kit.line
+  label = line.label(reel)
+  if @kit.stays(reel) { return describe_staying(label) }
+  if @kit.slot_for(reel) is some(slot) {
+    return "{label} is already picked for {line.place(slot)}."
+  }
+
+  if @kit.standby_slot(reel) is some(slot) { return @describe(reel, :standby(slot)) }
+  if @slots_wanting(reel).is_empty() { return unused_part }
+  none
 }
 
 // Picks a reel for each slot that's still to pick, in the order that they're listed.
@@ -134,7 +197,7 @@ pub fn Picker.pick_the_rest(edit self) {
 pub fn Picker.make_selected_standby(edit self) {
   reel = @matches.get(@selected) else return @refuse("No reel matches.")
   if @kit.standby_refusal(reel) is some(reason) { return @refuse(@describe(reel, reason)) }
-  if @slots_wanting(reel).is_empty() { return @refuse("The new job doesn't use that part.") }
+  if @slots_wanting(reel).is_empty() { return @refuse(unused_part) }
 
   slots = @slots_wanting(reel).filter(slot => @kit.reel_for(slot) is not none)
   match slots {
@@ -169,6 +232,11 @@ pub fn Picker.accept_choice(edit self) {
 
 // The search is cleared for the next part, unless this one is still needed in another slot.
 fn Picker.pick(edit self, slot: Id<Slot>, reel: Id<Reel>) {
+  claim @typed == old @typed or @typed == ""
+  claim if (old @kit).reel_for(slot) is none and (old @kit).slot_for(reel) is none {
+    only_picks(old @kit, @kit, reel)
+  }
+
   @kit.pick(slot, reel)  // allow(slow-guard): it looks through the standbys once, for one key
   if not @slots_wanting(reel).any(other => @kit.is_open(other)) { @search("") }
 

@@ -57,3 +57,25 @@ test "a reel that can't be picked is refused with the reason" {
   picker.toggle(typed, row)
   expect picker.notice == notice.refusal(reason) and picks_of(picker.kit) == "A-1=shared"
 }
+
+test "so is a label, and the search is cleared for the next" {
+  (typed, reason) = each(
+    ("shared", "Both jobs use shared where it is, so it stays."),
+    ("led2", "Every slot for that part already has a reel."),
+    (" c2\u{200b}", "Every slot for that part already has a reel."),
+    ("x1", "The new job doesn't use that part."),
+  )
+  var picker = sample()
+  picker.toggle("c1")
+  expect picker.notice?.tone == :warning
+
+  picker.toggle(typed)
+  expect picker.notice == notice.refusal(reason) and picker.typed == ""
+  expect picks_of(picker.kit) == "A-1=shared B-1=c1"
+}
+
+test "a label in another case, or a piece of one, is only a search" {
+  var picker = sample()
+  picker.toggle(each("C1", "share"))
+  expect picker.notice == notice.refusal("No reel matches.")
+}

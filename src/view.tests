@@ -153,7 +153,8 @@ fn check_label(label: Str) {
 
   sheets.read_job(edit line, "bank,slot,part,per_board\nA,1,RES,1\n", 1)
   var bench = Bench.new(Kit.new(line))
-  expect bench.press("\r\t\r{label.trim()}\r").contains("1 of 1 done")
+  search = each("", label.trim())
+  expect bench.press("{search}\r\t\r{label.trim()}\r").contains("1 of 1 done")
   moved = bench.app.kit().line
   expect sheets.with_moves(row + ",\n", moved, moved.moves) == row + "A,1\n"
 }
