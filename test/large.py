@@ -31,10 +31,14 @@ report("starting")
 for n in range(CHANGED):
     terminal.type(f"-{REELS - 1 - n:06}\r", until=f"Picked R{REELS - 1 - n} for T0-{n}")
 report(f"{CHANGED} searches")
+terminal.type(f"R{REELS - 1}\r", until=f"R{REELS - 1} is already picked for T0-0.")
+report("a scan on the pick screen")
 terminal.type("\t\r", until=f"0 of {2 * CHANGED} done")
 report("the order")
 for n in range(CHANGED):
-    terminal.type(f"R{n}\rR{REELS - 1 - n}\r", until=f"{2 * n + 2} of {2 * CHANGED} done")
+    terminal.type(f"R{n}\r", until=f"{2 * n + 1} of {2 * CHANGED} done")
+    terminal.type(f"R{REELS - 1 - n}\r", until=f"{2 * n + 2} of {2 * CHANGED} done")
+terminal.type("", until="Every slot has the right part.")
 report(f"{2 * CHANGED} scans")
 terminal.type("\x1b[27u", until="Find reels")
 terminal.type(f"-{CHANGED:06}\x1b[B{STANDBY}", until=f"R{SPARE} is a standby for T0-{CHANGED}.")
