@@ -34,7 +34,8 @@ None.
   for it, or picks the reel on the line, which is then moved.
 - No walk can carry a reel to the left within a bank, or both ways between two banks. There's no order
   until the operator picks a spare, or takes that reel off beforehand and scans it.
-- Banks that swap reels go by name, even if fewer reels would come off beforehand the other way round.
+- Of banks that swap reels, as a pair or in a ring, the one that would otherwise come first goes last.
+  So if A and B swap, B is first, even if fewer reels would come off beforehand the other way round.
 - A reel in a slot that the new job doesn't use stays there, unless it's picked for another slot.
 - A short reel is a warning, and never stops a changeover. No allowance is made for dropped parts.
 - A shared reel that's too short for the run stays, with a warning.
@@ -47,7 +48,8 @@ None.
   and a reel on the line is picked even if it has to come off beforehand.
 - Ctrl-P says that there's nothing to pick only if every slot has a reel. If slots are left and it finds
   no reel for any, it warns that it picked 0.
-- When Ctrl-S asks which slot, it offers the first that's short. The search stays as it is.
+- "Which slot" lists the slots as the files first mention them, and not by name. For Ctrl-S, it offers
+  the first that's short, and the search stays as it is.
 - Two splices at one slot after the same number of boards are listed in the order they're used.
 - The boards built are refused, as `--boards` is, if a slot would use too many parts to count.
 - Confirming a recording first tries again to save any scan that's still unsaved.
@@ -68,13 +70,14 @@ None.
 - Picks aren't saved, so after a restart the reels that weren't loaded yet are picked again.
 - Part numbers and labels have to match exactly, including case. Searching ignores case, and so do
   banks' names, for A to Z.
-- A bank that has several spellings is shown and saved as it's first spelled in the reels file, or
-  else in the job. The rows of reels that don't move keep their own spelling.
+- A bank is shown and saved with a to z in capitals, and with the zeros that it first has in the reels
+  file, or else in the job. The rows of reels that don't move keep their own spelling.
 - Spaces, and other characters that don't show, are ignored at either end of a name or a scan.
 - A reels file is refused if a label holds a tab, a line break or another control character, since
   that reel could never be scanned. A separator such as GS has to be left out of the file. The screen
   ignores a GS in a scan, so the rest matches.
-- The search lists reels that can be picked first, and is cleared once a part has no open slot.
+- Of the parts that match, the search lists reels that can be picked first. It's cleared once a part
+  has no open slot.
 - The reels and the new job are two CSV files, and the old job is what the reels file has mounted.
 - A reels file describes one line. Others' edits to it are kept, but aren't used until a restart.
 - The finished screen checks the file as it opens, and not again while it stays open. It names six

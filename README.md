@@ -108,6 +108,20 @@ file can't be read, or a scan is unsaved or lost, it says that it couldn't check
 is unsaved or lost, or if the file now has another part, count or place for a reel that would change.
 The screen says why, and Ctrl-R tries again. Other edits to the file are kept.
 
+## Limits
+
+- **A job file that's cut off at the end of a row looks whole.** Nothing points out the mounted reels
+  that a job doesn't mention, so "every slot" only means the slots that it lists.
+- **Don't scan while another program is writing the reels file, or holds it open.** A save replaces the
+  file, so rows that are written to the old one afterward are lost, with no warning. A hard link to the
+  file keeps the old contents.
+- **Recording only checks the reels that it would change.** If a reel had 0 at the start, and its count
+  has since been corrected, the run's parts are reported as unaccounted for and that count is left as
+  it is. Restart before you record.
+- **A save that's tried again overrules a correction by hand.** If a scan couldn't be saved, and someone
+  then gives that reel another place in the file, the next save puts it where it was scanned, with no
+  warning. Quit before you correct it.
+
 ## What's proved
 
 The proofs are about the line as the program knows it, from the files that it read at the start and the
@@ -184,8 +198,8 @@ only tested:
 - The time that each scan is given, including when it has to wait for a slow save, a stalled terminal
   or a program that's stopped.
 - The search, and which reel and slot Enter and Ctrl-S pick.
-- That banks go by name where no other rule orders them. Two banks that swap reels are an exception:
-  the later name goes first (see REVIEWS.md).
+- That banks go by name where no other rule orders them. Of two banks that swap reels, the later name
+  goes first.
 - That Ctrl-P takes the slots by name, only works on the pick screen and writes nothing, and the counts
   in its notice. Its picks are also compared with a plain model.
 - That going back with the same picks leaves the whole changeover as one walk.
