@@ -80,8 +80,8 @@ None.
   has no open slot.
 - The reels and the new job are two CSV files, and the old job is what the reels file has mounted.
 - A reels file describes one line. Others' edits to it are kept, but aren't used until a restart.
-- The finished screen checks the file as it opens, and not again while it stays open. It names six
-  slots that differ, by name. Its warning doesn't stop Ctrl-R, which has checks of its own.
+- The finished screen checks the file as it opens, and not again while it stays open. It names the
+  first six slots that differ. Its warning doesn't stop Ctrl-R, which has checks of its own.
 - If a save fails, the screen says so and the changeover goes on. It's tried again at the next move
   and at exit. If it still fails, the unsaved moves are printed, and the exit code is 1.
 - If a loaded reel's deleted row comes back, the next save writes its move. If the row of one that came

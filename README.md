@@ -15,7 +15,8 @@ the run, the parts that it used can be taken off the reels' counts.
    separate fragments. Up and Down choose among the matches, and Enter puts a picked reel back.
    Slots that are short are listed after those still to pick. A-2 is one, so type `104k`, go down to
    `R2006` and press Ctrl-S. It's now a standby, which waits on the shelf to be spliced on.
-   You can also scan a reel to pick it. To skip the searches, press Ctrl-P, which picks a reel for every slot that's still to pick.
+   To skip the searches, scan each reel, or press Ctrl-P, which picks a reel for every slot that's still
+   to pick.
 2. **Check.** Tab shows each slot with its reels, and marks those that are short or need a splice.
    If the walk would reach a reel only after the slot that needs it, pick another, or take it off now
    and scan it.
@@ -125,8 +126,8 @@ The screen says why, and Ctrl-R tries again. Other edits to the file are kept.
 ## What's proved
 
 The proofs are about the line as the program knows it, from the files that it read at the start and the
-scans since. It can't see which slot a reel really went in, or that someone has since corrected a
-reel's part or count in the file.
+scans since. It can't see which slot a reel really went in. Only the finished screen and the recording
+compare a reel's part and count with the file again.
 
 The order:
 - It visits each bank once, and never goes left within a bank. Reels that come off on the check screen
@@ -156,7 +157,15 @@ Reels and scans:
 - On the check screen, a scan only takes off a reel that the walk would reach too late. Picking, and
   going from one screen to another, move no reel.
 - Making the order and handling a scan can't panic. That doesn't cover drawing or saving.
-- No save skips a scan. If one fails, the failure is noted, and the next save includes its scans.
+- No save skips a scan. One that isn't written is noted as a failure and is in the next save, unless its
+  reel is on the shelf and was found to have no row.
+- A search that's exactly a label lists that reel first, and selects it. Enter on it clears the search,
+  and changes no standby and no pick, except to give that reel to a slot that had none.
+
+The check on the finished screen:
+- It finds just the slots whose reel or standby has another part, count or place in the rows that it
+  read, or has none. It only agrees if those rows have the right part in every slot of the job.
+- It says that it couldn't check if a scan is unsaved, or is found to be lost, and it writes nothing.
 
 Ctrl-P:
 - Each slot that's still to pick gets the reel that "Picking the rest" describes, of those that the
@@ -190,14 +199,17 @@ only tested:
 - Reading the files, the command line and the number of boards built, including which spellings count
   as the same name.
 - That each scan starts a save, what it writes, even if the disk or the power fails, and that a scan
-  which the file has lost is reported.
+  which the file has lost is reported. Also finding the rows that were deleted, and saving the others.
+- That the finished screen reads the file each time it opens, and shows what the check found.
 - What a recording writes and prints, that it's refused if the file has changed, and that all of it is
   saved, once, or none, even if the disk or the power fails or two terminals record at once.
 - The order of splices that tie, and the mark on a reel that needs one. The splices and the recording
   are also compared with a model that places one part at a time.
 - The time that each scan is given, including when it has to wait for a slow save, a stalled terminal
   or a program that's stopped.
-- The search, and which reel and slot Enter and Ctrl-S pick.
+- The search for fragments, and which reel and slot Enter and Ctrl-S pick. That includes whether a
+  scanned reel is picked, and for which slot.
+- That a repeat on the check screen doesn't open the order.
 - That banks go by name where no other rule orders them. Of two banks that swap reels, the later name
   goes first.
 - That Ctrl-P takes the slots by name, only works on the pick screen and writes nothing, and the counts

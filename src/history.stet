@@ -1,4 +1,4 @@
-// The scans that have moved a reel since the program started, on any screen and in any order.
+// The scans that have moved a reel since the program started, on the check screen or as steps.
 
 // For this long after a label moves its reel, another read of it is taken for a scanner's repeat.
 pub const repeat_time = 2s

@@ -57,7 +57,7 @@ pub type Kit {
   // No reel moves without its label going in the history, where none is twice within two seconds.
   claim every method { notes_every_move(old self, self) }
 
-// The history has gained the label of each reel that has moved, and nothing else.
+// Either nothing has moved, or one reel has and the history has gained its label.
 spec fn notes_every_move(before: Kit, after: Kit) -> Bool {
   if after.line.moves == before.line.moves {
     identical(after.history, before.history)

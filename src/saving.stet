@@ -82,8 +82,7 @@ fn Saver.write_due_moves(edit self, line: Line) {
   }
 }
 
-// Which reels were found to have no row, and why the others' moves weren't written, if they
-// weren't.
+// The reels that were found to have no row, and why nothing was written, if the save failed.
 data Attempt { unlisted: Set<Id<Reel>>, failure: Text? }
 
 // This reads the file again, since the stores may have changed a quantity, or added or deleted a
@@ -150,7 +149,9 @@ pub fn Saver.check(edit self, changeover: Changeover) -> Verdict {
   require changeover.is_finished()
 
   claim never uses files except [files.read]
-  claim if result is not :unknown(_) { @has_saved_all(changeover.kit.line) }
+  claim if result is not :unknown(_) {
+    @has_saved_all(changeover.kit.line) and listing.verdict returned result
+  }
 
   line = changeover.kit.line
   if not @due_moves(line).is_empty() { return :unknown("a scan isn't saved") }
