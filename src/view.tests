@@ -143,8 +143,9 @@ test "a wrong scan ticks off nothing, and doesn't spoil the next" {
   expect bench.press("r1\r\n").contains("2 of 4 done")
 }
 
-// Unless the file is refused, this picks a reel with this label, scans it and saves its move.
-fn check_label(label: Str) {
+// Unless the file is refused, this picks a reel with this label by the search, scans it and saves
+// its move.
+fn check_label(label: Str, search: Str = "") {
   row = "reel,part,quantity,bank,slot\n\"{label.replace(`"`, `""`)}\",RES,50,"
   var line = sheets.read_reels(row + ",\n") catch e {
     expect e.message.starts_with("reel: can't ")
@@ -153,7 +154,6 @@ fn check_label(label: Str) {
 
   sheets.read_job(edit line, "bank,slot,part,per_board\nA,1,RES,1\n", 1)
   var bench = Bench.new(Kit.new(line))
-  search = each("", label.trim())
   expect bench.press("{search}\r\t\r{label.trim()}\r").contains("1 of 1 done")
   moved = bench.app.kit().line
   expect sheets.with_moves(row + ",\n", moved, moved.moves) == row + "A,1\n"
@@ -163,10 +163,17 @@ test "any label that the file may hold can be scanned, and its move saved" (labe
   check_label(label)
 }
 
+// The search runs again for each character, so a label of thousands would make the test slow.
+type ShortLabel = Text where it.size <= 300
+
+test "and its reel can be picked by a scan" (label: ShortLabel) {
+  check_label(label, search: label.trim())
+}
+
 test "so can labels with spaces, quotes or characters that don't show" {
-  check_label(
+  label =
     each(" a  b ", `a",b`, "é\u{a0}", "a\u{200b}", "a\tb", "a\n", "a\x1db", "a\x7f", "a\u{85}")
-  )
+  check_label(label, search: each("", label.trim()))
 }
 
 test "a no-break space after a bank, a part or a label changes nothing" {
