@@ -1,4 +1,4 @@
-import ./fixtures { kit_of, long_ago, reel_named, slot_named }
+import ./fixtures { kit_of, long_ago, reel_named, slot_named, start_anyway }
 import ./line { Line, Need, Place, Reel }
 
 fn one_swap() -> Changeover {
@@ -73,19 +73,6 @@ fn generated_kit(plans: [SlotPlan]) -> Kit {
   }
 
   kit
-}
-
-// Takes off the reels that are out of reach, as the check screen would, and makes the order.
-fn start_anyway(take kit: Kit) -> Changeover {
-  while obstacles(kit).first() is some(:out_of_reach(_, reel)) {
-    kit.take_off_first(
-      kit.line.slot_of(reel) else panic("a reel on the shelf is within reach"),
-      reel,
-      long_ago,
-    )
-  }
-
-  Changeover.start(kit) else panic("every slot has a pick")
 }
 
 // Acts out the order on a plain table of slots, and checks it against the spec's words.

@@ -3,6 +3,7 @@ import idmap { Id }
 import ./changeover { Changeover }
 import ./kit { Kit }
 import ./line { Line, Positive, Reel, Slot }
+import ./order { obstacles }
 import ./sheets
 
 // A take-off at this time doesn't make a repeat of a scan at time 0.
@@ -50,12 +51,27 @@ pub fn picks_of(kit: Kit) -> Text {
     .join(" ")
 }
 
+// Takes off the reels that are out of reach, as the check screen would, and makes the order.
+pub fn start_anyway(take kit: Kit) -> Changeover {
+  while obstacles(kit).first() is some(:out_of_reach(_, reel)) {
+    source = kit.line.slot_of(reel) else panic("a reel on the shelf is within reach")
+    kit.take_off_first(source, reel, long_ago)
+  }
+
+  Changeover.start(kit) else panic("every slot has a pick")
+}
+
 // Scans every step of the kit's order.
 pub fn finished(kit: Kit) -> Changeover {
-  var changeover = Changeover.start(kit) else panic("the kit has an obstacle")
+  var changeover = start_anyway(kit)
   while changeover.next_step() is some(step) {
     _ = changeover.scan(kit.line.label(step.reel), changeover.done * 3s)
   }
 
   changeover
+}
+
+// Drops a screen's borders, and leaves one space between the words of each row.
+pub fn squeezed(screen: Str) -> Text {
+  screen.lines().map(row => row.replace("│", "").words().list().join(" ")).join("\n")
 }

@@ -5,12 +5,9 @@ import system { FakeDisk, FakeEnv, FakeLog, FakeStdin, FakeStdout }
 import tasks
 import unix { FakeTerminal }
 import extra/tui
+import ./fixtures { squeezed }
+import ./keys { coded_escape, ctrl_c, ctrl_p, ctrl_q, ctrl_r, ctrl_s, down, escape }
 
-const pick_the_rest = "\x10"
-const quit = "\x11"
-const record = "\x12"
-const standby = "\x13"
-const down = "\x1b[B"
 const reels = "reel,part,quantity,bank,slot\nold,CAP,50,A,1\nnew,RES,50,,\n"
 
 fn disk_with_sheets() -> FakeDisk {
@@ -32,14 +29,14 @@ test "Ctrl-Q quits, and the terminal is put back" {
   // If the key were lost, the program would rightly keep running.
   run_as_written()
   Stdin.after(1s, "res\r")
-  Stdin.after(2s, quit)
+  Stdin.after(2s, ctrl_q)
   expect main() == 0 and Terminal.mode is :normal
   expect Stdout.out.contains("Picked new for A-1.")
 }
 
 test "Ctrl-C isn't a success" {
   run_as_written()
-  Stdin.after(1s, "\x03")
+  Stdin.after(1s, ctrl_c)
   expect main() == 130
 }
 
@@ -74,7 +71,7 @@ test "a changeover that's cut off carries on from its last scan" {
   _ = main()
   expect Fs.files["reels.csv"] == "reel,part,quantity,bank,slot\nold,CAP,50,,\nnew,RES,50,,\n"
 
-  Stdin.after(1s, "res\r\t\rnew\r{quit}")
+  Stdin.after(1s, "res\r\t\rnew\r{ctrl_q}")
   expect main() == 0
   expect Fs.files["reels.csv"] == "reel,part,quantity,bank,slot\nold,CAP,50,,\nnew,RES,50,A,1\n"
 }
@@ -83,7 +80,7 @@ test "with a full disk the changeover goes on, and its moves are printed at the 
   run_as_written()
   Fs.free_bytes = 0
   Stdin.after(1s, "res\r\t\rold\rnew\r")
-  Stdin.after(2s, quit)
+  Stdin.after(2s, ctrl_q)
   expect main() == 1 and Fs.files["reels.csv"] == reels
   expect Stdout.out.contains("Not saved") and Stdout.out.contains("Finished, but couldn't check")
   expect Log.lines.last_items(2) == ["  old is on the shelf", "  new is in A-1"]
@@ -92,40 +89,30 @@ test "with a full disk the changeover goes on, and its moves are printed at the 
 test "a save that failed is made up for at exit" {
   run_as_written()
   Fs.free_bytes = 0
-  Stdin.after(1s, "res\r\t\rold\rnew\r")
-  Stdin.after(3s, quit)
-  (exit_code, _) = tasks.all(main, () => {
-    _ = tasks.sleep(2s)
-    Fs.free_bytes = 1 << 20
-  })
-
+  turns = [turn("res\r\t\rold\rnew\r", 2s)]
+  (exit_code, _) = operate_while(turns, 1s, () => Fs.free_bytes = 1 << 20)
   expect exit_code == 0 and Stdout.out.contains("Not saved")
   expect Fs.files["reels.csv"] == "reel,part,quantity,bank,slot\nold,CAP,50,,\nnew,RES,50,A,1\n"
 }
 
 test "scans that someone's older copy of the file has undone are printed at the end" {
   run_as_written()
-  Stdin.after(1s, "res\r\t\rold\rnew\r")
-  Stdin.after(3s, quit)
-  (exit_code, _) = tasks.all(main, () => {
-    _ = tasks.sleep(2s)
-    Fs.files["reels.csv"] = copy reels.bytes
-  })
-
+  turns = [turn("res\r\t\rold\rnew\r", 2s)]
+  (exit_code, _) = operate_while(turns, 1s, () => Fs.files["reels.csv"] = copy reels.bytes)
   expect exit_code == 1 and Fs.files["reels.csv"] == reels
   expect Log.lines.last_items(2) == ["  old is on the shelf", "  new is in A-1"]
 }
 
 test "the warnings go by the number of boards on the command line" {
   run_as_written()
-  Env.arguments = ["reels.csv", "job.csv", "--boards", "26"]
+  plan_boards(26)
   Stdin.after(1s, "res\r")
-  Stdin.after(2s, quit)
+  Stdin.after(2s, ctrl_q)
   expect main() == 0 and Stdout.out.contains("but it's 2 short for the run.")
 }
 
 test "a run of no boards is a bad command line" {
-  Env.arguments = ["reels.csv", "job.csv", "--boards", "0"]
+  plan_boards(0)
   expect main() == 2 and Stdout.out.is_empty()
 }
 
@@ -137,11 +124,10 @@ fn write_sheets(reel_rows: Str, job_rows: Str) {
 
 fn reels_file(rows: Str) -> Text { "reel,part,quantity,bank,slot {rows} ".replace(" ", "\n") }
 
-// Returns what's on the terminal, with its borders dropped and its spaces squeezed.
 fn screen() -> Text {
   var pane = tui.Pane.new(80, 24, 0)
   _ = pane.push(Stdout.out)
-  pane.frame(0).text().lines().map(row => row.replace("│", "").words().list().join(" ")).join("\n")
+  squeezed(pane.frame(0).text())
 }
 
 // Some keys, and the time that then passes.
@@ -176,7 +162,7 @@ fn operate(turns: [Turn], stalls: [Stall] = []) -> (u8, List<Text>) {
     elapsed += next.wait
   }
 
-  Stdin.after(elapsed, quit)
+  Stdin.after(elapsed, ctrl_q)
   stalling = StallingTerminal { started: Clock.monotonic(), stalls }
   tasks.all(
     () => with Stdout = stalling { main() },
@@ -239,7 +225,7 @@ test "a repeat is ignored even if it has to wait for a slow save" {
   run_as_written()
   write_sheets("R1,P,100,A,1", "A,2,P,1")
   turns = [turn("p\r\t\r"), turn("R1\r", 100ms), turn("R1\r", 5s)]
-  (_, screens) = tasks.all(() => operate(turns), () => hold_reels_file(10s)).0
+  (_, screens) = operate_while(turns, 0s, () => hold_reels_file(10s))
   expect screens[2].contains("1 of 2 done") and screens[2].contains("Not saved")
 }
 
@@ -248,7 +234,9 @@ fn hold_reels_file(time: Duration) {
   io.update("reels.csv", contents => {
     _ = tasks.sleep(time)
     copy (contents else panic("the file was written"))
-  })
+  }) catch e {
+    panic("can't hold the file: {e}")
+  }
 }
 
 // Each of these reels moves to the right, so its label is in two steps.
@@ -312,7 +300,7 @@ test "a scan is ignored just when its label ticked off a step in the last two se
     is_repeat = model.scan(label, turns.sum(done => done.wait.ms()) * 1ms)
     expected.push((turns.size, model.instruction(), is_repeat))
     turns.push(turn("{label.name}\r", next.pause.time))
-    if next.goes_back { turns.extend([turn("\x1b", 200ms), turn("\t\r", 10ms)]) }
+    if next.goes_back { turns.extend([turn(escape, 200ms), turn("\t\r", 10ms)]) }
   }
 
   (_, screens) = operate(turns)
@@ -343,7 +331,7 @@ test "reads within two seconds tick off no label twice, however long the saves w
   }
 
   turns.push(turn("", 10s))
-  (_, screens) = tasks.all(() => operate(turns), () => hold_reels_file(busy_seconds % 8 * 1s)).0
+  (_, screens) = operate_while(turns, 0s, () => hold_reels_file(busy_seconds % 8 * 1s))
   expect screens[turns.size - 1].contains(model.instruction())
 }
 
@@ -367,15 +355,19 @@ const after_100_boards = "R1,P,0,, R2,P,0,, R3,P,450,A,1"
 
 // Plans 100 boards. Returns the keys that make R2 and R3 standbys, and reach the finished screen.
 fn write_short_reel() -> Turn {
-  Env.arguments = ["reels.csv", "job.csv", "--boards", "100"]
-  write_sheets(short_reel, "A,1,P,3")
-  turn("{down}{standby}{down}{standby}\t\r")
+  plan_100_boards(short_reel, "A,1,P,3")
+  turn("{down}{ctrl_s}{down}{ctrl_s}\t\r")
 }
 
 // Like `operate`, while `meddle` happens at this time.
-fn operate_while(turns: [Turn], time: Duration, meddle: fn()) -> (u8, List<Text>) {
+fn operate_while(
+  turns: [Turn],
+  time: Duration,
+  meddle: fn(),
+  stalls: [Stall] = [],
+) -> (u8, List<Text>) {
   tasks.all(
-    () => operate(turns),
+    () => operate(turns, stalls),
     () => {
       _ = tasks.sleep(time)
       meddle()
@@ -385,7 +377,7 @@ fn operate_while(turns: [Turn], time: Duration, meddle: fn()) -> (u8, List<Text>
 
 test "quitting without confirming changes no count" {
   run_as_written()
-  keys = each("", record, record + record, "{record}\r", "{record}\rR1\r\r", "{record}\r\x1b")
+  keys = each("", ctrl_r, ctrl_r + ctrl_r, "{ctrl_r}\r", "{ctrl_r}\rR1\r\r", "{ctrl_r}\r{escape}")
   (exit_code, screens) = operate([write_short_reel(), turn(keys)])
   expect screens[0].contains("A-1 R2 P after 33 boards\nA-1 R3 P after 83 boards")
   expect exit_code == 0 and Fs.files["reels.csv"] == reels_file(short_reel)
@@ -399,20 +391,19 @@ test "a second Ctrl-R records the boards that were built, once, and exits" {
     ("40", "R1,P,0,, R2,P,130,A,1 R3,P,500,,"),
     ("33", "R1,P,1,A,1 R2,P,150,, R3,P,500,,"),
   )
-  Stdin.after(1s, write_short_reel().keys + "{record}{boards}\r{record}{record}\r{record}")
+  Stdin.after(1s, write_short_reel().keys + "{ctrl_r}{boards}\r{ctrl_r}{ctrl_r}\r{ctrl_r}")
   expect main() == 0 and Fs.files["reels.csv"] == reels_file(rows) and Log.lines.is_empty()
   expect Stdout.out.utf8_lossy().count("Recorded {boards} boards.\nR1: 100 in A-1 → ") == 1
 }
 
 test "a reel that's just used up stays, and after a restart it's short and has no standby" {
   run_as_written()
-  Env.arguments = ["reels.csv", "job.csv", "--boards", "100"]
-  write_sheets("R1,P,100,A,1 R2,P,500,,", "A,1,P,1")
-  Stdin.after(1s, "{down}{standby}\t\r{record}\r{record}")
+  plan_100_boards("R1,P,100,A,1 R2,P,500,,", "A,1,P,1")
+  Stdin.after(1s, "{down}{ctrl_s}\t\r{ctrl_r}\r{ctrl_r}")
   expect main() == 0 and not Stdout.out.contains("splice")
   expect Fs.files["reels.csv"] == reels_file("R1,P,0,A,1 R2,P,500,,")
 
-  (_, screens) = operate([turn(""), turn("{down}{standby}\t\r")])
+  (_, screens) = operate([turn(""), turn("{down}{ctrl_s}\t\r")])
   expect screens[0].contains("✓ P R1 0 A-1 stays, 100 short\nP R2 500 A-1 shelf\n")
   expect screens[0].contains("\nA-1 P 100 short\n")
   expect screens[1].contains("A-1 R2 P after 0 boards")
@@ -422,18 +413,17 @@ const two_slots = "R1,P,50,, R2,P,30,, R3,P,400,, R4,P,100,C,1 R5,P,0,,"
 
 // Plans 100 boards. Returns the keys that pick R1 and R2, give A-2 a standby, and open the order.
 fn write_two_slots() -> Turn {
-  Env.arguments = ["reels.csv", "job.csv", "--boards", "100"]
-  write_sheets(two_slots, "A,1,P,1 A,2,P,1")
-  turn("\r\r{down}\r\r{down}{standby}{down}\r\t\r")
+  plan_100_boards(two_slots, "A,1,P,1 A,2,P,1")
+  turn("\r\r{down}\r\r{down}{ctrl_s}{down}\r\t\r")
 }
 
 test "a recording prints its changes and warnings, and a reel that it moves isn't a lost scan" {
   run_as_written()
   (exit_code, screens) = operate([
     write_two_slots(),
-    turn("R1\r{record}\r{record}"),
-    turn("R2\r{record}\r"),
-    turn(record),
+    turn("R1\r{ctrl_r}\r{ctrl_r}"),
+    turn("R2\r{ctrl_r}\r"),
+    turn(ctrl_r),
   ])
   expect screens[0].contains("> A-1 Load R1 P 50 short\nA-2 Load R2 P\n\n")
   expect screens[1].contains("1 of 2 done")
@@ -450,7 +440,7 @@ test "a recording prints its changes and warnings, and a reel that it moves isn'
 test "a count that's changed during the preview stops the recording" {
   run_as_written()
   edited = reels_file(short_reel.replace("150", "140"))
-  turns = [write_short_reel(), turn("{record}\r"), turn(record)]
+  turns = [write_short_reel(), turn("{ctrl_r}\r"), turn(ctrl_r)]
   (exit_code, screens) = operate_while(turns, 1.5s, () => Fs.files["reels.csv"] = copy edited.bytes)
   expect screens[2].contains("Not recorded: the file now has R2 with 140 on the shelf")
   expect exit_code == 0 and Fs.files["reels.csv"] == edited
@@ -458,7 +448,7 @@ test "a count that's changed during the preview stops the recording" {
 
 test "a reel that's added during the preview is kept" {
   run_as_written()
-  turns = [write_short_reel(), turn("{record}\r"), turn(record)]
+  turns = [write_short_reel(), turn("{ctrl_r}\r"), turn(ctrl_r)]
   (exit_code, _) = operate_while(turns, 1.5s, () => Fs.files["reels.csv"].extend("R9,Q,70,,\n"))
   expect exit_code == 0 and Fs.files["reels.csv"] == reels_file("{after_100_boards} R9,Q,70,,")
 }
@@ -466,7 +456,7 @@ test "a reel that's added during the preview is kept" {
 test "a lost scan stops the recording, and is printed at the end" {
   run_as_written()
   older = reels_file(two_slots)
-  turns = [write_two_slots(), turn("R1\rR2\r{record}\r"), turn(record)]
+  turns = [write_two_slots(), turn("R1\rR2\r{ctrl_r}\r"), turn(ctrl_r)]
   (exit_code, screens) = operate_while(turns, 1.5s, () => Fs.files["reels.csv"] = copy older.bytes)
   expect screens[2].contains("Not recorded: the file was changed, and no longer says that R1 is in")
   expect exit_code == 1 and Fs.files["reels.csv"] == older
@@ -475,8 +465,8 @@ test "a lost scan stops the recording, and is printed at the end" {
 
 test "a recording that couldn't be saved is only tried again by Ctrl-R" {
   run_as_written()
-  (keys, rows) = each(("\r", short_reel), (record, after_100_boards))
-  turns = [write_short_reel(), turn("{record}\r{record}"), turn(keys)]
+  (keys, rows) = each(("\r", short_reel), (ctrl_r, after_100_boards))
+  turns = [write_short_reel(), turn("{ctrl_r}\r{ctrl_r}"), turn(keys)]
   Fs.free_bytes = 0
   (exit_code, screens) = operate_while(turns, 1.5s, () => Fs.free_bytes = 1 << 20)
   expect screens[1].contains("Not recorded: ")
@@ -485,8 +475,8 @@ test "a recording that couldn't be saved is only tried again by Ctrl-R" {
 
 test "a recording that's in doubt is never made twice, and the exit says what became of it" {
   run_as_written()
-  (is_mended, keys) = (each(true, false), each("", record, "\x1b[27u{record}40\r{record}"))
-  turns = [write_short_reel(), turn("{record}\r{record}"), turn(keys)]
+  (is_mended, keys) = (each(true, false), each("", ctrl_r, "{coded_escape}{ctrl_r}40\r{ctrl_r}"))
+  turns = [write_short_reel(), turn("{ctrl_r}\r{ctrl_r}"), turn(keys)]
   Fs.syncs_before_failure = 1
   (exit_code, screens) = operate_while(turns, 1.5s, () => {
     if is_mended { Fs.syncs_before_failure = none }
@@ -503,25 +493,23 @@ test "a recording that's in doubt is never made twice, and the exit says what be
 
 test "Ctrl-P doesn't write the reels file, whether it picks from the shelf or the line" {
   run_as_written()
-  Env.arguments = ["reels.csv", "job.csv", "--boards", "100"]
   rows = each("R1,P,200,, R2,P,900,, R3,Q,500,,", "R1,P,99,, R2,P,900,A,2 R3,Q,500,B,1")
-  write_sheets(rows, "A,1,P,1 A,2,Q,1")
+  plan_100_boards(rows, "A,1,P,1 A,2,Q,1")
   Fs.free_bytes = 0  // Any save would be reported.
-  (exit_code, screens) = operate([turn(pick_the_rest), turn(pick_the_rest)])
+  (exit_code, screens) = operate([turn(ctrl_p), turn(ctrl_p)])
   expect screens[0].contains("Picked 2 reels.") and screens[1].contains("There's nothing to pick.")
   expect exit_code == 0 and Log.lines.is_empty() and Fs.files["reels.csv"] == reels_file(rows)
 }
 
 test "reels that Ctrl-P picked are warned of, loaded and recorded as those picked by hand are" {
   run_as_written()
-  Env.arguments = ["reels.csv", "job.csv", "--boards", "100"]
-  write_sheets("R1,P,50,, R2,Q,500,A,1", "A,1,P,1 A,2,Q,1")
+  plan_100_boards("R1,P,50,, R2,Q,500,A,1", "A,1,P,1 A,2,Q,1")
   (exit_code, screens) = operate([
-    turn(each(pick_the_rest, "p\rq\r") + "\t"),
+    turn(each(ctrl_p, "p\rq\r") + "\t"),
     turn("\r"),
     turn("R2\rR1\r", 3s),
     turn("R2\r"),
-    turn("{record}\r{record}"),
+    turn("{ctrl_r}\r{ctrl_r}"),
   ])
   expect screens[0].contains("A-1 P R1 50 shelf, 50 short\nA-2 Q R2 500 in A-1\n")
   expect screens[1].contains(
@@ -533,11 +521,14 @@ test "reels that Ctrl-P picked are warned of, loaded and recorded as those picke
 }
 
 const all_right = "Finished. Every slot has the right part."
-const escape = "\x1b[27u"  // Unlike a bare Esc, this can be followed at once by another key.
+
+fn plan_boards(count: Int) {
+  Env.arguments = ["reels.csv", "job.csv", "--boards", "{count}"]
+}
 
 // Like `write_sheets`, for a run of 100 boards.
 fn plan_100_boards(reel_rows: Str, job_rows: Str) {
-  Env.arguments = ["reels.csv", "job.csv", "--boards", "100"]
+  plan_boards(100)
   write_sheets(reel_rows, job_rows)
 }
 
@@ -550,7 +541,7 @@ fn edit_reels(from: Str, to: Str) {
 test "the finished screen warns of the slots whose reels someone has corrected in the file" {
   run_as_written()
   plan_100_boards("R2,Q,500,, R3,S,500,, R4,T,500,,", "A,1,Q,1 A,2,S,1 A,3,T,1")
-  turns = [turn("{pick_the_rest}\t\r"), turn("R2\rR3\rR4\r")]
+  turns = [turn("{ctrl_p}\t\r"), turn("R2\rR3\rR4\r")]
   (exit_code, screens) =
     operate_while(turns, 0.5s, () => edit_reels("R2,Q,500,,\nR3,S,500", "R2,X,500,,\nR3,S,5"))
   expect screens[1].contains("3 of 3 done") and not screens[1].contains("right part")
@@ -567,7 +558,7 @@ test "it warns of a shared feeder that another terminal has swapped, but not of 
     ("R1,P,500,A,1 R2,Q,500,, R3,S,7,, R9,P,500,,", all_right),
   )
   plan_100_boards("R1,P,500,A,1 R2,Q,500,, R3,S,500,,", "A,1,P,1 A,2,Q,1")
-  turns = [turn("{pick_the_rest}\t\r"), turn("R2\r")]
+  turns = [turn("{ctrl_p}\t\r"), turn("R2\r")]
   (exit_code, screens) =
     operate_while(turns, 0.5s, () => Fs.files["reels.csv"] = reels_file(rows).into_bytes())
   expect screens[1].contains(verdict) and exit_code == 0
@@ -576,8 +567,8 @@ test "it warns of a shared feeder that another terminal has swapped, but not of 
 test "the file is checked each time that the finished screen opens, even with no steps" {
   run_as_written()
   plan_100_boards("R1,P,50,A,1 R2,P,500,,", "A,1,P,1")
-  reopen = turn(each("{escape}\t\r", record + escape))
-  turns = [turn("{down}{standby}\t"), turn("\r"), reopen, reopen]
+  reopen = turn(each("{coded_escape}\t\r", ctrl_r + coded_escape))
+  turns = [turn("{down}{ctrl_s}\t"), turn("\r"), reopen, reopen]
   (exit_code, screens) = operate_while(turns, 0.5s, () => {
     edit_reels("R2,P", "R2,X")
     _ = tasks.sleep(1s)
@@ -648,7 +639,7 @@ test "whatever others do to the file, every slot is only called right if the fil
     "A,1,P,1 A,2,Q,1",
   )
   edited = reels_file(Stock.all.filter_map(reel => reel.row(edits.get(reel))).join(" "))
-  turns = [turn("{pick_the_rest}p{down}{standby}\t\rremoved\rloaded\r"), turn("{escape}\t\r")]
+  turns = [turn("{ctrl_p}p{down}{ctrl_s}\t\rremoved\rloaded\r"), turn("{coded_escape}\t\r")]
   (_, screens) = operate_while(turns, 0.5s, () => Fs.files["reels.csv"] = copy edited.bytes)
   verdict = verdict_after(edits)
   expect screens[0].contains(all_right) and screens[1].contains(verdict)
@@ -667,7 +658,7 @@ test "slots that the warning has no room to name are counted" {
 
 test "the check saves no scan, and believes a lost one that's been entered by hand" {
   run_as_written()
-  turns = [turn("res\r\t\rold\rnew\r"), turn("{escape}\t\r"), turn("{escape}\t\r")]
+  turns = [turn("res\r\t\rold\rnew\r"), turn("{coded_escape}\t\r"), turn("{coded_escape}\t\r")]
   Fs.free_bytes = 0
   (_, unsaved) = operate_while(turns, 0.5s, () => Fs.free_bytes = 1 << 20)
   expect unsaved.all(shown => shown.contains("couldn't check the reels file: a scan isn't saved."))
@@ -707,13 +698,12 @@ test "a repeat is ignored even if it has to wait for a terminal that takes no ou
   run_as_written()
   plan_100_boards("R1,P,500,A,1", "A,2,P,1")
   turns = [turn("p\r\t\r"), turn("R1\r", 100ms), turn("R1\r", 6s), turn("R1\r")]
-  (_, screens) = tasks.all(
-    () => operate(turns, [Stall { start: 0.9s, end: 4.1s }]),
-    () => {
-      _ = tasks.sleep(5s)
-      expect Fs.files["reels.csv"] == reels_file("R1,P,500,,")
-    },
-  ).0
+  (_, screens) = operate_while(
+    turns,
+    5s,
+    () => { expect Fs.files["reels.csv"] == reels_file("R1,P,500,,") },
+    stalls: [Stall { start: 0.9s, end: 4.1s }],
+  )
   expect screens[1].contains("0 of 2 done")
   expect screens[2].contains("1 of 2 done") and screens[2].contains("Ignored R1 as a repeat.")
   expect screens[3].contains("2 of 2 done")
@@ -750,7 +740,7 @@ test "the time before a stall and after it counts toward the two seconds, but no
 // Deletes a row once the order is open, scans R0, R2 and R3, and tries to record the run.
 fn operate_without(row: Str) -> (u8, List<Text>) {
   plan_100_boards("R0,Z,0,A,1 R2,Q,500,, R3,S,500,,", "A,1,Q,1 A,2,S,1")
-  turns = [turn("{pick_the_rest}\t\r"), turn("R0\r"), turn("R2\rR3\r"), turn("{record}\r{record}")]
+  turns = [turn("{ctrl_p}\t\r"), turn("R0\r"), turn("R2\rR3\r"), turn("{ctrl_r}\r{ctrl_r}")]
   operate_while(turns, 0.5s, () => edit_reels("{row}\n", ""))
 }
 

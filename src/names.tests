@@ -1,9 +1,7 @@
 import io
 import system { FakeDisk }
-import ./changeover { Changeover }
-import ./fixtures { long_ago }
+import ./fixtures { finished, start_anyway }
 import ./kit { Kit }
-import ./order { obstacles }
 import ./saving { Saver }
 import ./sheets
 
@@ -38,9 +36,8 @@ fn reels_file(mounted: [Row], job: [Row], version: Int) -> Text {
   text
 }
 
-// Picks reels on the line before spares, and takes off those that are out of reach. Returns none if
-// a file is refused.
-fn start(mounted: [Row], job: [Row], version: Int) -> Changeover? {
+// Picks reels on the line before spares. Returns none if a file is refused.
+fn picked_kit(mounted: [Row], job: [Row], version: Int) -> Kit? {
   var line = sheets.read_reels(reels_file(mounted, job, version)) catch _ { return none }
   rows = job.map(row => "{row.place(version)},{row.part.name},1\n").join("")
   sheets.read_job(edit line, "bank,slot,part,per_board\n{rows}", 10) catch _ { return none }
@@ -52,17 +49,7 @@ fn start(mounted: [Row], job: [Row], version: Int) -> Changeover? {
     if free is some(reel) { kit.pick(slot, reel) }
   }
 
-  while obstacles(kit).first() is some(:out_of_reach(_, reel)) {
-    kit.take_off_first(kit.line.slot_of(reel) else panic("it's on the line"), reel, long_ago)
-  }
-
-  Changeover.start(kit) else panic("each slot has a spare")
-}
-
-fn finish(edit changeover: Changeover) {
-  while changeover.next_step() is some(step) {
-    _ = changeover.scan(copy changeover.kit.line.label(step.reel), changeover.done * 3s)
-  }
+  kit
 }
 
 test "zeros before a bank's numbers change no step, and a save takes any spelling" (
@@ -73,14 +60,12 @@ test "zeros before a bank's numbers change no step, and a save takes any spellin
   run_as_written()
   job = [first] + others
   if has_clash(mounted) or has_clash(job) {
-    expect start(mounted, job, 1) is none
+    expect picked_kit(mounted, job, 1) is none
     return
   }
 
-  var plain = start(mounted, job, 0) else panic("the plain files were refused")
-  var padded = start(mounted, job, 1) else panic("the padded files were refused")
-  finish(edit plain)
-  finish(edit padded)
+  plain = finished(picked_kit(mounted, job, 0) else panic("the plain files were refused"))
+  padded = finished(picked_kit(mounted, job, 1) else panic("the padded files were refused"))
   line = padded.kit.line
   expect line.moves == plain.kit.line.moves
   expect padded.steps.map(step => step.action) == plain.steps.map(step => step.action)
@@ -101,5 +86,5 @@ test "banks that differ in any other way are different banks" {
     Row { bank: u8(at), is_on_left: true, part: :resistor, zeros: 4 }
   })
 
-  expect start(rows, rows, each(0, 1, 2)) is some(changeover) and changeover.steps.is_empty()
+  expect picked_kit(rows, rows, each(0, 1, 2)) is some(kit) and start_anyway(kit).steps.is_empty()
 }

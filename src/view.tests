@@ -1,14 +1,10 @@
 // A Session runs the view with no terminal.
-import ./fixtures { kit_of, picks_of, reel_named, slot_named }
+import extra/tui
+import ./fixtures { kit_of, picks_of, reel_named, slot_named, squeezed }
+import ./keys { backspace, coded_escape, ctrl_p, ctrl_q, ctrl_r, ctrl_s, down, end_key, escape, up }
 import ./kit { Kit }
 import ./notice { Tone }
 import ./sheets
-
-const down = "\x1b[B"
-const escape = "\x1b"
-const ctrl_p = "\x10"
-const ctrl_r = "\x12"
-const ctrl_s = "\x13"
 
 type Bench { app: App, session: ui.Session, now: Duration = 0s }
 
@@ -17,13 +13,15 @@ fn Bench.new(take kit: Kit, size: (Int, Int) = (80, 24)) -> Bench {
   Bench { app: App.new(kit, planned_boards: 100), session: ui.Session.new(size) }
 }
 
-// Returns the screen after these keys, with its borders dropped and its spaces squeezed. They
-// come three seconds after the last ones.
+fn Bench.draw(edit self) -> tui.Frame {
+  @session.render((edit provider) => with ui.View = edit provider { show(edit @app, @now) })
+}
+
+// Returns the squeezed screen after these keys, which come three seconds after the last ones.
 fn Bench.press(edit self, keys: Str) -> Text {
   @now += 3s
   @session.send_keys(keys)
-  frame = @session.render((edit provider) => with ui.View = edit provider { show(edit @app, @now) })
-  frame.text().lines().map(row => row.replace("│", "").words().list().join(" ")).join("\n")
+  squeezed(@draw().text())
 }
 
 fn sample() -> Kit {
@@ -67,7 +65,7 @@ test "a dialog asks which slot a reel is for, and can be canceled" {
 test "the help names Enter, and Ctrl-Q quits even from a dialog" {
   var bench = Bench.new(sample())
   expect bench.press("").contains("Enter pick or put back Esc clear Tab check Ctrl-Q quit")
-  _ = bench.press("res\r\x11")
+  _ = bench.press("res\r{ctrl_q}")
   expect bench.session.has_quit()
 }
 
@@ -321,7 +319,7 @@ test "no keys or scans disturb a shared feeder, on a screen of any size" (
     "\t\r",
     escape,
     down,
-    "\x1b[F",
+    end_key,
     "e",
     "k1\r",
     "o1\r",
@@ -625,7 +623,7 @@ test "the arrows scroll to every splice, and after Tab to every step" {
     expect bench.press(if i == 0 { "" } else { down }).contains("A-{i} s{i} P after {i} board")
   }
 
-  expect bench.press("\t" + "\x1b[A".repeat(39)).contains("✓ A-0 Load r0")
+  expect bench.press("\t" + up.repeat(39)).contains("✓ A-0 Load r0")
 }
 
 test "Ctrl-R only works on the finished screen" {
@@ -748,7 +746,7 @@ test "Ctrl-P keeps the earlier picks and the search, and Enter puts its pick bac
   _ = bench.press_on("R1", "\rzzz")
   expect bench.pick_the_rest(:good, "Picked 1 reel. 0 slots are still to pick.").contains("\nzzz\n")
   expect picks_of(bench.app.kit()) == "A-1=R1 A-2=R3"
-  expect bench.press("\x7f\x7f\x7fq\r").contains("Put R3 back.")
+  expect bench.press("{backspace.repeat(3)}q\r").contains("Put R3 back.")
   expect bench.press("\t{ctrl_p}").contains("A-2 has no reel.")
   expect picks_of(bench.app.kit()) == "A-1=R1"
 }
@@ -792,8 +790,7 @@ test "Ctrl-P does nothing while a slot is being chosen" {
 // Returns the screen with the row that's selected on it.
 fn Bench.press_for_selection(edit self, keys: Str) -> (Text, Text) {
   screen = @press(keys)
-  frame = @session.render((edit provider) => with ui.View = edit provider { show(edit @app, @now) })
-  (screen, ui.highlighted_text(frame))
+  (screen, ui.highlighted_text(@draw()))
 }
 
 test "nor on the other screens, even with a row selected or a label half typed" {
@@ -817,7 +814,7 @@ test "the check screen ignores a repeat, whatever is left to settle, and however
 
 test "so it does a repeat of a step, but Enter or any other scan still opens the order" {
   var bench = Bench.new(kit_of("R1,P,50,A,1", "A,2,P,1", "A-2=R1"))
-  screen = bench.press("\t\rR1\r\x1b[27u\tR1\r")
+  screen = bench.press("\t\rR1\r{coded_escape}\tR1\r")
   expect screen.contains("Check the selection") and screen.contains("Ignored R1 as a repeat.")
   expect bench.press(each("\r", "R1\r", "R9\r")).contains("0 of 1 done")
 }
