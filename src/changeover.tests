@@ -128,7 +128,7 @@ test "any order can be carried out, and leaves the line set up for the new job" 
   check_changeover(plans)
 }
 
-test "so can the order for every pair of jobs on two slots in each of two banks" {
+test "the order can be carried out for every pair of jobs on two slots in each of two banks" {
   unused = SlotPlan { before: none, after: none, takes_spare: false }
   var plans = List.filled(5, unused)
   for index in [0, 1, 3, 4] {

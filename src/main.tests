@@ -47,7 +47,7 @@ test "the terminal is put back after SIGTERM" {
   expect Terminal.mode is :normal and Signals.exit_signal == :term
 }
 
-test "it says so if there's no terminal" {
+test "starting with no terminal is reported" {
   Terminal.attached = false
   expect main() == 1 and Log.lines.any(line => line.contains("can't use the terminal"))
 }
@@ -375,7 +375,7 @@ fn operate_while(
   ).0
 }
 
-test "quitting without confirming changes no count" {
+test "quitting without confirming the recording changes no count" {
   run_as_written()
   keys = each("", ctrl_r, ctrl_r + ctrl_r, "{ctrl_r}\r", "{ctrl_r}\rR1\r\r", "{ctrl_r}\r{escape}")
   (exit_code, screens) = operate([write_short_reel(), turn(keys)])
@@ -551,7 +551,7 @@ test "the finished screen warns of the slots whose reels someone has corrected i
   expect operate([turn("")]).1[0].contains("\nA-1 Q needs 100\nA-2 S 95 short\n")
 }
 
-test "it warns of a shared feeder that another terminal has swapped, but not of other reels" {
+test "the finished screen warns of a shared feeder that was swapped, but not of other reels" {
   run_as_written()
   (rows, verdict) = each(
     ("R1,P,500,, R2,Q,500,, R3,S,500,A,1", "now differs for A-1. Quit and start again."),
@@ -647,7 +647,7 @@ test "whatever others do to the file, every slot is only called right if the fil
   expect Fs.files["reels.csv"] == edited
 }
 
-test "slots that the warning has no room to name are counted" {
+test "the finished screen counts the differing slots that it has no room to name" {
   run_as_written()
   reel_rows = List.filled_by(8, i => "r{i},P,500,A,{i + 1}").join(" ")
   plan_100_boards(reel_rows, List.filled_by(8, i => "A,{8 - i},P,1").join(" "))
@@ -656,7 +656,7 @@ test "slots that the warning has no room to name are counted" {
     .contains("for A-1, A-2, A-3, A-4, A-5, A-6, and 2 more. Quit and start again.")
 }
 
-test "the check saves no scan, and believes a lost one that's been entered by hand" {
+test "the finished screen saves no scan, and believes a lost one that's been entered by hand" {
   run_as_written()
   turns = [turn("res\r\t\rold\rnew\r"), turn("{coded_escape}\t\r"), turn("{coded_escape}\t\r")]
   Fs.free_bytes = 0
@@ -752,7 +752,7 @@ test "a reel whose row is deleted comes off with nothing to report" {
   expect exit_code == 0 and Log.lines.is_empty()
 }
 
-test "if it's loaded, that move alone is unsaved" {
+test "if a reel whose row is deleted is loaded, that move alone is unsaved" {
   run_as_written()
   (exit_code, screens) = operate_without("R2,Q,500,,")
   expect Fs.files["reels.csv"] == reels_file("R0,Z,0,, R3,S,500,A,2")

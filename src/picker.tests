@@ -58,7 +58,7 @@ test "a reel that can't be picked is refused with the reason" {
   expect picker.notice == notice.refusal(reason) and picks_of(picker.kit) == "A-1=shared"
 }
 
-test "so is a label, and the search is cleared for the next" {
+test "a scanned reel that can't be picked is refused with the reason, and the search is cleared" {
   (typed, reason) = each(
     ("shared", "Both jobs use shared where it is, so it stays."),
     ("led2", "Every slot for that part already has a reel."),

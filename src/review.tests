@@ -21,7 +21,7 @@ test "scanning a reel that's out of reach takes it off, once" {
   expect review.kit.line.moves == [late]
 }
 
-test "no other scan takes a reel off" {
+test "scanning anything but a reel that's out of reach takes nothing off" {
   label = each("shared", "early", "unused", "spare", "LATE", "")
   var review = sample()
   review.scan(label, 0s)

@@ -21,7 +21,7 @@ fn swapped() -> Line {
 
 fn write(text: Str) { Fs.files["reels.csv"] = copy text.bytes }
 
-test "only the banks and slots change, and others' edits are kept" {
+test "a save only changes banks and slots, and keeps others' edits" {
   run_as_written()
   write(before.replace("50", "40") + "extra,LED,9,B,1,\r\n")
   var saver = Saver.new("reels.csv")
@@ -66,7 +66,7 @@ test "the take-off of a reel that has no row isn't reported even if the save fai
   expect saver.problem is not none and saver.unsaved_moves(swapped()) == ["new is in A-1"]
 }
 
-test "but it's a lost scan if the row comes back with the reel in a slot" {
+test "a take-off is a lost scan if its deleted row comes back with the reel in a slot" {
   run_as_written()
   write(header + "new,RES,50,,,\r\n")
   var saver = Saver.new("reels.csv")
@@ -343,7 +343,7 @@ test "nothing is recorded while a reel that would change differs, or a scan is l
   expect shift.record() is none and Fs.files["reels.csv"] == after_run
 }
 
-test "a scan that's lost just before the recording is written is noticed too" {
+test "a scan that's lost just before the recording is written stops it" {
   run_as_written()
   shift = saved_shift()
   expect recorded_in(

@@ -164,11 +164,11 @@ test "any label that the file may hold can be scanned, and its move saved" (labe
 // The search runs again for each character, so a label of thousands would make the test slow.
 type ShortLabel = Text where it.size <= 300
 
-test "and its reel can be picked by a scan" (label: ShortLabel) {
+test "a reel can be picked by scanning any label that the file may hold" (label: ShortLabel) {
   check_label(label, search: label.trim())
 }
 
-test "so can labels with spaces, quotes or characters that don't show" {
+test "a label with spaces, quotes or unseen characters can be scanned, unless the file is refused" {
   label =
     each(" a  b ", `a",b`, "é\u{a0}", "a\u{200b}", "a\tb", "a\n", "a\x1db", "a\x7f", "a\u{85}")
   check_label(label, search: each("", label.trim()))
@@ -286,7 +286,7 @@ test "after going back, the bank that's half done comes first" {
   expect bench.press("\t\r").contains("> B-3 Load R3 S\nA-1 Load R1 P\n\n")
 }
 
-test "it doesn't if it now needs a reel that's in another bank" {
+test "after going back, a half-done bank waits if it now needs a reel that's in another bank" {
   var bench = half_done("R4,S,100,C,1")
   expect bench.press("s\r").contains("Put R3 back.")
   expect bench.press("{down}\r").contains("Picked R4 for B-3.")
@@ -466,7 +466,7 @@ test "an operator who obeys the screen sets up the line, is warned, and has each
   check_operator(plans, pause % 8)
 }
 
-test "so does one who has to swap reels between banks and within one, wherever they pause" {
+test "an operator can swap reels between banks and within one, and go back after any scan" {
   one_way = SlotPlan { before: :resistor, after: :capacitor, takes_spare: false, is_short: true }
   other_way = SlotPlan { before: :capacitor, after: :resistor, takes_spare: false, is_short: false }
   stays = SlotPlan { ..one_way, after: :resistor }
@@ -520,7 +520,7 @@ test "a reel that can't be a standby is refused with the reason" {
   expect bench.press_on(label, ctrl_s).contains(reason) and picks_of(bench.app.kit()) == picks
 }
 
-test "so is a part that the job doesn't use, or no reel at all" {
+test "Ctrl-S refuses a part that the job doesn't use, and a search that matches no reel" {
   var bench = Bench.new(sample())
   expect bench.press("xtal{ctrl_s}").contains("The new job doesn't use that part.")
   expect bench.press("zz{ctrl_s}").contains("No reel matches.")
@@ -654,7 +654,7 @@ test "the boards built are any number that --boards takes, or else the planned n
   expect bench.press("{typed}\r").contains("Press Ctrl-R to record {boards},")
 }
 
-test "anything else is refused, and doesn't spoil the next answer" {
+test "a number of boards that --boards wouldn't take is refused, and doesn't spoil the next" {
   typed = each("0", "-1", "2.5", "R1", "1,000", "24019198012642646", "99999999999999999999")
   var bench = Bench.new(one_short_reel("A-1=+R2+R3"))
   screen = bench.press("\t\r{ctrl_r}{typed}\r")
@@ -793,7 +793,7 @@ fn Bench.press_for_selection(edit self, keys: Str) -> (Text, Text) {
   (screen, ui.highlighted_text(@draw()))
 }
 
-test "nor on the other screens, even with a row selected or a label half typed" {
+test "Ctrl-P does nothing off the pick screen, even with a row selected or a label half typed" {
   var bench = Bench.new(two_slots("A-1=R1 A-2=R2+R3"))
   for keys in ["\t{down}", "\r{down}R", "1\rR2\r", "{ctrl_r}4", "0\r{down}"] {
     before = bench.press_for_selection(keys)
@@ -812,7 +812,7 @@ test "the check screen ignores a repeat, whatever is left to settle, and however
   expect screen.contains("Check the selection") and screen.contains("Ignored R1 as a repeat.")
 }
 
-test "so it does a repeat of a step, but Enter or any other scan still opens the order" {
+test "the check screen ignores a step's repeat, but Enter or any other scan opens the order" {
   var bench = Bench.new(kit_of("R1,P,50,A,1", "A,2,P,1", "A-2=R1"))
   screen = bench.press("\t\rR1\r{coded_escape}\tR1\r")
   expect screen.contains("Check the selection") and screen.contains("Ignored R1 as a repeat.")
