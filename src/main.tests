@@ -1,29 +1,8 @@
-// These tests run the real main on a fake terminal. Time is simulated, so waiting takes no time.
 import sim
-import sockets { FakeSignals }
-import system { FakeDisk, FakeEnv, FakeLog, FakeStdin, FakeStdout }
 import tasks
-import unix { FakeTerminal }
-import extra/tui
-import ./fixtures { squeezed }
 import ./keys { coded_escape, ctrl_c, ctrl_p, ctrl_q, ctrl_r, ctrl_s, down, escape }
 
-const reels = "reel,part,quantity,bank,slot\nold,CAP,50,A,1\nnew,RES,50,,\n"
-
-fn disk_with_sheets() -> FakeDisk {
-  var disk = FakeDisk.new()
-  disk.files["reels.csv"] = copy reels.bytes
-  disk.files["job.csv"] = copy "bank,slot,part,per_board\nA,1,RES,2\n".bytes
-  disk
-}
-
-with Env = FakeEnv { vars: Map(), arguments: ["reels.csv", "job.csv", "--boards", "10"] },
-  Fs, Disk, FileInfo, FileControl = disk_with_sheets(),
-  Log = FakeLog.new(),
-  Signals = FakeSignals.new(),
-  Stdin = FakeStdin { input: [], stays_open: true },
-  Stdout, Console = FakeStdout.new(),
-  Terminal = FakeTerminal.new()
+with main
 
 test "Ctrl-Q quits, and the terminal is put back" {
   // If the key were lost, the program would rightly keep running.
@@ -81,7 +60,7 @@ test "with a full disk the changeover goes on, and its moves are printed at the 
   Fs.free_bytes = 0
   Stdin.after(1s, "res\r\t\rold\rnew\r")
   Stdin.after(2s, ctrl_q)
-  expect main() == 1 and Fs.files["reels.csv"] == reels
+  expect main() == 1 and Fs.files["reels.csv"] == starting_reels
   expect Stdout.out.contains("Not saved") and Stdout.out.contains("Finished, but couldn't check")
   expect Log.lines.last_items(2) == ["  old is on the shelf", "  new is in A-1"]
 }
@@ -98,8 +77,8 @@ test "a save that failed is made up for at exit" {
 test "scans that someone's older copy of the file has undone are printed at the end" {
   run_as_written()
   turns = [turn("res\r\t\rold\rnew\r", 2s)]
-  (exit_code, _) = operate_while(turns, 1s, () => Fs.files["reels.csv"] = copy reels.bytes)
-  expect exit_code == 1 and Fs.files["reels.csv"] == reels
+  (exit_code, _) = operate_while(turns, 1s, () => Fs.files["reels.csv"] = copy starting_reels.bytes)
+  expect exit_code == 1 and Fs.files["reels.csv"] == starting_reels
   expect Log.lines.last_items(2) == ["  old is on the shelf", "  new is in A-1"]
 }
 
@@ -114,65 +93,6 @@ test "the warnings go by the number of boards on the command line" {
 test "a run of no boards is a bad command line" {
   plan_boards(0)
   expect main() == 2 and Stdout.out.is_empty()
-}
-
-// The rows are separated by spaces, and have no header.
-fn write_sheets(reel_rows: Str, job_rows: Str) {
-  Fs.files["reels.csv"] = reels_file(reel_rows).into_bytes()
-  Fs.files["job.csv"] = "bank,slot,part,per_board {job_rows}".replace(" ", "\n").into_bytes()
-}
-
-fn reels_file(rows: Str) -> Text { "reel,part,quantity,bank,slot {rows} ".replace(" ", "\n") }
-
-fn screen() -> Text {
-  var pane = tui.Pane.new(80, 24, 0)
-  _ = pane.push(Stdout.out)
-  squeezed(pane.frame(0).text())
-}
-
-// Some keys, and the time that then passes.
-data Turn { keys: Text, wait: Duration }
-
-fn turn(keys: Str, wait: Duration = 1s) -> Turn { Turn { keys, wait } }
-
-// The terminal takes no output between these times, which count from the program's start.
-data Stall { start: Duration, end: Duration }
-
-type StallingTerminal { started: MonotonicTime, stalls: List<Stall> }
-
-StallingTerminal is Stdout {
-  forward write, flush
-
-  fn write_unbuffered(self, data: [u8], more_ms: Int) -> Stdout.write_unbuffered {
-    for stall in @stalls {
-      now = Clock.monotonic() - @started
-      if stall.start <= now < stall.end { _ = tasks.sleep(stall.end - now) }
-    }
-
-    Stdout.write_unbuffered(data, more_ms)
-  }
-}
-
-// Runs the program, and quits after the last turn. Returns the exit code, and the screen as each
-// turn ends. The fake keyboard has to be given all its keys before the program waits for them.
-fn operate(turns: [Turn], stalls: [Stall] = []) -> (u8, List<Text>) {
-  var elapsed = 0s
-  for next in turns {
-    Stdin.after(elapsed, next.keys)
-    elapsed += next.wait
-  }
-
-  Stdin.after(elapsed, ctrl_q)
-  stalling = StallingTerminal { started: Clock.monotonic(), stalls }
-  tasks.all(
-    () => with Stdout = stalling { main() },
-    () => turns.map(next => {
-      _ = tasks.sleep(next.wait - 1ms)
-      shown = screen()
-      _ = tasks.sleep(1ms)
-      shown
-    }),
-  )
 }
 
 test "bank 01 in the reels is bank 1 in the job" {
@@ -359,22 +279,6 @@ fn write_short_reel() -> Turn {
   turn("{down}{ctrl_s}{down}{ctrl_s}\t\r")
 }
 
-// Like `operate`, while `meddle` happens at this time.
-fn operate_while(
-  turns: [Turn],
-  time: Duration,
-  meddle: fn(),
-  stalls: [Stall] = [],
-) -> (u8, List<Text>) {
-  tasks.all(
-    () => operate(turns, stalls),
-    () => {
-      _ = tasks.sleep(time)
-      meddle()
-    },
-  ).0
-}
-
 test "quitting without confirming the recording changes no count" {
   run_as_written()
   keys = each("", ctrl_r, ctrl_r + ctrl_r, "{ctrl_r}\r", "{ctrl_r}\rR1\r\r", "{ctrl_r}\r{escape}")
@@ -520,24 +424,6 @@ test "reels that Ctrl-P picked are warned of, loaded and recorded as those picke
   expect exit_code == 0 and Fs.files["reels.csv"] == reels_file("R1,P,0,A,1 R2,Q,400,A,2")
 }
 
-const all_right = "Finished. Every slot has the right part."
-
-fn plan_boards(count: Int) {
-  Env.arguments = ["reels.csv", "job.csv", "--boards", "{count}"]
-}
-
-// Like `write_sheets`, for a run of 100 boards.
-fn plan_100_boards(reel_rows: Str, job_rows: Str) {
-  plan_boards(100)
-  write_sheets(reel_rows, job_rows)
-}
-
-fn edit_reels(from: Str, to: Str) {
-  text = Fs.files["reels.csv"].utf8_lossy()
-  expect text.contains(from)
-  Fs.files["reels.csv"] = text.replace(from, to).into_bytes()
-}
-
 test "the finished screen warns of the slots whose reels someone has corrected in the file" {
   run_as_written()
   plan_100_boards("R2,Q,500,, R3,S,500,, R4,T,500,,", "A,1,Q,1 A,2,S,1 A,3,T,1")
@@ -663,7 +549,7 @@ test "the finished screen saves no scan, and believes a lost one that's been ent
   (_, unsaved) = operate_while(turns, 0.5s, () => Fs.free_bytes = 1 << 20)
   expect unsaved.all(shown => shown.contains("couldn't check the reels file: a scan isn't saved."))
 
-  Fs.files["reels.csv"] = copy reels.bytes
+  Fs.files["reels.csv"] = copy starting_reels.bytes
   (exit_code, screens) = operate_while(turns, 0.5s, () => {
     edit_reels("RES,50,A,1", "RES,50,,")
     _ = tasks.sleep(1s)

@@ -1,35 +1,9 @@
-// A Session runs the view with no terminal.
-import extra/tui
-import ./fixtures { kit_of, picks_of, reel_named, slot_named, squeezed }
+import ./bench { Bench, bench_of, complete_kit, one_short_reel, sample, two_slots }
+import ./fixtures { kit_of, picks_of, reel_named, slot_named }
 import ./keys { backspace, coded_escape, ctrl_p, ctrl_q, ctrl_r, ctrl_s, down, end_key, escape, up }
 import ./kit { Kit }
 import ./notice { Tone }
 import ./sheets
-
-type Bench { app: App, session: ui.Session, now: Duration = 0s }
-
-fn Bench.new(take kit: Kit, size: (Int, Int) = (80, 24)) -> Bench {
-  // The fixtures give the run's size to the line alone, so this is just what Ctrl-R offers.
-  Bench { app: App.new(kit, planned_boards: 100), session: ui.Session.new(size) }
-}
-
-fn Bench.draw(edit self) -> tui.Frame {
-  @session.render((edit provider) => with ui.View = edit provider { show(edit @app, @now) })
-}
-
-// Returns the squeezed screen after these keys, which come three seconds after the last ones.
-fn Bench.press(edit self, keys: Str) -> Text {
-  @now += 3s
-  @session.send_keys(keys)
-  squeezed(@draw().text())
-}
-
-fn sample() -> Kit {
-  kit_of(
-    "k1,LED-GRN,5,A,1 o1,CAP-100N,50,A,2 r1,RES-10K,5000,, r2,RES-10K,7,, x1,XTAL-8M,50,,",
-    "A,1,LED-GRN,1 A,2,RES-10K,1 A,3,RES-10K,1 B,1,CAP-100N,1",
-  )
-}
 
 test "typing lists the matching reels with their quantities and slots" {
   var bench = Bench.new(sample())
@@ -88,14 +62,6 @@ test "a reel that the walk reaches too late has to be scanned off first" {
   screen = bench.press("r1\r")
   expect screen.contains("Took r1 off A-2.") and screen.contains("A-1 RES r1 50 shelf")
   expect screen.contains("Ready.")
-}
-
-fn complete_kit() -> Kit {
-  kit_of(
-    "k1,LED,5,A,1 o1,CAP,50,A,2 x1,XTAL,50,B,1 r1,RES,7,,",
-    "A,1,LED,1 A,2,RES,1 B,1,CAP,1",
-    "A-2=r1 B-1=o1",
-  )
 }
 
 test "Enter doesn't start a changeover that has an obstacle" {
@@ -473,28 +439,6 @@ test "an operator can swap reels between banks and within one, and go back after
   check_operator([one_way, other_way, stays, one_way, stays, other_way], each(0..=8))
 }
 
-// Each of these runs is planned as 100 boards.
-fn one_short_reel(picks: Str = "") -> Kit {
-  kit_of("R1,P,100,A,1 R2,P,150,, R3,P,500,,", "A,1,P,3", picks, boards: 100)
-}
-
-fn two_slots(picks: Str = "") -> Kit {
-  kit_of(
-    "R1,P,50,, R2,P,30,, R3,P,400,, R4,P,100,C,1 R5,P,0,,",
-    "A,1,P,1 A,2,P,1",
-    picks,
-    boards: 100,
-  )
-}
-
-// Selects the reel on the pick screen, and then presses the keys.
-fn Bench.press_on(edit self, label: Str, keys: Str) -> Text {
-  :picking(picker) = edit @app.stage else panic("this isn't the pick screen")
-  picker.selected =
-    picker.matches.find(reel_named(picker.kit.line, label)) else panic("{label} isn't listed")
-  @press(keys)
-}
-
 test "Ctrl-S makes standbys, both screens show whose they are, and Enter puts one back" {
   var bench = Bench.new(one_short_reel())
   expect bench.press("").contains("Ctrl-S make the reel a standby")
@@ -676,11 +620,6 @@ test "a long preview scrolls" {
   expect bench.press(down.repeat(80)).contains("s39: 100 on the shelf → 39 in A-39")
 }
 
-// The run is planned as 100 boards.
-fn bench_of(reels: Str, job: Str, picks: Str = "") -> Bench {
-  Bench.new(kit_of(reels, job, picks, boards: 100))
-}
-
 fn two_parts() -> Bench {
   bench_of("R1,P,200,, R2,P,900,, R3,Q,500,,", "A,1,P,1 A,2,Q,1")
 }
@@ -785,12 +724,6 @@ test "Ctrl-P does nothing while a slot is being chosen" {
   bench = Bench.new(kit_of("R1,P,5,A,1 R2,P,5,A,2 R3,P,50,, R4,P,50,,", "A,1,P,1 A,2,P,1 A,3,P,1"))
   _ = bench.press_on("R3", "{ctrl_s}{down}{ctrl_p}\r")
   expect picks_of(bench.app.kit()) == "A-1=R1 A-2=R2+R3"
-}
-
-// Returns the screen with the row that's selected on it.
-fn Bench.press_for_selection(edit self, keys: Str) -> (Text, Text) {
-  screen = @press(keys)
-  (screen, ui.highlighted_text(@draw()))
 }
 
 test "Ctrl-P does nothing off the pick screen, even with a row selected or a label half typed" {
