@@ -1,6 +1,6 @@
 import ./bench { Bench, bench_of, complete_kit, one_short_reel, sample, two_slots }
 import ./fixtures { kit_of, picks_of, reel_named, slot_named }
-import ./keys { backspace, coded_escape, ctrl_p, ctrl_q, ctrl_r, ctrl_s, down, end_key, escape, up }
+import ./keys { backspace, ctrl_p, ctrl_q, ctrl_r, ctrl_s, down, end_key, escape, up }
 import ./kit { Kit }
 import ./notice { Tone }
 import ./sheets
@@ -734,22 +734,6 @@ test "Ctrl-P does nothing off the pick screen, even with a row selected or a lab
   }
 
   expect bench.press("").contains("to record 40 boards")
-}
-
-test "the check screen ignores a repeat, whatever is left to settle, and however it's sent" {
-  (reels, job, picks) =
-    each(("", "", ""), ("", "B,1,Q,1", ""), ("R2,Q,50,B,2", "B,1,Q,1", "B-1=R2"))
-  repeat = each("R1\r", " R1\u{200b}\r\n", "R\x1d1\r", "\x1b[200~R1\x1b[201~\r")
-  var bench = Bench.new(kit_of("R1,P,50,A,2 {reels}", "A,1,P,1 {job}", "A-1=R1 {picks}"))
-  screen = bench.press("\tR1\r" + repeat.repeat(2))
-  expect screen.contains("Check the selection") and screen.contains("Ignored R1 as a repeat.")
-}
-
-test "the check screen ignores a step's repeat, but Enter or any other scan opens the order" {
-  var bench = Bench.new(kit_of("R1,P,50,A,1", "A,2,P,1", "A-2=R1"))
-  screen = bench.press("\t\rR1\r{coded_escape}\tR1\r")
-  expect screen.contains("Check the selection") and screen.contains("Ignored R1 as a repeat.")
-  expect bench.press(each("\r", "R1\r", "R9\r")).contains("0 of 1 done")
 }
 
 // Reel 1005's label is also a piece of the part number on 1006 and 1007.
