@@ -28,6 +28,9 @@ with Env = FakeEnv { vars: Map(), arguments: ["reels.csv", "job.csv", "--boards"
 
 pub const all_right = "Finished. Every slot has the right part."
 
+// For the tests in other files, which can't see `main`.
+pub fn run_main() -> u8 { main() }
+
 pub fn reels_file(rows: Str) -> Text { "reel,part,quantity,bank,slot {rows} ".replace(" ", "\n") }
 
 // The rows are separated by spaces, and have no header.
