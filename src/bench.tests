@@ -72,3 +72,13 @@ pub fn two_slots(picks: Str = "") -> Kit {
     boards: 100,
   )
 }
+
+// Each of 40 slots is loaded with a short reel, and has a standby. The run is for 100 boards.
+pub fn finished_with_many_splices() -> Bench {
+  reels = List.filled_by(40, i => "r{i},P,{i},, s{i},P,100,,").join(" ")
+  job = List.filled_by(40, i => "A,{i},P,1").join(" ")
+  picks = List.filled_by(40, i => "A-{i}=r{i}+s{i}").join(" ")
+  var bench = Bench.new(kit_of(reels, job, picks, boards: 100))
+  _ = bench.press("\t\r" + List.filled_by(40, i => "r{i}\r").join(""))
+  bench
+}
