@@ -150,3 +150,18 @@ test "the finished screen saves no scan, and believes a lost one that's been ent
   expect screens[1].contains("couldn't check") and screens[1].contains("Not saved")
   expect screens[2].contains(all_right) and not screens[2].contains("Not saved") and exit_code == 0
 }
+
+test "a reel that's listed twice stops the check and the recording, but loses no scan" {
+  run_as_written()
+  plan_100_boards("R1,P,500,, R9,Z,500,,", "A,1,P,1")
+  turns = [turn("R1\r\t\rR1\r"), turn("{coded_escape}\t\r"), turn("{ctrl_r}\r{ctrl_r}")]
+  (exit_code, screens) =
+    operate_while(turns, 0.5s, () => Fs.files["reels.csv"].extend("R9,Z,500,,\n"))
+  reason = "reel R9 is listed twice, on line 4."
+  expect screens[1].replace("\n", " ")
+    .contains("Finished, but couldn't check the reels file: {reason}")
+  expect screens[2].contains("Not recorded: {reason}")
+  expect not screens.any(shown => shown.contains("Not saved"))
+  expect exit_code == 0 and Log.lines.is_empty()
+  expect Fs.files["reels.csv"] == reels_file("R1,P,500,A,1 R9,Z,500,, R9,Z,500,,")
+}

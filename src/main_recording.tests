@@ -1,6 +1,8 @@
 // The whole program, as it records a run.
 import ./keys { coded_escape, ctrl_r, ctrl_s, down, escape }
-import ./main { Turn, operate, operate_while, plan_100_boards, reels_file, run_main, turn }
+import ./main {
+  edit_reels, Turn, operate, operate_while, plan_100_boards, reels_file, run_main, turn,
+}
 
 with main
 
@@ -89,6 +91,26 @@ test "a reel that's added during the preview is kept" {
   turns = [write_short_reel(), turn("{ctrl_r}\r"), turn(ctrl_r)]
   (exit_code, _) = operate_while(turns, 1.5s, () => Fs.files["reels.csv"].extend("R9,Q,70,,\n"))
   expect exit_code == 0 and Fs.files["reels.csv"] == reels_file("{after_100_boards} R9,Q,70,,")
+}
+
+test "a changed count on a standby that the run doesn't reach is warned of, and is kept" {
+  run_as_written()
+  plan_100_boards("R1,P,500,A,1 R2,P,500,,", "A,1,P,1")
+  turns = [turn("{down}{ctrl_s}\t"), turn("\r"), turn("{ctrl_r}100\r{ctrl_r}")]
+  (exit_code, screens) = operate_while(turns, 0.5s, () => edit_reels("R2,P,500", "R2,P,400"))
+  expect screens[1].contains("the reels file now differs for A-1.")
+  expect exit_code == 0 and Fs.files["reels.csv"] == reels_file("R1,P,400,A,1 R2,P,400,,")
+}
+
+test "a corrected count on a reel that was empty is kept, and the run's parts are unaccounted for" {
+  run_as_written()
+  plan_100_boards("R1,P,0,A,1", "A,1,P,1")
+  turns = [turn("\t\r"), turn("{ctrl_r}100\r"), turn(ctrl_r)]
+  (exit_code, screens) = operate_while(turns, 0.5s, () => edit_reels("R1,P,0", "R1,P,900"))
+  expect screens[1].contains("100 parts are unaccounted for in A-1.")
+  expect screens[1].contains("which changes 0 reels.")
+    and Stdout.out.contains("Recorded 100 boards.")
+  expect exit_code == 0 and Fs.files["reels.csv"] == reels_file("R1,P,900,A,1")
 }
 
 test "a lost scan stops the recording, and is printed at the end" {

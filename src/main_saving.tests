@@ -1,4 +1,5 @@
 // The whole program, as it saves scans and reports those that it couldn't.
+import tasks
 import ./keys { ctrl_p, ctrl_q, ctrl_r }
 import ./main {
   all_right, edit_reels, operate_while, plan_100_boards, reels_file, run_main, starting_reels, turn,
@@ -42,6 +43,21 @@ test "a save that failed is made up for at exit" {
   (exit_code, _) = operate_while(turns, 1s, () => Fs.free_bytes = 1 << 20)
   expect exit_code == 0 and Stdout.out.contains("Not saved")
   expect Fs.files["reels.csv"] == "reel,part,quantity,bank,slot\nold,CAP,50,,\nnew,RES,50,A,1\n"
+}
+
+test "a save that's tried again overrules a place that was entered by hand" {
+  run_as_written()
+  plan_100_boards("R1,P,500,A,1 R2,Q,500,,", "A,1,Q,1")
+  turns = [turn("R2\r\t\r"), turn("R1\r"), turn("R2\r")]
+  (exit_code, screens) = operate_while(turns, 0.5s, () => {
+    _ = Fs.files.swap_remove("reels.csv")
+    _ = tasks.sleep(1s)
+    Fs.files["reels.csv"] = reels_file("R1,P,500,C,9 R2,Q,500,,").into_bytes()
+  })
+
+  expect screens[1].contains("Not saved: the file has gone")
+  expect screens[2].contains(all_right) and not screens[2].contains("Not saved")
+  expect exit_code == 0 and Fs.files["reels.csv"] == reels_file("R1,P,500,, R2,Q,500,A,1")
 }
 
 test "scans that someone's older copy of the file has undone are printed at the end" {

@@ -92,6 +92,39 @@ test "Ctrl-S on a label, and Enter on the rows below it, work as on any search" 
   expect picks_of(bench.app.kit()) == "A-2=1007+1006"
 }
 
+test "a scanner that ends each label with CR and LF picks one reel after another" {
+  var bench = bench_of("R1,P,500,, R2,Q,500,,", "A,1,P,1 A,2,Q,1")
+  screen = bench.press("R1\r\nR2\r\n")
+  expect screen.contains("Picked R2 for A-2.") and screen.contains("Type pieces of a part number")
+  expect picks_of(bench.app.kit()) == "A-1=R1 A-2=R2"
+}
+
+test "a scan takes the slots by name, but the dialog and For slot take them in the files' order" {
+  var bench = bench_of("R1,P,500,, R2,P,500,,", "B,2,P,1 A,10,P,1 A,2,P,1")
+  expect bench.press("").contains("\nA-2 P needs 100\nA-10 P needs 100\nB-2 P needs 100\n")
+  expect bench.press("p\r").contains("Which slot is R1 for?\nB-2\nA-10\nA-2\n")
+
+  _ = bench.press(escape)
+  _ = bench.press(escape)
+  screen = bench.press("R1\r")
+  expect screen.contains("Picked R1 for A-2.") and screen.contains("\nP R2 500 B-2 +2 shelf\n")
+}
+
+test "a scan's Enter answers the question of which slot, and its own reel isn't picked" {
+  var bench = bench_of("R1,P,500,, R3,S,500,,", "A,1,P,1 A,2,P,1 A,3,S,1")
+  expect bench.press("p\r").contains("Which slot is R1 for?")
+  screen = bench.press("R3\r")
+  expect screen.contains("Picked R1 for A-1.") and screen.contains("\np\n")
+  expect picks_of(bench.app.kit()) == "A-1=R1"
+}
+
+test "a scan that's no reel's label is a search, and its Enter can put back another reel" {
+  var bench = bench_of("1006,GRM1005C1H100J,500,,", "A,1,GRM1005C1H100J,1")
+  screen = bench.press("1006\r1005\r")
+  expect screen.contains("Put 1006 back.") and screen.contains("\n1005\n")
+  expect screen.contains("\nA-1 GRM1005C1H100J needs 100\n") and picks_of(bench.app.kit()) == ""
+}
+
 test "a scan picks its own reel for the first open slot, or says why not, and changes no other" (
   plans: [NumberedReel; 6],
   scans: List<u8>,
