@@ -3,6 +3,7 @@ import idmap { Id }
 import ./changeover { Changeover }
 import ./line { Line, Place, Reel, Slot }
 import ./recording { describe_stock }
+import ./sheets
 
 // What the reels file says of a finished changeover.
 pub type Verdict =
@@ -86,4 +87,20 @@ pub fn difference(
 
 pub fn describe_unlisted(line: Line, reel: Id<Reel>) -> Text {
   "reel {line.label(reel)} is no longer listed"
+}
+
+pub fn misplaced_in(text: Str, line: Line) -> List<Id<Reel>> {
+  listed = sheets.read_places(text, line)
+  line.moves.filter(reel => listed.get(line.label(reel)) != line.place_of(reel))
+}
+
+pub fn describe_loss(line: Line, reel: Id<Reel>) -> Text {
+  "the file was changed, and no longer says that {describe_move(line, reel)}"
+}
+
+pub fn describe_move(line: Line, reel: Id<Reel>) -> Text {
+  match line.place_of(reel) {
+    some(place) => "{line.label(reel)} is in {place}"
+    none => "{line.label(reel)} is on the shelf"
+  }
 }

@@ -14,6 +14,7 @@ import ./kit { Kit }
 import ./line { Line, Positive, Slot }
 import ./recorder { Recorder }
 import ./recording { Recording }
+import ./run_saving { RunSaver }
 import ./saving { Saver }
 import ./scan_clock { Listened, ScanClock, TimedScreen }
 import ./sheets
@@ -55,14 +56,17 @@ fn read_line(options: Options) -> Line {
 }
 
 // `ui.run` would copy the whole stock of reels for every key, so this runs without its undo.
-fn run_on_screen(edit app: App, edit saver: Saver) -> ui.Ending {
+fn run_on_screen(edit app: App, edit saver: Saver, edit run: RunSaver) -> ui.Ending {
   (ending, received) = terminal.full_screen(time_to_stop, screen => {
     with ScanClock = Listened {}, ScreenIo = screen.io(), ScreenIo = TimedScreen {} {
       ui.run_without_undo((edit provider) => with ui.View = edit provider {
         view.show(edit app, ScanClock.now())
         saver.keep_up(app.kit().line)
         if edit app.stage is :walking(walk) { check_if_finished(edit walk, edit saver) }
-        if edit app.stage is :recording(recorder) { record_if_confirmed(edit recorder, edit saver) }
+        if edit app.stage is :recording(recorder) {
+          record_if_confirmed(edit recorder, edit saver, edit run)
+        }
+
         if saver.problem is some(problem) { view.show_unsaved(problem) }
       })
     }
@@ -79,10 +83,10 @@ fn check_if_finished(edit walk: Walk, edit saver: Saver) {
   }
 }
 
-fn record_if_confirmed(edit recorder: Recorder, edit saver: Saver) {
+fn record_if_confirmed(edit recorder: Recorder, edit saver: Saver, edit run: RunSaver) {
   recording = recorder.take_confirmed() else return
-  problem = saver.record(recorder.changeover.kit.line, recording) else return ui.quit()
-  outcome = if saver.run is :in_doubt(_) { "Can't tell if it was recorded" } else { "Not recorded" }
+  problem = run.record(edit saver, recorder.changeover.kit.line, recording) else return ui.quit()
+  outcome = if run.state is :in_doubt(_) { "Can't tell if it was recorded" } else { "Not recorded" }
   recorder.refuse("{outcome}: {problem}. Press Ctrl-R to try again, or Ctrl-Q to quit.")
 }
 
@@ -94,13 +98,13 @@ fn print_recording(recording: Recording, line: Line) {
 }
 
 // Says what became of the run and the scans. Returns whether the file is known to be up to date.
-fn report_at_exit(edit saver: Saver, line: Line) -> Bool {
-  if saver.settle_doubt(line) is some(problem) {
+fn report_at_exit(edit saver: Saver, edit run: RunSaver, line: Line) -> Bool {
+  if run.settle_doubt(saver.path, line) is some(problem) {
     Log.line("kitting: can't tell if the run was recorded: {system.unquoted_line(problem)}")
   }
 
   // A recording has checked the scans itself, and the reels that it moved would now look lost.
-  match saver.run {
+  match run.state {
     :unrecorded => save_at_exit(edit saver, line)
     :recorded(recording) => {
       print_recording(recording, line)
@@ -130,13 +134,13 @@ fn main() -> u8 {
   }
 
   var app = App.new(Kit.new(line), options.boards)
-  var saver = Saver.new(options.reels.path())
-  exit_code: u8 = match run_on_screen(edit app, edit saver) {
+  var saver = Saver.new(options.reels.path()), run = RunSaver.new()
+  exit_code: u8 = match run_on_screen(edit app, edit saver, edit run) {
     :quit => 0
     :interrupted => 130  // as a shell reports Ctrl-C
   } catch e {
     io.report(1, "kitting: can't use the terminal: {e}")
   }
 
-  if report_at_exit(edit saver, app.kit().line) { exit_code } else { 1 }
+  if report_at_exit(edit saver, edit run, app.kit().line) { exit_code } else { 1 }
 }

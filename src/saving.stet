@@ -3,21 +3,14 @@ import idmap { Id }
 import io
 import ./changeover { Changeover }
 import ./line { Line, Reel }
-import ./listing { Verdict, describe_unlisted, difference, difference_from_known }
-import ./recording { Recording }
+import ./listing { Verdict, describe_loss, describe_move, describe_unlisted, misplaced_in }
 import ./sheets { InvalidSheet }
 
 // How long a save waits for another terminal's.
-const busy_wait = 2s
-
-pub type RunState =
-  | unrecorded
-  // The save failed so late that the file may have been replaced all the same.
-  | in_doubt(Recording)
-  | recorded(Recording)
+pub const busy_wait = 2s
 
 pub type Saver {
-  path: Path,
+  pub readonly path: Path,
   // How many of the line's `moves` it has tried to save, and those that it has to try again.
   tried_count: Size = 0,
   unsaved: List<Id<Reel>> = [],
@@ -25,7 +18,6 @@ pub type Saver {
   misplaced: List<Id<Reel>> = [],
   // Why the file may not have every move.
   pub readonly problem: Text? = none,
-  pub readonly run: RunState = :unrecorded,
 }
 
 pub fn Saver.new(take path: Path) -> Saver { Saver { path } }
@@ -100,7 +92,7 @@ fn write_moves(path: Path, line: Line, moved: [Id<Reel>]) -> Attempt {
   Attempt { unlisted, failure: none }
 }
 
-fn text_of(contents: [u8]?) -> Str {
+pub fn text_of(contents: [u8]?) -> Str {
   (contents else fail InvalidSheet { message: "the file has gone" }).utf8()
     else fail InvalidSheet { message: "the file isn't UTF-8" }
 }
@@ -118,29 +110,13 @@ fn Saver.read_back(edit self, line: Line) {
   if @problem is none and @misplaced.first() is some(reel) { @problem = describe_loss(line, reel) }
 }
 
-fn misplaced_in(text: Str, line: Line) -> List<Id<Reel>> {
-  listed = sheets.read_places(text, line)
-  line.moves.filter(reel => listed.get(line.label(reel)) != line.place_of(reel))
-}
-
-fn describe_loss(line: Line, reel: Id<Reel>) -> Text {
-  "the file was changed, and no longer says that {describe_move(line, reel)}"
-}
-
 // Describes each move that the file may not have, so that it can be entered by hand.
 pub fn Saver.unsaved_moves(self, line: Line) -> List<Text> {
   Set.of(@misplaced + @due_moves(line)).map(reel => describe_move(line, reel))
 }
 
-fn describe_move(line: Line, reel: Id<Reel>) -> Text {
-  match line.place_of(reel) {
-    some(place) => "{line.label(reel)} is in {place}"
-    none => "{line.label(reel)} is on the shelf"
-  }
-}
-
 // Every scan has been saved, and none was missing when the file was last read.
-spec fn Saver.has_saved_all(self, line: Line) -> Bool {
+pub spec fn Saver.has_saved_all(self, line: Line) -> Bool {
   @tried_count == line.moves.size and @unsaved.is_empty() and @problem is none
 }
 
@@ -163,86 +139,4 @@ pub fn Saver.check(edit self, changeover: Changeover) -> Verdict {
 
   listed = sheets.read_reels(io.read_text(@path)) catch e { return :unknown("{e}") }
   listing.verdict(listed, changeover)
-}
-
-// Saves all of the recording or none of it. Returns none once the file has a recording, and
-// otherwise what went wrong.
-pub fn Saver.record(edit self, line: Line, recording: Recording) -> Text? {
-  claim (result is none) == (@run is :recorded(_))
-
-  // A run is only written while it's known not to be in the file, and every scan has been saved.
-  claim if old @run is :recorded(_) { io.update never called }
-  claim Saver.write_run.calls.size <= 1
-  claim before Saver.write_run(saver, _, _) {
-    saver.run is :unrecorded and saver.has_saved_all(line)
-  }
-
-  var problem = @settle_doubt(line)
-  if @run is :unrecorded {
-    @save(line)
-    problem = @problem else @write_run(line, recording)
-  }
-
-  if @run is :recorded(_) { none } else { problem }
-}
-
-fn Saver.write_run(edit self, line: Line, recording: Recording) -> Text? {
-  var is_handed_over = false
-  io.update(@path, wait: busy_wait, contents => {
-    is_handed_over = false  // This runs again if the file changes meanwhile.
-    updated = recorded_in(text_of(contents), line, recording)
-    is_handed_over = true
-    updated.into_bytes()
-  }) catch e {
-    if is_handed_over { @run = :in_doubt(recording) }
-    return @settle_doubt(line) else "{e}"
-  }
-
-  @run = :recorded(recording)
-  none
-}
-
-// The scans are checked again here, since someone may have saved the file just after they were.
-fn recorded_in(text: Str, line: Line, recording: Recording) -> Text {
-  if misplaced_in(text, line).first() is some(reel) {
-    fail InvalidSheet { message: describe_loss(line, reel) }
-  }
-
-  if difference_from_start(sheets.read_reels(text), line, recording) is some(message) {
-    fail InvalidSheet { message }
-  }
-
-  sheets.with_run(text, line, recording.changes())
-}
-
-// Finds out whether the file has a recording that's in doubt. If it still can't tell, it says why.
-pub fn Saver.settle_doubt(edit self, line: Line) -> Text? {
-  claim (result is not none) == (@run is :in_doubt(_))
-
-  :in_doubt(recording) = copy @run else return none
-  listed = sheets.read_reels(io.read_text(@path)) catch e { return "{e}" }
-  changed = difference_from_start(listed, line, recording) else {
-    @run = :unrecorded
-    return none
-  }
-
-  is_saved = recording.changes().all(change => {
-    difference(listed, line, change.reel, change.quantity, change.place(line)) is none
-  })
-
-  if not is_saved { return changed }
-
-  io.sync_parent(@path) catch e { return "{e}" }
-  @run = :recorded(recording)
-  none
-}
-
-// Describes a reel that the recording changes, and that isn't listed as the program knows it.
-fn difference_from_start(listed: Line, line: Line, recording: Recording) -> Text? {
-  for change in recording.changes() {
-    found = difference_from_known(listed, line, change.reel)
-    if found is not none { return found }
-  }
-
-  none
 }
