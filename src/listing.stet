@@ -1,60 +1,22 @@
-// Compares the reels as the file lists them now, `listed`, with the line as the program knows it.
+// Compares the reels file, as it is now, with the line as the program knows it.
+//
+// There are two comparisons, since a mistake in other rows, such as a reel that's listed twice,
+// doesn't lose a scan. So `lost_scans` goes row by row, and only looks at places. `difference` also
+// looks at parts and counts, and takes `listed`, which is the whole file read as a valid line.
 import idmap { Id }
-import ./changeover { Changeover }
-import ./line { Line, Place, Reel, Slot }
+import ./line { Line, Place, Reel }
 import ./recording { describe_stock }
 import ./sheets
 
-// What the reels file says of a finished changeover.
-pub type Verdict =
-  | agrees
-  // It doesn't have the reel or a standby of each of these slots as the program knows it.
-  | differs(List<Id<Slot>>)
-  // It couldn't be checked, for this reason.
-  | unknown(Text)
+// The reels whose moves the file may not have, and why.
+pub data Missing { reels: List<Id<Reel>>, reason: Text }
 
-// The reel has a row, with this part, count and place.
-spec fn lists(listed: Line, line: Line, reel: Id<Reel>, stock: Reel, place: Place?) -> Bool {
-  listed.reels.find(line.label(reel)) is some(row)
-    and listed.reels.at(row) == stock
-    and listed.place_of(row).map(mounted => line.spelled(mounted)) == place
-}
-
-pub fn verdict(listed: Line, changeover: Changeover) -> Verdict {
-  require changeover.is_finished()
-
-  spec kit = changeover.kit
-  spec line = kit.line
-  claim result is :agrees or (result is :differs(slots) and not slots.is_empty())
-  claim every slot: Id<Slot> {
-    (result is :differs(slots) and slots.has(slot)) == any reel in kit.reels_of(slot) {
-      not lists(listed, line, reel, line.reels.at(reel), line.place_of(reel))
-    }
-  }
-
-  // It only agrees if the file has the right part in every slot of the job.
-  claim if result is :agrees {
-    every slot: Id<Slot> {
-      if line.slots.get(slot)?.need is some(need) {
-        line.reel_in(slot) is some(reel)
-          and lists(
-            listed,
-            line,
-            reel,
-            Reel { ..line.reels.at(reel), part: need.part },
-            line.place(slot),
-          )
-      }
-    }
-  }
-
-  known = changeover.kit.line
-  differing = known.slots_by_name().filter(slot => {
-    changeover.kit.reels_of(slot)
-      .any(reel => difference_from_known(listed, known, reel) is not none)
-  })
-
-  if differing.is_empty() { :agrees } else { :differs(differing) }
+// Returns the reels that have moved, but that the file has somewhere else.
+pub fn lost_scans(text: Str, line: Line) -> Missing? {
+  places = sheets.read_places(text, line)
+  reels = line.moves.filter(reel => places.get(line.label(reel)) != line.place_of(reel))
+  move = describe_move(line, try reels.first())
+  Missing { reels, reason: "the file was changed, and no longer says that {move}" }
 }
 
 // Says how `listed` has the reel, unless that's as the program knows it.
@@ -87,15 +49,6 @@ pub fn difference(
 
 pub fn describe_unlisted(line: Line, reel: Id<Reel>) -> Text {
   "reel {line.label(reel)} is no longer listed"
-}
-
-pub fn misplaced_in(text: Str, line: Line) -> List<Id<Reel>> {
-  listed = sheets.read_places(text, line)
-  line.moves.filter(reel => listed.get(line.label(reel)) != line.place_of(reel))
-}
-
-pub fn describe_loss(line: Line, reel: Id<Reel>) -> Text {
-  "the file was changed, and no longer says that {describe_move(line, reel)}"
 }
 
 pub fn describe_move(line: Line, reel: Id<Reel>) -> Text {

@@ -10,6 +10,7 @@ import system
 import terminal
 import extra/term_ui as ui
 import ./app { App }
+import ./file_check
 import ./kit { Kit }
 import ./line { Line, Positive, Slot }
 import ./recorder { Recorder }
@@ -67,7 +68,7 @@ fn run_on_screen(edit app: App, edit saver: Saver, edit run: RunSaver) -> ui.End
           record_if_confirmed(edit recorder, edit saver, edit run)
         }
 
-        if saver.problem is some(problem) { view.show_unsaved(problem) }
+        if saver.problem() is some(problem) { view.show_unsaved(problem) }
       })
     }
   })
@@ -79,7 +80,7 @@ fn run_on_screen(edit app: App, edit saver: Saver, edit run: RunSaver) -> ui.End
 
 fn check_if_finished(edit walk: Walk, edit saver: Saver) {
   if walk.verdict is none and walk.changeover.is_finished() {
-    walk.verdict = saver.check(walk.changeover)
+    walk.verdict = file_check.check(edit saver, walk.changeover)
   }
 }
 
@@ -121,7 +122,7 @@ fn report_at_exit(edit saver: Saver, edit run: RunSaver, line: Line) -> Bool {
 // Tries once more to save what couldn't be saved. Returns whether the file is up to date.
 fn save_at_exit(edit saver: Saver, line: Line) -> Bool {
   saver.save(line)
-  problem = saver.problem else return true
+  problem = saver.problem() else return true
   Log.line("kitting: can't save the reels: {system.unquoted_line(problem)}. Enter these by hand:")
   for move in saver.unsaved_moves(line) { Log.line("  {system.unquoted_line(move)}") }
   false

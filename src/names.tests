@@ -74,11 +74,11 @@ test "zeros before a bank's numbers change no step, and a save takes any spellin
   io.save("reels.csv", reels_file(mounted, job, 2))
   var saver = Saver.new("reels.csv")
   saver.save(line)
-  expect saver.problem is none
+  expect saver.problem() is none
 
   io.save("reels.csv", sheets.with_moves(reels_file(mounted, job, 0), plain.kit.line, line.moves))
   saver.save(line)
-  expect saver.problem is none
+  expect saver.problem() is none
 }
 
 test "banks that differ in any other way are different banks" {

@@ -1,7 +1,7 @@
 // Writes a run's recording to the reels file: all of it, once, or none.
 import io
 import ./line { Line }
-import ./listing { describe_loss, difference, difference_from_known, misplaced_in }
+import ./listing { difference, difference_from_known, lost_scans }
 import ./recording { Recording }
 import ./saving { Saver, busy_wait, text_of }
 import ./sheets { InvalidSheet }
@@ -25,13 +25,13 @@ pub fn RunSaver.record(edit self, edit saver: Saver, line: Line, recording: Reco
   claim if old @state is :recorded(_) { io.update never called }
   claim RunSaver.write_run.calls.size <= 1
   claim before RunSaver.write_run(run, scans, _, _) {
-    run.state is :unrecorded and scans.has_saved_all(line)
+    run.state is :unrecorded and scans.has_every_scan(line)
   }
 
   var problem = @settle_doubt(saver.path, line)
   if @state is :unrecorded {
     saver.save(line)
-    problem = saver.problem else @write_run(saver, line, recording)
+    problem = saver.problem() else @write_run(saver, line, recording)
   }
 
   if @state is :recorded(_) { none } else { problem }
@@ -55,10 +55,7 @@ fn RunSaver.write_run(edit self, saver: Saver, line: Line, recording: Recording)
 
 // The scans are checked again here, since someone may have saved the file just after they were.
 fn recorded_in(text: Str, line: Line, recording: Recording) -> Text {
-  if misplaced_in(text, line).first() is some(reel) {
-    fail InvalidSheet { message: describe_loss(line, reel) }
-  }
-
+  if lost_scans(text, line) is some(lost) { fail InvalidSheet { message: lost.reason } }
   if difference_from_start(sheets.read_reels(text), line, recording) is some(message) {
     fail InvalidSheet { message }
   }

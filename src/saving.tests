@@ -25,7 +25,7 @@ test "a save only changes banks and slots, and keeps others' edits" {
   write(before.replace("50", "40") + "extra,LED,9,B,1,\r\n")
   var saver = Saver.new("reels.csv")
   saver.keep_up(swapped())
-  expect saver.problem is none
+  expect saver.problem() is none
   expect Fs.files["reels.csv"] == after.replace("50", "40") + "extra,LED,9,B,1,\r\n"
 }
 
@@ -35,12 +35,12 @@ test "a file that no longer agrees with the line is left alone, until it's mende
   write(edited)
   var saver = Saver.new("reels.csv")
   saver.keep_up(swapped())
-  expect saver.problem == "another reel is already in slot A-1, on line 5"
+  expect saver.problem() == "another reel is already in slot A-1, on line 5"
   expect Fs.files["reels.csv"] == edited
 
   write(before)
   saver.save(swapped())
-  expect saver.problem is none and Fs.files["reels.csv"] == after
+  expect saver.problem() is none and Fs.files["reels.csv"] == after
 }
 
 test "the load of a reel that has no row is saved once its row is back" {
@@ -48,12 +48,12 @@ test "the load of a reel that has no row is saved once its row is back" {
   write(header + "old,CAP,50,A,1,\r\n")
   var saver = Saver.new("reels.csv")
   saver.keep_up(swapped())
-  expect saver.problem == "reel new is no longer listed"
+  expect saver.problem() == "reel new is no longer listed"
   expect Fs.files["reels.csv"] == header + "old,CAP,50,,,\r\n"
 
   write(after.replace("A,1", ","))
   saver.save(swapped())
-  expect saver.problem is none and Fs.files["reels.csv"] == after
+  expect saver.problem() is none and Fs.files["reels.csv"] == after
 }
 
 test "the take-off of a reel that has no row isn't reported even if the save fails" {
@@ -62,7 +62,7 @@ test "the take-off of a reel that has no row isn't reported even if the save fai
   Fs.free_bytes = 0
   var saver = Saver.new("reels.csv")
   saver.keep_up(swapped())
-  expect saver.problem is not none and saver.unsaved_moves(swapped()) == ["new is in A-1"]
+  expect saver.problem() is not none and saver.unsaved_moves(swapped()) == ["new is in A-1"]
 }
 
 test "a take-off is a lost scan if its deleted row comes back with the reel in a slot" {
@@ -74,7 +74,7 @@ test "a take-off is a lost scan if its deleted row comes back with the reel in a
   restored = header + "new,RES,50,A,1,\r\nold,CAP,50,B,7,\r\n"
   write(restored)
   saver.save(swapped())
-  expect saver.problem is not none and saver.unsaved_moves(swapped()) == ["old is on the shelf"]
+  expect saver.problem() is not none and saver.unsaved_moves(swapped()) == ["old is on the shelf"]
   expect Fs.files["reels.csv"] == restored
 }
 
@@ -82,11 +82,11 @@ test "a file that has gone, or isn't text, isn't replaced" {
   run_as_written()
   var saver = Saver.new("reels.csv")
   saver.save(swapped())
-  expect saver.problem == "the file has gone" and not Fs.files.has("reels.csv")
+  expect saver.problem() == "the file has gone" and not Fs.files.has("reels.csv")
 
   Fs.files["reels.csv"] = [0xff]
   saver.save(swapped())
-  expect saver.problem == "the file isn't UTF-8" and Fs.files["reels.csv"] == [0xff]
+  expect saver.problem() == "the file isn't UTF-8" and Fs.files["reels.csv"] == [0xff]
 }
 
 test "a move that couldn't be saved goes with the next one, and isn't tried at every key" {
@@ -99,11 +99,11 @@ test "a move that couldn't be saved goes with the next one, and isn't tried at e
 
   write(before)
   saver.keep_up(line)
-  expect saver.problem is not none and Fs.files["reels.csv"] == before
+  expect saver.problem() is not none and Fs.files["reels.csv"] == before
 
   line.mount(slot, reel_named(line, "new"))
   saver.keep_up(line)
-  expect saver.problem is none and saver.unsaved_moves(line).is_empty()
+  expect saver.problem() is none and saver.unsaved_moves(line).is_empty()
   expect Fs.files["reels.csv"] == after
 }
 
@@ -119,17 +119,17 @@ test "a saved move that's changed by hand is reported but not redone, and later 
   line.mount(slot, reel_named(line, "new"))
   saver.keep_up(line)
   expect Fs.files["reels.csv"] == header + "old,CAP,50,B,7,\r\nnew,RES,50,A,1,\r\n"
-  expect saver.problem == "the file was changed, and no longer says that old is on the shelf"
+  expect saver.problem() == "the file was changed, and no longer says that old is on the shelf"
   expect saver.unsaved_moves(line) == ["old is on the shelf"]
 
   // The stores may drop a reel that has come off the line.
   write(header + "new,RES,50,A,1,\r\n")
   saver.save(line)
-  expect saver.problem is none
+  expect saver.problem() is none
 
   _ = Fs.files.swap_remove("reels.csv")
   saver.save(line)
-  expect saver.problem is not none
+  expect saver.problem() is not none
   expect saver.unsaved_moves(line) == ["old is on the shelf", "new is in A-1"]
 }
 
@@ -139,7 +139,7 @@ test "a move that was saved survives a power cut" {
   simulate(() => saver.keep_up(swapped()))
   Disk.restart(Sim.below(9))
   expect Fs.files["reels.csv"] == after
-    or (Fs.files["reels.csv"] == before and saver.problem is not none)
+    or (Fs.files["reels.csv"] == before and saver.problem() is not none)
 }
 
 test "whatever the disk does, the file is whole, and a move is saved or reported" {
@@ -147,7 +147,7 @@ test "whatever the disk does, the file is whole, and a move is saved or reported
   var saver = Saver.new("reels.csv")
   simulate(() => saver.keep_up(swapped()))
   expect Fs.files["reels.csv"] == after
-    or (Fs.files["reels.csv"] == before and saver.problem is not none)
+    or (Fs.files["reels.csv"] == before and saver.problem() is not none)
 }
 
 test "two terminals that save at the same time lose neither's moves" {
@@ -204,7 +204,7 @@ fn check_report(saver: Saver, line: Line) {
     expect whereabouts(restarted, label.name) == truth or to_enter.has(truth)
   }
 
-  expect (saver.problem is none) == to_enter.is_empty()
+  expect (saver.problem() is none) == to_enter.is_empty()
 }
 
 test "whenever others save the file, each scan is either in it or reported" (events: Events) {
@@ -264,6 +264,6 @@ test "whichever rows are deleted, the others' scans are saved, and only a loaded
     }
 
     expect saver.unsaved_moves(line).sorted() == to_enter.sorted()
-    expect (saver.problem is none) == to_enter.is_empty()
+    expect (saver.problem() is none) == to_enter.is_empty()
   }
 }

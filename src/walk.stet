@@ -1,8 +1,8 @@
 // The last stage, in which the operator follows the order and scans each step.
 import idmap { Id }
 import ./changeover { Changeover }
+import ./file_check { Verdict }
 import ./line { Slot }
-import ./listing { Verdict }
 import ./notice { Notice }
 import ./route { has_no_repeats, route }
 import ./splices { Splice, is_due, splices }
