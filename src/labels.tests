@@ -18,7 +18,7 @@ fn check_label(label: Str, search: Str = "") {
   var bench = Bench.new(Kit.new(line))
   expect bench.press("{search}\r\t\r{label.trim()}\r").contains("1 of 1 done")
   moved = bench.app.kit().line
-  expect sheets.with_moves(row + ",\n", moved, moved.moves) == row + "A,1\n"
+  expect sheets.with_moves(row + ",\n", moved, moved.moves).text() == row + "A,1\n"
 }
 
 // The search runs again for each character, so a label of thousands would make the test slow.
@@ -104,7 +104,7 @@ test "files and scans that look the same give the same changeover, and it's save
 
   line = bench.app.kit().line
   text = "reel,part,quantity,bank,slot\n" + reels.replace(" ", "\n")
-  saved = sheets.read_reels(sheets.with_moves(text, line, line.moves))
+  saved = sheets.read_reels(sheets.with_moves(text, line, line.moves).text())
   expect saved.reel_in(slot_named(saved, "A-2")) == reel_named(saved, "r1")
 }
 

@@ -76,7 +76,10 @@ test "zeros before a bank's numbers change no step, and a save takes any spellin
   saver.save(line)
   expect saver.problem() is none
 
-  io.save("reels.csv", sheets.with_moves(reels_file(mounted, job, 0), plain.kit.line, line.moves))
+  io.save(
+    "reels.csv",
+    sheets.with_moves(reels_file(mounted, job, 0), plain.kit.line, line.moves).text(),
+  )
   saver.save(line)
   expect saver.problem() is none
 }

@@ -99,7 +99,7 @@ fn check_operator(plans: SlotPlans, pause: Int) {
     expect scans <= 2 * plans.size
 
     line = bench.app.kit().line
-    expect sheets.with_moves(sheet_of(at_first), line, line.moves) == sheet_of(reels)
+    expect sheets.with_moves(sheet_of(at_first), line, line.moves).text() == sheet_of(reels)
     for at, plan in plans {
       if plan.before is not none and plan.before == plan.after {
         expect label_in(reels, places[at]) == "old{at}"

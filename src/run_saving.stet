@@ -60,7 +60,7 @@ fn recorded_in(text: Str, line: Line, recording: Recording) -> Text {
     fail InvalidSheet { message }
   }
 
-  sheets.with_run(text, line, recording.changes())
+  sheets.with_run(text, line, recording.changes()).text()
 }
 
 // Finds out whether the file has a recording that's in doubt. If it still can't tell, it says why.

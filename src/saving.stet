@@ -94,9 +94,9 @@ data Attempt { unlisted: Set<Id<Reel>>, failure: Text? }
 fn write_moves(path: Path, line: Line, moved: [Id<Reel>]) -> Attempt {
   var unlisted = Set<Id<Reel>>()
   io.update(path, wait: busy_wait, contents => {
-    text = text_of(contents)
-    unlisted = sheets.unlisted(text, line, moved)
-    sheets.with_moves(text, line, moved).into_bytes()
+    revision = sheets.with_moves(text_of(contents), line, moved)
+    unlisted = revision.unlisted
+    revision.text().into_bytes()
   }) catch e {
     return Attempt { unlisted, failure: "{e}" }
   }

@@ -145,14 +145,21 @@ fn place_cells(place: Place?) -> List<Cell> {
   [Cell { column: "bank", value: bank }, Cell { column: "slot", value: number }]
 }
 
-// Returns the reels file with these reels where `line` has them, if they have rows. All else is
-// kept byte for byte.
-pub fn with_moves(text: Str, line: Line, moved: [Id<Reel>]) -> Text {
+// Changes to some cells of the reels file. All else is kept byte for byte.
+pub type Revision {
+  original: Str,
+  changes: List<csv.Change>,
+  // The reels that were to change, but have no row.
+  pub readonly unlisted: Set<Id<Reel>>,
+}
+
+// Puts these reels where `line` has them.
+pub fn with_moves(text: Str, line: Line, moved: [Id<Reel>]) -> Revision {
   with_cells(text, line, Map.of(moved, reel => (reel, place_cells(line.place_of(reel)))))
 }
 
-// Returns the reels file with the counts and places that a run has changed, and all else as it was.
-pub fn with_run(text: Str, line: Line, changes: [Change]) -> Text {
+// Gives the reels the counts and places that a run has left them with.
+pub fn with_run(text: Str, line: Line, changes: [Change]) -> Revision {
   with_cells(text, line, Map.of(changes, change => {
     var cells = List<Cell>()
     if change.slot != line.slot_of(change.reel) { cells = place_cells(change.place(line)) }
@@ -164,19 +171,9 @@ pub fn with_run(text: Str, line: Line, changes: [Change]) -> Text {
   }))
 }
 
-fn with_cells(text: Str, line: Line, cells: Map<Id<Reel>, List<Cell>>) -> Text {
-  updated = {
-    csv.with_changes(text, csv.Writer.for_programs(','), cell_changes(text, line, cells))
-  } catch e {
-    fail InvalidSheet { message: "{e}" }
-  }
+fn with_cells(text: Str, line: Line, cells: Map<Id<Reel>, List<Cell>>) -> Revision {
+  from text
 
-  // Someone may have edited the file so that two reels would now share a slot.
-  _ = read_reels(updated)
-  updated
-}
-
-fn cell_changes(text: Str, line: Line, cells: Map<Id<Reel>, List<Cell>>) -> List<csv.Change> {
   var reader = open_sheet(text, csv.column_names<ReelRow>())
   label_column = column_of(reader, "reel")
 
@@ -190,20 +187,18 @@ fn cell_changes(text: Str, line: Line, cells: Map<Id<Reel>, List<Cell>>) -> List
     }
   }
 
-  changes
+  Revision { original: text, changes, unlisted: unseen }
 }
 
-// Returns those of these reels that have no row in the reels file.
-pub fn unlisted(text: Str, line: Line, reels: [Id<Reel>]) -> Set<Id<Reel>> {
-  var reader = open_sheet(text, csv.column_names<ReelRow>())
-  label_column = column_of(reader, "reel")
-
-  var unseen = Map.of(reels, reel => (line.label(reel), reel))
-  while not unseen.is_empty() and reader.next() {
-    _ = unseen.swap_remove(trimmed(reader.row[label_column]))
+// Returns the file with the changes made, unless it wouldn't be valid.
+pub fn Revision.text(self) -> Text {
+  updated = csv.with_changes(@original, csv.Writer.for_programs(','), @changes) catch e {
+    fail InvalidSheet { message: "{e}" }
   }
 
-  Set.of(unseen.values())
+  // Someone may have edited the file so that two reels would now share a slot.
+  _ = read_reels(updated)
+  updated
 }
 
 fn column_of(reader: csv.Reader, name: Str) -> Size {
