@@ -95,7 +95,7 @@ pub fn Changeover.scan(edit self, label: Str, now: Duration) -> Step? {
   claim if result is some(ticked) {
     @kit.history.ticks
       == old @kit.history.ticks
-        + [Tick { label, bank: @kit.line.place(ticked.slot).bank, time: now }]
+        + [Tick { label, bank: @kit.line.place(ticked.slot).bank, occasion: :step, time: now }]
   }
 
   // It moves that step's reel as the step says, and no other.
@@ -117,7 +117,7 @@ pub fn Changeover.scan(edit self, label: Str, now: Duration) -> Step? {
   if @kit.line.label(step.reel) != label or @kit.history.is_repeat(label, now) { return none }
 
   match step.action {
-    :take_off => @kit.take_off(step.slot, step.reel, now)
+    :take_off => @kit.take_off(step.slot, step.reel, :step, now)
     :load => @kit.load(step.slot, step.reel, now)
   }
 

@@ -91,7 +91,7 @@ fn check_changeover(plans: [SlotPlan]) {
     source = kit.line.slot_of(reel) else panic("a reel on the shelf is within reach")
     expect not shared_places.has(kit.line.place(source))
     _ = held.swap_remove(kit.line.place(source))
-    kit.take_off_first(source, reel, long_ago)
+    kit.take_off(source, reel, :check_screen, long_ago)
   }
 
   var walk = Changeover.start(kit) else panic("no obstacle is left")

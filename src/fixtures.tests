@@ -55,7 +55,7 @@ pub fn picks_of(kit: Kit) -> Text {
 pub fn start_anyway(take kit: Kit) -> Changeover {
   while obstacles(kit).first() is some(:out_of_reach(_, reel)) {
     source = kit.line.slot_of(reel) else panic("a reel on the shelf is within reach")
-    kit.take_off_first(source, reel, long_ago)
+    kit.take_off(source, reel, :check_screen, long_ago)
   }
 
   Changeover.start(kit) else panic("every slot has a pick")

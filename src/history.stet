@@ -3,8 +3,11 @@
 // For this long after a label moves its reel, another read of it is taken for a scanner's repeat.
 pub const repeat_time = 2s
 
-// `time` is by the ScanClock. `bank` is the step's, or none for a take-off on the check screen.
-pub data Tick { label: Text, bank: Text?, time: Duration }
+// A reel moves as a step of the order, or comes off beforehand on the check screen.
+pub type Occasion = step | check_screen
+
+// `bank` is where the reel was taken off or loaded, and `time` is by the ScanClock.
+pub data Tick { label: Text, bank: Text, occasion: Occasion, time: Duration }
 
 pub type History { pub readonly ticks: List<Tick> = [] }
   // No label moves its reel twice within two seconds.
@@ -33,11 +36,11 @@ pub fn History.add(edit self, take tick: Tick) {
 // Returns the bank of the last step that was ticked off.
 pub fn History.last_bank(self) -> Text? {
   claim every at in 0..@ticks.size {
-    if @ticks[at].bank is not none
-        and every later in at + 1..@ticks.size { @ticks[later].bank is none } {
+    if @ticks[at].occasion is :step
+        and every later in at + 1..@ticks.size { @ticks[later].occasion is not :step } {
       result == @ticks[at].bank
     }
   }
 
-  (try @ticks.last_where(tick => tick.bank is not none)).bank
+  (try @ticks.last_where(tick => tick.occasion is :step)).bank
 }

@@ -1,7 +1,7 @@
 // The operator's selection: which reel each of the new job's slots is to end up with, and which
 // reels wait on the shelf to be spliced on when that one runs out.
 import idmap { Id, Pairs }
-import ./history { History, Tick }
+import ./history { History, Occasion, Tick }
 import ./line { Line, Reel, Slot, is_move }
 
 pub type Kit {
@@ -285,32 +285,19 @@ pub fn Kit.remove_standby(edit self, reel: Id<Reel>) {
   @standbys[slot] = @standbys_of(slot).filter(other => other != reel)
 }
 
-// The history's entry for a step at this slot.
-fn Kit.step_tick(self, slot: Id<Slot>, reel: Id<Reel>, now: Duration) -> Tick {
-  Tick { label: @line.label(reel), bank: @line.place(slot).bank, time: now }
+fn Kit.tick(self, slot: Id<Slot>, reel: Id<Reel>, occasion: Occasion, now: Duration) -> Tick {
+  Tick { label: @line.label(reel), bank: @line.place(slot).bank, occasion, time: now }
 }
 
 // Moves the slot's reel to the shelf. A slot that has the right part is never emptied.
-pub fn Kit.take_off(edit self, slot: Id<Slot>, reel: Id<Reel>, now: Duration) {
+pub fn Kit.take_off(edit self, slot: Id<Slot>, reel: Id<Reel>, occasion: Occasion, now: Duration) {
   require @line.reel_in(slot) == reel, not @line.is_ready(slot)
   proved require not @history.is_repeat(@line.label(reel), now)
 
   claim is_move(old @line, @line, reel, none) and identical(@picks, old @picks)
   claim identical(@standbys, old @standbys)
 
-  @history.add(@step_tick(slot, reel, now))
-  @line.unmount(slot)
-}
-
-// Like `take_off`, for a reel that comes off on the check screen, which isn't a step.
-pub fn Kit.take_off_first(edit self, slot: Id<Slot>, reel: Id<Reel>, now: Duration) {
-  require @line.reel_in(slot) == reel, not @line.is_ready(slot)
-  proved require not @history.is_repeat(@line.label(reel), now)
-
-  claim is_move(old @line, @line, reel, none) and identical(@picks, old @picks)
-  claim identical(@standbys, old @standbys)
-
-  @history.add(Tick { label: @line.label(reel), bank: none, time: now })
+  @history.add(@tick(slot, reel, occasion, now))
   @line.unmount(slot)
 }
 
@@ -322,6 +309,6 @@ pub fn Kit.load(edit self, slot: Id<Slot>, reel: Id<Reel>, now: Duration) {
   claim is_move(old @line, @line, reel, slot) and identical(@picks, old @picks)
   claim identical(@standbys, old @standbys)
 
-  @history.add(@step_tick(slot, reel, now))
+  @history.add(@tick(slot, reel, :step, now))
   @line.mount(slot, reel)
 }

@@ -58,10 +58,9 @@ pub fn Review.scan(edit self, label: Str, now: Duration) {
   claim keeps_shared_feeders(old @kit.line, @kit.line)
 
   // That reel goes to the shelf, and starts the two seconds. Any other label changes nothing.
-  spec noted = old @kit.history.ticks + [Tick { label, bank: none, time: now }]
   claim match (old @kit).line.reels.find(label) {
     some(reel) if (old self).is_out_of_reach(reel) and not is_repeat =>
-      is_move(old @kit.line, @kit.line, reel, none) and @kit.history.ticks == noted
+      is_taken_off(old @kit, @kit, reel, label, now)
     else => identical(@kit, old @kit)
   }
 
@@ -76,11 +75,18 @@ pub fn Review.scan(edit self, label: Str, now: Duration) {
   }
 }
 
+spec fn is_taken_off(before: Kit, after: Kit, reel: Id<Reel>, label: Text, now: Duration) -> Bool {
+  source = before.line.place_of(reel) else return false
+  tick = Tick { label, bank: source.bank, occasion: :check_screen, time: now }
+  is_move(before.line, after.line, reel, none)
+    and after.history.ticks == before.history.ticks + [tick]
+}
+
 fn Review.take_off(edit self, reel: Id<Reel>, now: Duration) {
   proved require not @kit.history.is_repeat(@kit.line.label(reel), now)
 
   source = @kit.line.slot_of(reel) else panic("a reel that's out of reach is on the line")
-  @kit.take_off_first(source, reel, now)
+  @kit.take_off(source, reel, :check_screen, now)
   self = Review.new(@kit)
   @notice = Notice {
     tone: :good,
