@@ -75,31 +75,34 @@ pub fn Changeover.is_finished(self) -> Bool {
   @done == @steps.size
 }
 
-// Ticks off the next step and returns it, if this is its reel's label and isn't a repeat. Otherwise
-// it returns none.
-pub fn Changeover.scan(edit self, label: Str, now: Duration) -> Step? {
+// What became of a scan. A label that isn't the next step's is wrong, as is any after the last.
+pub type Scan = ticked(Step) | repeat | wrong_label
+
+// Ticks off the next step, if this is its reel's label and isn't a repeat.
+pub fn Changeover.scan(edit self, label: Str, now: Duration) -> Scan {
   spec is_repeat = (old @kit).history.is_repeat(label, now)
 
   claim never panics
   claim match (old self).next_step() {
-    some(step) if (old self).kit.line.label(step.reel) == label and not is_repeat => result == step
-    else => result is none
+    some(step) if (old self).kit.line.label(step.reel) == label and not is_repeat =>
+      result == :ticked(step)
+    else => if is_repeat { result is :repeat } else { result is :wrong_label }
   }
 
-  claim if result is none { identical(self, old self) } else { @done == old @done + 1 }
+  claim if result is :ticked(_) { @done == old @done + 1 } else { identical(self, old self) }
   claim @steps == old @steps and identical(@kit.picks, old @kit.picks)
   claim identical(@kit.standbys, old @kit.standbys)
   claim identical(@kit.line.slots, old @kit.line.slots)
   claim identical(@kit.line.reels, old @kit.line.reels)
 
-  claim if result is some(ticked) {
+  claim if result is :ticked(ticked) {
     @kit.history.ticks
       == old @kit.history.ticks
         + [Tick { label, bank: @kit.line.place(ticked.slot).bank, occasion: :step, time: now }]
   }
 
   // It moves that step's reel as the step says, and no other.
-  claim if result is some(ticked) {
+  claim if result is :ticked(ticked) {
     match ticked.action {
       :take_off => is_move(old @kit.line, @kit.line, ticked.reel, none)
       :load => is_move(old @kit.line, @kit.line, ticked.reel, ticked.slot)
@@ -113,8 +116,9 @@ pub fn Changeover.scan(edit self, label: Str, now: Duration) -> Step? {
     }
   }
 
-  step = try @next_step()
-  if @kit.line.label(step.reel) != label or @kit.history.is_repeat(label, now) { return none }
+  if @kit.history.is_repeat(label, now) { return :repeat }
+  step = @next_step() else return :wrong_label
+  if @kit.line.label(step.reel) != label { return :wrong_label }
 
   match step.action {
     :take_off => @kit.take_off(step.slot, step.reel, :step, now)
@@ -122,5 +126,5 @@ pub fn Changeover.scan(edit self, label: Str, now: Duration) -> Step? {
   }
 
   @done += 1
-  step
+  :ticked(step)
 }

@@ -13,25 +13,25 @@ test "there's no order while a slot is open or a reel is out of reach" {
 test "each scan ticks off a step and updates the line" {
   var walk = one_swap()
   slot = slot_named(walk.kit.line, "A-1")
-  expect walk.scan("old", 0s) is not none and walk.kit.line.reel_in(slot) is none
+  expect walk.scan("old", 0s) is :ticked(_) and walk.kit.line.reel_in(slot) is none
   expect not walk.is_finished()
-  expect walk.scan("new", 0s) is not none and walk.is_finished()
+  expect walk.scan("new", 0s) is :ticked(_) and walk.is_finished()
   expect walk.kit.line.reel_in(slot) == reel_named(walk.kit.line, "new")
-  expect walk.scan("new", 3s) is none and walk.done == 2
+  expect walk.scan("new", 3s) is :wrong_label and walk.done == 2
 }
 
 test "a later step's reel, another reel or an unknown label ticks off nothing" {
   var walk = one_swap()
-  expect walk.scan(each("new", "spare", "OLD", "ol", ""), 0s) is none and walk.done == 0
+  expect walk.scan(each("new", "spare", "OLD", "ol", ""), 0s) is :wrong_label and walk.done == 0
 }
 
 test "a label is a repeat for two seconds after its step, however often it's read" {
   var walk =
     Changeover.start(kit_of("r1,R,50,A,1", "A,2,R,1", "A-2=r1")) else panic("the kit is complete")
-  expect walk.scan("r1", 5s) is not none
-  for time in [5s, 6s, 7s] { expect walk.scan("r1", time) is none }
+  expect walk.scan("r1", 5s) is :ticked(_)
+  for time in [5s, 6s, 7s] { expect walk.scan("r1", time) is :repeat }
   expect walk.kit.line.moves.size == 1
-  expect walk.scan("r1", 7s + 1us) is not none and walk.is_finished()
+  expect walk.scan("r1", 7s + 1us) is :ticked(_) and walk.is_finished()
 }
 
 type Part = resistor | capacitor | diode
@@ -112,7 +112,7 @@ fn check_changeover(plans: [SlotPlan]) {
       }
     }
 
-    expect walk.scan(label, walk.done * 3s) == step
+    expect walk.scan(label, walk.done * 3s) == :ticked(step)
     last = place
   }
 
@@ -142,7 +142,7 @@ test "the order can be carried out for every pair of jobs on two slots in each o
 // Scans the next step, and returns where it was.
 fn advance(edit walk: Changeover, now: Duration) -> Place? {
   step = try walk.next_step()
-  expect walk.scan(copy walk.kit.line.label(step.reel), now) == step
+  expect walk.scan(copy walk.kit.line.label(step.reel), now) == :ticked(step)
   walk.kit.line.place(step.slot)
 }
 

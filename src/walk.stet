@@ -4,6 +4,7 @@ import ./changeover { Changeover }
 import ./file_check { Verdict }
 import ./line { Slot }
 import ./notice { Notice }
+import ./order { Step }
 import ./route { has_no_repeats, route }
 import ./splices { Splice, is_due, splices }
 
@@ -46,21 +47,20 @@ pub fn Walk.scan(edit self, label: Str, now: Duration) {
     else => identical(@changeover, old @changeover)
   }
 
-  ticked = @changeover.scan(label, now)
-  @selected = @changeover.done
-  step = ticked else {
-    @notice = if @changeover.kit.history.is_repeat(label, now) {
-      notice.for_repeat(label)
-    } else {
-      notice.refusal(@mistake(label))
-    }
-
-    return
+  @notice = match @changeover.scan(label, now) {
+    :ticked(step) => @confirmation(step)
+    :repeat => notice.for_repeat(label)
+    :wrong_label => notice.refusal(@mistake(label))
   }
 
+  @selected = @changeover.done
+}
+
+fn Walk.confirmation(self, step: Step) -> Notice {
   line = @changeover.kit.line
+  label = line.label(step.reel)
   place = line.place(step.slot)
-  @notice = match step.action {
+  match step.action {
     :take_off => Notice { tone: :good, text: "Took {label} off {place}." }
     :load => notice.for_reel(@changeover.kit, step.slot, step.reel, "Loaded {label} in {place}")
   }
