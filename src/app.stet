@@ -9,8 +9,7 @@ import ./walk { Walk }
 
 pub type Stage = picking(Picker) | checking(Review) | walking(Walk) | recording(Recorder)
 
-// `scanned` is the part of a label, or of the number of boards, that has arrived so far.
-pub data App { stage: Stage, planned_boards: Positive, scanned: Text = "" }
+pub data App { stage: Stage, planned_boards: Positive }
 
 pub fn App.new(take kit: Kit, planned_boards: Positive) -> App {
   App { stage: :picking(Picker.new(kit)), planned_boards }
@@ -25,19 +24,17 @@ pub fn App.kit(self) -> read Kit {
   }
 }
 
-fn App.go_to(edit self, take stage: Stage) { (@stage, @scanned) = (stage, "") }
-
 pub fn App.go_to_picking(edit self) {
   claim identical(@kit(), (old self).kit())
 
-  @go_to(:picking(Picker.new(@kit())))
+  @stage = :picking(Picker.new(@kit()))
 }
 
 pub fn App.go_to_checking(edit self) {
   claim never panics
   claim identical(@kit(), (old self).kit())
 
-  @go_to(:checking(Review.new(@kit())))
+  @stage = :checking(Review.new(@kit()))
 }
 
 pub fn App.go_to_walking(edit self) {
@@ -47,7 +44,7 @@ pub fn App.go_to_walking(edit self) {
   claim identical(@kit(), (old self).kit())
 
   changeover = Changeover.start(@kit()) else panic("only a kit with no obstacles can be started")
-  @go_to(:walking(Walk.new(changeover)))
+  @stage = :walking(Walk.new(changeover))
 }
 
 pub fn App.is_finished(self) -> Bool { @stage is :walking(walk) and walk.changeover.is_finished() }
@@ -59,7 +56,7 @@ pub fn App.go_to_recording(edit self) {
   claim identical(@kit(), (old self).kit())
 
   :walking(walk) = @stage else panic("only a walk can be finished")
-  @go_to(:recording(Recorder.new(walk.changeover, @planned_boards)))
+  @stage = :recording(Recorder.new(walk.changeover, @planned_boards))
 }
 
 pub fn App.cancel_recording(edit self) {
@@ -68,5 +65,5 @@ pub fn App.cancel_recording(edit self) {
   claim identical(@kit(), (old self).kit()) and @is_finished()
 
   :recording(recorder) = @stage else panic("the run is being recorded")
-  @go_to(:walking(Walk.new(recorder.changeover)))
+  @stage = :walking(Walk.new(recorder.changeover))
 }

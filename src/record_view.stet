@@ -3,7 +3,7 @@ import extra/term_ui as ui
 import ./recorder { Preview, Recorder }
 import ./widgets { plain, style_of }
 
-pub fn show(edit recorder: Recorder, edit typed: Text) {
+pub fn show(edit recorder: Recorder) {
   ui.panel("Record the run", height: :fill, padding: (1, 0), () => {
     if recorder.preview is some(preview) {
       preview_list(preview)
@@ -11,7 +11,7 @@ pub fn show(edit recorder: Recorder, edit typed: Text) {
       // This can't be Enter, which a scanner would press.
       if ui.is_pressed(:char('r'), mods: :ctrl) { recorder.confirm() }
     } else {
-      question(edit recorder, edit typed)
+      question(edit recorder)
     }
   })
 
@@ -19,11 +19,11 @@ pub fn show(edit recorder: Recorder, edit typed: Text) {
 }
 
 // The planned number isn't put in the input, since a number that's typed would be added to its end.
-fn question(edit recorder: Recorder, edit typed: Text) {
+fn question(edit recorder: Recorder) {
   planned = recorder.planned_boards
   ui.text("How many boards were built? Type the number, or just press Enter for {planned}.")
-  if ui.text_input("boards", edit typed, placeholder: "{planned}") {
-    recorder.enter_boards(replace(edit typed, ""))
+  if ui.text_input("boards", edit recorder.typed_boards, placeholder: "{planned}") {
+    recorder.enter_boards(replace(edit recorder.typed_boards, ""))
   }
 }
 

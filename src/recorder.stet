@@ -12,6 +12,7 @@ pub data Preview { recording: Recording, rows: List<Text>, warning_count: Size }
 pub type Recorder {
   pub readonly changeover: Changeover,
   pub readonly planned_boards: Positive,
+  pub typed_boards: Text = "",
   // It's none until the number of boards has been entered.
   pub readonly preview: Preview? = none,
   pub readonly notice: Notice? = none,

@@ -19,6 +19,8 @@ pub type Review {
   pub readonly obstacles: List<Obstacle>,
   pub readonly short_count: Size,
   pub selected: Size = 0,
+  // The part of a label that has arrived so far.
+  pub scanned: Text = "",
   pub notice: Notice? = none,
 }
   // Every slot of the new job is listed once, and each one that's short is counted.

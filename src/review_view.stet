@@ -7,15 +7,15 @@ import ./widgets {
   muted, note_column, part_column, plain, quantity_column, reel_column, slot_column, style_of,
 }
 
-pub fn show(edit review: Review, edit scanned: Text, now: Duration) {
+pub fn show(edit review: Review, now: Duration) {
   ui.panel("Check the selection", height: :fill, padding: (1, 0), () => {
     slot_table(edit review)
     ui.separator()
     verdict(review)
     if review.obstacles.any(obstacle => obstacle is :out_of_reach(_, _)) {
-      if widgets.scan_input(edit scanned) is some(label) { review.scan(label, now) }
+      if widgets.scan_input(edit review.scanned) is some(label) { review.scan(label, now) }
     } else {
-      catch_repeats(edit review, edit scanned, now)
+      catch_repeats(edit review, now)
     }
   })
 
@@ -24,13 +24,13 @@ pub fn show(edit review: Review, edit scanned: Text, now: Duration) {
 
 // With nothing left to take off, there's no input. But a scanner may still repeat its last label,
 // and the Enter that ends it mustn't open the order. All other keys go on as usual.
-fn catch_repeats(edit review: Review, edit scanned: Text, now: Duration) {
+fn catch_repeats(edit review: Review, now: Duration) {
   ui.intercept_keys(event => {
     match event {
-      :key(:char(char), :plain) => scanned.push_char(char)
-      :paste(text) => scanned.add(text)
+      :key(:char(char), :plain) => review.scanned.push_char(char)
+      :paste(text) => review.scanned.add(text)
       :key(:enter, :plain) => {
-        entered = replace(edit scanned, "")
+        entered = replace(edit review.scanned, "")
         if review.kit.history.is_repeat(trimmed(entered), now) {
           review.scan(trimmed(entered), now)
           return true

@@ -10,9 +10,9 @@ import ./widgets { muted, style_of }
 pub fn show(edit app: App, now: Duration) {
   match edit app.stage {
     :picking(picker) => pick_view.show(edit picker)
-    :checking(review) => review_view.show(edit review, edit app.scanned, now)
-    :walking(walk) => walk_view.show(edit walk, edit app.scanned, now)
-    :recording(recorder) => record_view.show(edit recorder, edit app.scanned)
+    :checking(review) => review_view.show(edit review, now)
+    :walking(walk) => walk_view.show(edit walk, now)
+    :recording(recorder) => record_view.show(edit recorder)
   }
 
   is_ready = app.stage is :checking(review) and review.obstacles.is_empty()

@@ -15,6 +15,8 @@ pub type Walk {
   pub readonly splices: List<Splice>,
   pub selected: Size = 0,
   pub selected_splice: Size = 0,
+  // The part of a label that has arrived so far.
+  pub scanned: Text = "",
   pub readonly notice: Notice? = none,
   // It's none until the last step is done and the reels file has been checked. Each visit to the
   // finished screen has a new Walk, and so a new check.

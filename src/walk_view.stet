@@ -18,13 +18,13 @@ table verb(action: Action) -> Str {
   :load     => "Load"
 }
 
-pub fn show(edit walk: Walk, edit scanned: Text, now: Duration) {
+pub fn show(edit walk: Walk, now: Duration) {
   (done, total) = (walk.changeover.done, walk.changeover.steps.size)
   ui.panel("Changeover: {done} of {total} done", height: :fill, padding: (1, 0), () => {
     step_table(edit walk)
     ui.separator()
     instruction(walk)
-    if not walk.changeover.is_finished() and widgets.scan_input(edit scanned) is some(label) {
+    if not walk.changeover.is_finished() and widgets.scan_input(edit walk.scanned) is some(label) {
       walk.scan(label, now)
     }
   })
