@@ -22,6 +22,8 @@ pub type Review {
   // The part of a label that has arrived so far.
   pub scanned: Text = "",
   pub notice: Notice? = none,
+  // Whether the operator has asked for the order.
+  pub readonly is_accepted: Bool = false,
 }
   // Every slot of the new job is listed once, and each one that's short is counted.
   claim has_no_repeats(@slots) and every slot: Id<Slot> {
@@ -30,6 +32,7 @@ pub type Review {
 
   claim @short_count == @slots.count(slot => @kit.needs_warning(slot))
   claim @obstacles == obstacles(@kit)
+  claim if @is_accepted { @obstacles.is_empty() }
 
 pub fn Review.new(take kit: Kit) -> Review {
   claim never panics
@@ -52,7 +55,13 @@ pub fn Review.is_out_of_reach(self, reel: Id<Reel>) -> Bool {
   @obstacles.any(obstacle => obstacle is :out_of_reach(_, late) and late == reel)
 }
 
-// Records that the operator has taken off a reel which the walk would have reached too late.
+pub fn Review.has_reels_to_take_off(self) -> Bool {
+  @obstacles.any(obstacle => obstacle is :out_of_reach(_, _))
+}
+
+// Records that the operator has taken off a reel which the walk would have reached too late. Once
+// nothing is in the way, Enter accepts the selection, with or without a label, unless it ends a
+// repeat.
 pub fn Review.scan(edit self, label: Str, now: Duration) {
   spec is_repeat = (old @kit).history.is_repeat(label, now)
 
@@ -72,8 +81,10 @@ pub fn Review.scan(edit self, label: Str, now: Duration) {
     @notice = notice.for_repeat(label)
   } else if @kit.line.reels.find(label) is some(reel) and @is_out_of_reach(reel) {
     @take_off(reel, now)
-  } else {
+  } else if @has_reels_to_take_off() {
     @notice = notice.refusal("{label} isn't a reel that has to come off first.")
+  } else {
+    @is_accepted = @obstacles.is_empty()
   }
 }
 

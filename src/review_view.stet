@@ -1,6 +1,5 @@
 // The screen on which the selection is checked.
 import extra/term_ui as ui
-import ./names { trimmed }
 import ./order { Obstacle }
 import ./review { Review, Row }
 import ./widgets {
@@ -12,35 +11,13 @@ pub fn show(edit review: Review, now: Duration) {
     slot_table(edit review)
     ui.separator()
     verdict(review)
-    if review.obstacles.any(obstacle => obstacle is :out_of_reach(_, _)) {
-      if widgets.scan_input(edit review.scanned) is some(label) { review.scan(label, now) }
-    } else {
-      catch_repeats(edit review, now)
-    }
+
+    // With nothing to take off, no scan is asked for, but the scanner may still repeat its last.
+    is_shown = review.has_reels_to_take_off()
+    if widgets.scan_input(edit review.scanned, is_shown) is some(label) { review.scan(label, now) }
   })
 
   widgets.notice_line(review.notice)
-}
-
-// With nothing left to take off, there's no input. But a scanner may still repeat its last label,
-// and the Enter that ends it mustn't open the order. All other keys go on as usual.
-fn catch_repeats(edit review: Review, now: Duration) {
-  ui.intercept_keys(event => {
-    match event {
-      :key(:char(char), :plain) => review.scanned.push_char(char)
-      :paste(text) => review.scanned.add(text)
-      :key(:enter, :plain) => {
-        entered = replace(edit review.scanned, "")
-        if review.kit.history.is_repeat(trimmed(entered), now) {
-          review.scan(trimmed(entered), now)
-          return true
-        }
-      }
-      else => {}
-    }
-
-    false
-  })
 }
 
 fn slot_table(edit review: Review) {

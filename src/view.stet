@@ -15,8 +15,7 @@ pub fn show(edit app: App, now: Duration) {
     :recording(recorder) => record_view.show(edit recorder)
   }
 
-  is_ready = app.stage is :checking(review) and review.obstacles.is_empty()
-  if is_ready and ui.is_pressed(:enter) { app.go_to_walking() }
+  if app.stage is :checking(review) and review.is_accepted { app.go_to_walking() }
   if app.is_finished() and ui.is_pressed(:char('r'), mods: :ctrl) { app.go_to_recording() }
 
   if app.stage is :picking(_) {

@@ -75,13 +75,28 @@ pub fn short_reels_warning(count: Size) {
   ui.label("{reels} too few parts for the run.", style: style_of(:warning))
 }
 
-// Returns a label once it has been entered. A barcode scanner types the label and then Enter.
-pub fn scan_input(edit scanned: Text) -> Text? {
-  if not ui.text_input("scan", edit scanned, placeholder: "Scan or type the reel's label") {
-    return none
+// Returns a label once it has been entered. A barcode scanner types the label and then Enter. An
+// input that's shown ignores a blank. One that isn't returns it, since that's just the Enter key.
+pub fn scan_input(edit scanned: Text, is_shown: Bool = true) -> Text? {
+  is_entered = if is_shown {
+    ui.text_input("scan", edit scanned, placeholder: "Scan or type the reel's label")
+  } else {
+    copy_typing(edit scanned)
+    ui.is_pressed(:enter)
   }
+
+  if not is_entered { return none }
 
   entered = replace(edit scanned, "")
   label = trimmed(entered)
-  if label.is_empty() { none } else { label }
+  if is_shown and label.is_empty() { none } else { label }
+}
+
+// Unlike a `text_input`, this takes no room and leaves every key for the rest of the screen.
+fn copy_typing(edit typed: Text) {
+  ui.intercept_keys(event => {
+    if event is :key(:char(char), :plain) { typed.push_char(char) }
+    if event is :paste(text) { typed.add(text) }
+    false
+  })
 }
