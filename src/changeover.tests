@@ -196,8 +196,8 @@ test "with any new picks, the last step's bank goes first unless it needs anothe
   slots = line.slots.by_id.ids()
   for (slot_choice, reel_choice) in changes {
     slot = slots[slot_choice % slots.size]
-    free = line.reels.by_id.ids()
-      .filter(reel => kit.refusal(slot, reel) is none and kit.slot_for(reel) is none)
+    free =
+      line.reels.by_id.ids().filter(reel => kit.can_pick(slot, reel) and kit.slot_for(reel) is none)
     if not free.is_empty() { kit.pick(slot, free[reel_choice % free.size]) }
   }
 

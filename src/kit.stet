@@ -89,9 +89,6 @@ pub spec fn is_distinct(reels: [Id<Reel>]) -> Bool {
   }
 }
 
-// Why a reel can't be picked for a slot.
-pub type Refusal = wrong_part | slot_is_ready | reel_stays | reel_is_standby
-
 // Why a reel can't be a standby for any slot.
 pub type StandbyRefusal = on_the_line(Id<Slot>) | picked(Id<Slot>) | standby(Id<Slot>) | empty
 
@@ -217,18 +214,18 @@ pub fn Kit.is_short(self, slot: Id<Slot>) -> Bool {
   @reel_for(slot) is some(reel) and @shortfall(slot, reel) is not none
 }
 
-pub fn Kit.refusal(self, slot: Id<Slot>, reel: Id<Reel>) -> Refusal? {
-  if not @line.fits(slot, reel) { return :wrong_part }
-  if @stays(reel) { return :reel_stays }
-  if @line.is_ready(slot) { return :slot_is_ready }
-  if @standby_slot(reel) is not none { return :reel_is_standby }
-  none
+// A pick has to have the slot's part, and mustn't disturb a shared feeder or take a standby.
+pub fn Kit.can_pick(self, slot: Id<Slot>, reel: Id<Reel>) -> Bool {
+  @line.fits(slot, reel)
+    and not @stays(reel)
+    and not @line.is_ready(slot)
+    and @standby_slot(reel) is none
 }
 
 // Assigns the reel to the slot, in place of any earlier pick that has either. The slot keeps its
 // standbys.
 pub fn Kit.pick(edit self, slot: Id<Slot>, reel: Id<Reel>) {
-  require @refusal(slot, reel) is none
+  require @can_pick(slot, reel)
 
   claim @reel_for(slot) == reel and identical(@line, old @line)
   claim @standbys_of(slot) == (old self).standbys_of(slot)

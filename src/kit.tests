@@ -25,13 +25,9 @@ test "a pick can be taken back" {
 
 test "a wrong part is refused, and so is a pick that would disturb a shared feeder" {
   kit = kit_of(reels, job)
-  (place, label, refusal): (Str, Str, Refusal?) = each(
-    ("A-2", "c1", :wrong_part),
-    ("A-1", "r2", :slot_is_ready),
-    ("A-2", "shared", :reel_stays),
-    ("A-2", "r2", none),
-  )
-  expect kit.refusal(slot_named(kit.line, place), reel_named(kit.line, label)) == refusal
+  (place, label, is_allowed) =
+    each(("A-2", "c1", false), ("A-1", "r2", false), ("A-2", "shared", false), ("A-2", "r2", true))
+  expect kit.can_pick(slot_named(kit.line, place), reel_named(kit.line, label)) == is_allowed
 }
 
 const spares = reels + " r4,R,50,, r5,R,50,, r6,R,50,C,1 r7,R,0,,"
@@ -61,7 +57,7 @@ test "a standby has to be on the shelf, free and not empty, and then it can't be
     ("r4", none),
   )
   expect kit.standby_refusal(reel_named(kit.line, label)) == refusal
-  expect kit.refusal(a3, reel_named(kit.line, "r3")) == :reel_is_standby
+  expect not kit.can_pick(a3, reel_named(kit.line, "r3"))
 }
 
 test "standbys that hold just enough cover a slot" {

@@ -45,7 +45,7 @@ fn picked_kit(mounted: [Row], job: [Row], version: Int) -> Kit? {
   var kit = Kit.new(line)
   for slot in line.slots.by_id.ids() {
     free = line.reels.by_id.ids()
-      .first_where(reel => kit.refusal(slot, reel) is none and kit.slot_for(reel) is none)
+      .first_where(reel => kit.can_pick(slot, reel) and kit.slot_for(reel) is none)
     if free is some(reel) { kit.pick(slot, reel) }
   }
 

@@ -118,7 +118,7 @@ pub fn Picker.toggle_selected(edit self) {
 
   if @slots_wanting(reel).is_empty() { return @refuse(unused_part) }
 
-  slots = @slots_wanting(reel).filter(slot => @kit.refusal(slot, reel) is none)
+  slots = @slots_wanting(reel).filter(slot => @kit.can_pick(slot, reel))
   match slots {
     [] => @refuse("That part is already in its slot, and stays there.")
     [only] => @pick(only, reel)
