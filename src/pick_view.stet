@@ -20,7 +20,7 @@ pub fn show(edit picker: Picker) {
     is_entered = ui.text_input("search", edit typed, placeholder: "Type pieces of a part number")
     picker.search(typed)
     reel_table(edit picker)
-    if is_entered { picker.toggle_selected() }
+    if is_entered { picker.enter() }
     if ui.is_pressed(:char('s'), mods: :ctrl) { picker.make_selected_standby() }
     if ui.is_pressed(:char('p'), mods: :ctrl) { picker.pick_the_rest() }
     if ui.is_pressed(:escape) { picker.search("") }

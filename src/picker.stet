@@ -15,6 +15,9 @@ pub type Role = pick | standby
 // The question of which slot a reel is for, when several want its part.
 pub data SlotChoice { reel: Id<Reel>, role: Role, slots: List<Id<Slot>>, selected: Size }
 
+// What a reel is to the selection, which decides what Enter does with it.
+type Standing = stays | picked(Id<Slot>) | standby(Id<Slot>) | unwanted | available
+
 pub type Picker {
   pub readonly kit: Kit,
   pub readonly typed: Text = "",
@@ -88,36 +91,48 @@ pub fn Picker.likely_slot(self, reel: Id<Reel>) -> Id<Slot>? {
     else slots.first()
 }
 
-// Picks the selected reel, or puts it back if it's a pick or a standby already. A reel that was
-// found by its label is never put back.
-pub fn Picker.toggle_selected(edit self) {
+fn Picker.standing(self, reel: Id<Reel>) -> Standing {
+  if @kit.stays(reel) { return :stays }
+  if @kit.slot_for(reel) is some(slot) { return :picked(slot) }
+  if @kit.standby_slot(reel) is some(slot) { return :standby(slot) }
+  if @slots_wanting(reel).is_empty() { :unwanted } else { :available }
+}
+
+// Answers Enter, which ends a scan if the search is the selected reel's label.
+pub fn Picker.enter(edit self) {
   // A scan changes no standby, and no pick but to give its own reel to a slot that had none.
   claim if reel_labeled(old @kit.line, old @typed) is some(scanned) and old @selected == 0 {
     @typed == "" and only_picks(old @kit, @kit, scanned)
   }
 
   reel = @matches.get(@selected) else return @refuse("No reel matches.")
-  if reel_labeled(@kit.line, @typed) == reel { return @pick_scanned(reel) }
+  if reel_labeled(@kit.line, @typed) == reel { @pick_scanned(reel) } else { @toggle(reel) }
+}
 
-  label = copy @kit.line.label(reel)
-  if @kit.stays(reel) { return @refuse(describe_staying(label)) }
-
-  if @kit.slot_for(reel) is some(slot) {
-    count = @kit.standbys_of(slot).size
-    others = if count > 0 { ", with {count.with_noun("standby", "standbys")}" } else { "" }
-    @kit.unpick(reel)
-    @notice = Notice { tone: :good, text: "Put {label} back{others}." }
-    return
+// Picks the reel, or puts it back if it's a pick or a standby already.
+fn Picker.toggle(edit self, reel: Id<Reel>) {
+  match @standing(reel) {
+    :stays => @refuse(@describe_staying(reel))
+    :picked(slot) => @put_back_pick(slot, reel)
+    :standby(_) => @put_back_standby(reel)
+    :unwanted => @refuse(unused_part)
+    :available => @pick_or_ask(reel)
   }
+}
 
-  if @kit.standby_slot(reel) is not none {
-    @kit.remove_standby(reel)
-    @notice = Notice { tone: :good, text: "Put {label} back." }
-    return
-  }
+fn Picker.put_back_pick(edit self, slot: Id<Slot>, reel: Id<Reel>) {
+  count = @kit.standbys_of(slot).size
+  others = if count > 0 { ", with {count.with_noun("standby", "standbys")}" } else { "" }
+  @kit.unpick(reel)
+  @notice = Notice { tone: :good, text: "Put {@kit.line.label(reel)} back{others}." }
+}
 
-  if @slots_wanting(reel).is_empty() { return @refuse(unused_part) }
+fn Picker.put_back_standby(edit self, reel: Id<Reel>) {
+  @kit.remove_standby(reel)
+  @notice = Notice { tone: :good, text: "Put {@kit.line.label(reel)} back." }
+}
 
+fn Picker.pick_or_ask(edit self, reel: Id<Reel>) {
   slots = @slots_wanting(reel).filter(slot => @kit.can_pick(slot, reel))
   match slots {
     [] => @refuse("That part is already in its slot, and stays there.")
@@ -129,7 +144,9 @@ pub fn Picker.toggle_selected(edit self) {
   }
 }
 
-fn describe_staying(label: Str) -> Text { "Both jobs use {label} where it is, so it stays." }
+fn Picker.describe_staying(self, reel: Id<Reel>) -> Text {
+  "Both jobs use {@kit.line.label(reel)} where it is, so it stays."
+}
 
 spec fn only_picks(before: Kit, after: Kit, reel: Id<Reel>) -> Bool {
   identical(after.standbys, before.standbys) and every slot: Id<Slot> {
@@ -144,26 +161,18 @@ fn Picker.pick_scanned(edit self, reel: Id<Reel>) {
   claim @typed == "" and only_picks(old @kit, @kit, reel)
 
   @search("")
-  if @scan_refusal(reel) is some(reason) { return @refuse(reason) }
-
-  slot = @open_slots().first_where(open => @kit.line.fits(open, reel))
-    else return @refuse("Every slot for that part already has a reel.")
-  @pick(slot, reel)
-}
-
-fn Picker.scan_refusal(self, reel: Id<Reel>) -> Text? {
-  claim if result is none { @kit.slot_for(reel) is none }
-
-  line = @kit.line
-  label = line.label(reel)
-  if @kit.stays(reel) { return describe_staying(label) }
-  if @kit.slot_for(reel) is some(slot) {
-    return "{label} is already picked for {line.place(slot)}."
+  match @standing(reel) {
+    :stays => @refuse(@describe_staying(reel))
+    :picked(slot) =>
+      @refuse("{@kit.line.label(reel)} is already picked for {@kit.line.place(slot)}.")
+    :standby(slot) => @refuse(@describe_standby_refusal(reel, :standby(slot)))
+    :unwanted => @refuse(unused_part)
+    :available => {
+      slot = @open_slots().first_where(open => @kit.line.fits(open, reel))
+        else return @refuse("Every slot for that part already has a reel.")
+      @pick(slot, reel)
+    }
   }
-
-  if @kit.standby_slot(reel) is some(slot) { return @describe(reel, :standby(slot)) }
-  if @slots_wanting(reel).is_empty() { return unused_part }
-  none
 }
 
 // Picks a reel for each slot that's still to pick, in the order that they're listed.
@@ -196,7 +205,10 @@ pub fn Picker.pick_the_rest(edit self) {
 
 pub fn Picker.make_selected_standby(edit self) {
   reel = @matches.get(@selected) else return @refuse("No reel matches.")
-  if @kit.standby_refusal(reel) is some(reason) { return @refuse(@describe(reel, reason)) }
+  if @kit.standby_refusal(reel) is some(reason) {
+    return @refuse(@describe_standby_refusal(reel, reason))
+  }
+
   if @slots_wanting(reel).is_empty() { return @refuse(unused_part) }
 
   slots = @slots_wanting(reel).filter(slot => @kit.reel_for(slot) is not none)
@@ -210,7 +222,7 @@ pub fn Picker.make_selected_standby(edit self) {
   }
 }
 
-fn Picker.describe(self, reel: Id<Reel>, reason: StandbyRefusal) -> Text {
+fn Picker.describe_standby_refusal(self, reel: Id<Reel>, reason: StandbyRefusal) -> Text {
   line = @kit.line
   label = line.label(reel)
   match reason {

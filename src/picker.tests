@@ -9,39 +9,39 @@ fn sample() -> Picker {
   )
 }
 
-fn Picker.toggle(edit self, typed: Str, row: Size = 0) {
+fn Picker.enter_on(edit self, typed: Str, row: Size = 0) {
   @search(typed)
   @selected = row
-  @toggle_selected()
+  @enter()
 }
 
 test "a reel that one slot wants is picked at once, and the search is cleared" {
   var picker = sample()
-  picker.toggle("cap", 1)
+  picker.enter_on("cap", 1)
   expect picks_of(picker.kit) == "A-1=shared B-1=c2" and picker.typed == ""
   expect picker.notice == Notice { tone: :good, text: "Picked c2 for B-1." }
 }
 
 test "a short reel is picked with a warning, and can be replaced or put back" {
   var picker = sample()
-  picker.toggle("cap")
+  picker.enter_on("cap")
   expect picker.notice
     == Notice { tone: :warning, text: "Picked c1 for B-1, but it's 1 short for the run." }
 
-  picker.toggle("cap", 1)
+  picker.enter_on("cap", 1)
   expect picks_of(picker.kit) == "A-1=shared B-1=c2"
-  picker.toggle("cap", 1)
+  picker.enter_on("cap", 1)
   expect picks_of(picker.kit) == "A-1=shared"
 }
 
 test "when several slots want a part, the first open one is offered" {
   var picker = sample()
-  picker.toggle("res")
+  picker.enter_on("res")
   expect picks_of(picker.kit) == "A-1=shared"
   picker.accept_choice()
   expect picker.typed == "res"
 
-  picker.toggle("res", 1)
+  picker.enter_on("res", 1)
   picker.accept_choice()
   expect picks_of(picker.kit) == "A-1=shared A-2=r1 A-3=r2" and picker.typed == ""
 }
@@ -54,7 +54,7 @@ test "a reel that can't be picked is refused with the reason" {
     ("zzz", 0, "No reel matches."),
   )
   var picker = sample()
-  picker.toggle(typed, row)
+  picker.enter_on(typed, row)
   expect picker.notice == notice.refusal(reason) and picks_of(picker.kit) == "A-1=shared"
 }
 
@@ -66,16 +66,16 @@ test "a scanned reel that can't be picked is refused with the reason, and the se
     ("x1", "The new job doesn't use that part."),
   )
   var picker = sample()
-  picker.toggle("c1")
+  picker.enter_on("c1")
   expect picker.notice?.tone == :warning
 
-  picker.toggle(typed)
+  picker.enter_on(typed)
   expect picker.notice == notice.refusal(reason) and picker.typed == ""
   expect picks_of(picker.kit) == "A-1=shared B-1=c1"
 }
 
 test "a label in another case, or a piece of one, is only a search" {
   var picker = sample()
-  picker.toggle(each("C1", "share"))
+  picker.enter_on(each("C1", "share"))
   expect picker.notice == notice.refusal("No reel matches.")
 }
