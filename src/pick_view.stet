@@ -82,7 +82,7 @@ fn reel_cell(picker: Picker, reel: Id<Reel>, field: Size) {
 fn slots_text(picker: Picker, reel: Id<Reel>) -> Text {
   slot = picker.likely_slot(reel) else return "none"
   place = picker.kit.line.place(slot)
-  others = picker.slots_wanting(reel).size - 1
+  others = picker.slots_in_file_order(reel).size - 1
   if others == 0 or picker.kit.slot_served_by(reel) is not none {
     "{place}"
   } else {
@@ -106,8 +106,8 @@ fn highlighted(part: Str, typed: Str, style: Style) -> List<Run> {
 // Tells the operator what to look for next.
 fn slots_to_settle(picker: Picker) {
   kit = picker.kit
-  open = picker.open_slots()
-  short = picker.short_slots()
+  open = picker.open_slots_by_name()
+  short = picker.short_slots_by_name()
   var title = "{open.size.with_noun("slot", "slots")} still to pick"
   if not short.is_empty() { title += ", {short.size.with_noun("slot", "slots")} short" }
   ui.panel(title, padding: (1, 0), () => {

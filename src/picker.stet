@@ -1,4 +1,8 @@
 // The first stage, in which the operator searches for reels and picks them.
+//
+// Slots come in two orders, and a function's name says which it gives. The lists of open and short
+// slots, a scan and Ctrl-P go by name. "Which slot" and the "For slot" column go in file order,
+// which is as the reels file and then the job first mention them.
 import idmap { Id }
 import ./autopick { has_best_picks, is_free, only_adds_picks }
 import ./kit { Kit, StandbyRefusal }
@@ -50,7 +54,7 @@ pub fn Picker.new(take kit: Kit) -> Picker {
   Picker { matches: catalog.find(""), kit, catalog, slots_by_name }
 }
 
-pub fn Picker.open_slots(self) -> List<Id<Slot>> {
+pub fn Picker.open_slots_by_name(self) -> List<Id<Slot>> {
   claim has_no_repeats(result) and every slot: Id<Slot> {
     result.has(slot) == (@kit.line.slots.has(slot) and @kit.is_open(slot))
   }
@@ -58,7 +62,7 @@ pub fn Picker.open_slots(self) -> List<Id<Slot>> {
   @slots_by_name.filter(slot => @kit.is_open(slot))
 }
 
-pub fn Picker.short_slots(self) -> List<Id<Slot>> {
+pub fn Picker.short_slots_by_name(self) -> List<Id<Slot>> {
   claim every slot: Id<Slot> { result.has(slot) == @kit.needs_warning(slot) }
 
   @slots_by_name.filter(slot => @kit.is_short(slot))
@@ -78,13 +82,14 @@ pub fn Picker.search(edit self, typed: Str) {
   (@typed, @matches, @selected, @notice) = (typed, matches, 0, none)
 }
 
-pub fn Picker.slots_wanting(self, reel: Id<Reel>) -> [Id<Slot>] {
+// Returns the slots that want this reel's part.
+pub fn Picker.slots_in_file_order(self, reel: Id<Reel>) -> [Id<Slot>] {
   @catalog.slots_wanting(@kit.line.reels.at(reel).part)
 }
 
 // Returns the slot that the reel serves, or else the one that it would most likely go to.
 pub fn Picker.likely_slot(self, reel: Id<Reel>) -> Id<Slot>? {
-  slots = @slots_wanting(reel)
+  slots = @slots_in_file_order(reel)
   @kit.slot_served_by(reel)
     else slots.first_where(slot => @kit.is_open(slot))
     else slots.first_where(slot => not @kit.line.is_ready(slot))
@@ -95,7 +100,7 @@ fn Picker.standing(self, reel: Id<Reel>) -> Standing {
   if @kit.stays(reel) { return :stays }
   if @kit.slot_for(reel) is some(slot) { return :picked(slot) }
   if @kit.standby_slot(reel) is some(slot) { return :standby(slot) }
-  if @slots_wanting(reel).is_empty() { :unwanted } else { :available }
+  if @slots_in_file_order(reel).is_empty() { :unwanted } else { :available }
 }
 
 // Answers Enter, which ends a scan if the search is the selected reel's label.
@@ -133,7 +138,7 @@ fn Picker.put_back_standby(edit self, reel: Id<Reel>) {
 }
 
 fn Picker.pick_or_ask(edit self, reel: Id<Reel>) {
-  slots = @slots_wanting(reel).filter(slot => @kit.can_pick(slot, reel))
+  slots = @slots_in_file_order(reel).filter(slot => @kit.can_pick(slot, reel))
   match slots {
     [] => @refuse("That part is already in its slot, and stays there.")
     [only] => @pick(only, reel)
@@ -168,7 +173,7 @@ fn Picker.pick_scanned(edit self, reel: Id<Reel>) {
     :standby(slot) => @refuse(@describe_standby_refusal(reel, :standby(slot)))
     :unwanted => @refuse(unused_part)
     :available => {
-      slot = @open_slots().first_where(open => @kit.line.fits(open, reel))
+      slot = @open_slots_by_name().first_where(open => @kit.line.fits(open, reel))
         else return @refuse("Every slot for that part already has a reel.")
       @pick(slot, reel)
     }
@@ -177,7 +182,7 @@ fn Picker.pick_scanned(edit self, reel: Id<Reel>) {
 
 // Picks a reel for each slot that's still to pick, in the order that they're listed.
 pub fn Picker.pick_the_rest(edit self) {
-  spec listed = (old self).open_slots()
+  spec listed = (old self).open_slots_by_name()
   claim has_best_picks(old @kit, @kit, listed)
 
   // It undoes nothing that the operator did, and never picks a reel that's empty or in use.
@@ -198,7 +203,7 @@ pub fn Picker.pick_the_rest(edit self) {
     and (said.tone is :warning)
       == any slot in listed { @kit.reel_for(slot) is none or @kit.needs_warning(slot) }
 
-  open = @open_slots()
+  open = @open_slots_by_name()
   autopick.pick_for(edit @kit, open)
   @notice = notice.for_the_rest(@kit, open)
 }
@@ -209,9 +214,9 @@ pub fn Picker.make_selected_standby(edit self) {
     return @refuse(@describe_standby_refusal(reel, reason))
   }
 
-  if @slots_wanting(reel).is_empty() { return @refuse(unused_part) }
+  if @slots_in_file_order(reel).is_empty() { return @refuse(unused_part) }
 
-  slots = @slots_wanting(reel).filter(slot => @kit.reel_for(slot) is not none)
+  slots = @slots_in_file_order(reel).filter(slot => @kit.reel_for(slot) is not none)
   match slots {
     [] => @refuse("No slot for that part has a reel yet. Pick one before its standbys.")
     [only] => @add_standby(only, reel)
@@ -250,7 +255,7 @@ fn Picker.pick(edit self, slot: Id<Slot>, reel: Id<Reel>) {
   }
 
   @kit.pick(slot, reel)  // allow(slow-guard): it looks through the standbys once, for one key
-  if not @slots_wanting(reel).any(other => @kit.is_open(other)) { @search("") }
+  if not @slots_in_file_order(reel).any(other => @kit.is_open(other)) { @search("") }
 
   done = "Picked {@kit.line.label(reel)} for {@kit.line.place(slot)}"
   @notice = notice.for_reel(@kit, slot, reel, done)

@@ -29,7 +29,7 @@ pub fn Catalog.new(kit: Kit) -> Catalog {
   Catalog { reels, parts, can_be_picked, slots_by_part }
 }
 
-// Returns the slots in which the new job wants this part.
+// Returns the slots in which the new job wants this part, as the files first mention them.
 pub fn Catalog.slots_wanting(self, part: Str) -> [Id<Slot>] {
   if @slots_by_part.get(part) is some(slots) { slots } else { [] }
 }
