@@ -2,7 +2,7 @@
 import idmap { Id }
 import ./kit { Kit }
 import ./line { Line, Reel, Slot }
-import ./route { has_no_repeats }
+import ./lists { is_distinct }
 
 // The reel holds some parts, and is neither picked nor a standby. A shared feeder counts as picked.
 pub spec fn is_free(kit: Kit, reel: Id<Reel>) -> Bool {
@@ -66,7 +66,7 @@ pub spec fn only_adds_picks(before: Kit, after: Kit) -> Bool {
 
 // Gives each of these slots the best reel that's still free, in this order.
 pub fn pick_for(edit kit: Kit, slots: [Id<Slot>]) {
-  proved require has_no_repeats(slots)
+  proved require is_distinct(slots)
     and every slot in slots { kit.line.slots.has(slot) and kit.is_open(slot) }
 
   claim never panics

@@ -2,6 +2,7 @@
 import idmap { Id }
 import ./kit { Kit }
 import ./line { Line, Slot }
+import ./lists { is_distinct }
 import ./names { name_order }
 
 // The slot that now holds the reel which is picked for this one.
@@ -175,9 +176,7 @@ spec fn has_seen_the_rest(
 spec fn is_ranked_or_waiting(seen: Set<Text>, ranks: Map<Text, Size>, waiting: [Text]) -> Bool {
   (every bank: Text { seen.has(bank) == (ranks.has(bank) or waiting.has(bank)) })
     and (every bank in waiting { not ranks.has(bank) })
-    and every k in 0..waiting.size {
-      every i in 0..k { waiting[i] != waiting[k] }
-    }
+    and is_distinct(waiting)
 }
 
 // A depth-first search, which ranks a bank once all its suppliers have been seen. Ranks start at 1.

@@ -3,6 +3,7 @@
 import idmap { Id, Pairs }
 import ./history { History, Occasion, Tick }
 import ./line { Line, Reel, Slot, is_move }
+import ./lists { is_distinct }
 
 pub type Kit {
   pub readonly line: Line,
@@ -81,12 +82,6 @@ pub spec fn keeps_shared_feeders(before: Line, after: Line) -> Bool {
 
 spec fn standbys_in(standbys: Map<Id<Slot>, List<Id<Reel>>>, slot: Id<Slot>) -> [Id<Reel>] {
   if standbys.get(slot) is some(reels) { reels } else { [] }
-}
-
-pub spec fn is_distinct(reels: [Id<Reel>]) -> Bool {
-  every k in 0..reels.size {
-    every i in 0..k { reels[i] != reels[k] }
-  }
 }
 
 // Why a reel can't be a standby for any slot.

@@ -1,6 +1,7 @@
 // The assembly line as it stands: its slots, what the new job needs in them, and where each reel
 // is.
 import idmap { Id, NamedIdMap, Pairs }
+import ./lists { is_distinct }
 import ./names { bank_key, name_order }
 
 // A bank's name, a reel's label or a part number.
@@ -146,9 +147,7 @@ pub fn Line.place(self, slot: Id<Slot>) -> read Place { @slots.at(slot).place }
 // Returns the slots by their banks' names, and then from left to right.
 pub fn Line.slots_by_name(self) -> List<Id<Slot>> {
   claim every slot: Id<Slot> { result.has(slot) == @slots.has(slot) }
-  claim every k in 0..result.size {
-    every i in 0..k { result[i] != result[k] }
-  }
+  claim is_distinct(result)
 
   @slots.by_id.ids().sorted_by(slot => {
     place = @place(slot)

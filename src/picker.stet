@@ -7,9 +7,9 @@ import idmap { Id }
 import ./autopick { has_best_picks, is_free, only_adds_picks }
 import ./kit { Kit, StandbyRefusal }
 import ./line { Line, Reel, Slot }
+import ./lists { is_distinct }
 import ./names { trimmed }
 import ./notice { Notice }
-import ./route { has_no_repeats }
 import ./search { Catalog }
 
 const unused_part = "The new job doesn't use that part."
@@ -33,7 +33,7 @@ pub type Picker {
   slots_by_name: List<Id<Slot>>,
 }
   claim every slot: Id<Slot> { @slots_by_name.has(slot) == @kit.line.slots.has(slot) }
-  claim has_no_repeats(@slots_by_name)
+  claim is_distinct(@slots_by_name)
 
   // A label wins over any part that it's a piece of.
   claim if reel_labeled(@kit.line, @typed) is some(reel) { @matches.first() == reel }
@@ -55,7 +55,7 @@ pub fn Picker.new(take kit: Kit) -> Picker {
 }
 
 pub fn Picker.open_slots_by_name(self) -> List<Id<Slot>> {
-  claim has_no_repeats(result) and every slot: Id<Slot> {
+  claim is_distinct(result) and every slot: Id<Slot> {
     result.has(slot) == (@kit.line.slots.has(slot) and @kit.is_open(slot))
   }
 

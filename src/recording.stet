@@ -3,7 +3,7 @@ import idmap { Id }
 import ./changeover { Changeover }
 import ./kit { Kit }
 import ./line { Line, Place, Positive, Reel, Slot }
-import ./route { has_no_repeats }
+import ./lists { is_distinct }
 
 // A reel as the run leaves it. It has no slot if it's on the shelf.
 pub data Change { reel: Id<Reel>, quantity: Size, slot: Id<Slot>? }
@@ -50,7 +50,7 @@ pub fn Recording.of(changeover: Changeover, boards: Positive) -> Recording? {
   // Each slot of the job is taken from once, whether it's shared or not.
   claim if result is some(recording) {
     listed = recording.uses.map(use => use.slot)
-    recording.boards == boards and has_no_repeats(listed) and every slot: Id<Slot> {
+    recording.boards == boards and is_distinct(listed) and every slot: Id<Slot> {
       listed.has(slot) == (kit.line.slots.get(slot)?.need is not none)
     }
   }

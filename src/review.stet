@@ -3,9 +3,10 @@ import idmap { Id }
 import ./history { Tick }
 import ./kit { Kit, keeps_shared_feeders }
 import ./line { Reel, Slot, is_move }
+import ./lists { is_distinct }
 import ./notice { Notice }
 import ./order { Obstacle, obstacles }
-import ./route { has_no_repeats, route }
+import ./route { route }
 
 // A row of the list is about a slot's own reel, or one of its standbys.
 pub data Row { slot: Id<Slot>, standby: Id<Reel>? }
@@ -26,7 +27,7 @@ pub type Review {
   pub readonly is_accepted: Bool = false,
 }
   // Every slot of the new job is listed once, and each one that's short is counted.
-  claim has_no_repeats(@slots) and every slot: Id<Slot> {
+  claim is_distinct(@slots) and every slot: Id<Slot> {
     @slots.has(slot) == (@kit.line.slots.get(slot)?.need is not none)
   }
 

@@ -6,6 +6,7 @@ import ./banks {
 }
 import ./kit { Kit }
 import ./line { Line, Place, Slot }
+import ./lists { is_distinct }
 
 // Once these stops leave a bank they never return to it, and within a bank they never go left.
 pub spec fn is_one_walk(line: Line, stops: [Id<Slot>]) -> Bool {
@@ -19,16 +20,10 @@ pub spec fn is_one_walk(line: Line, stops: [Id<Slot>]) -> Bool {
   }
 }
 
-pub spec fn has_no_repeats(stops: [Id<Slot>]) -> Bool {
-  every k in 0..stops.size {
-    every i in 0..k { stops[i] != stops[k] }
-  }
-}
-
 // One walk that passes each of the line's slots once.
 pub spec fn is_whole_walk(line: Line, stops: [Id<Slot>]) -> Bool {
   is_one_walk(line, stops)
-    and has_no_repeats(stops)
+    and is_distinct(stops)
     and every slot: Id<Slot> { stops.has(slot) == line.slots.has(slot) }
 }
 
@@ -104,7 +99,7 @@ fn sorted_slots(line: Line, ranks: Map<Text, Size>) -> List<Id<Slot>> {
 
   prove every slot: Id<Slot> { stops.has(slot) == line.slots.has(slot) }
   prove every stop in stops { line.slots.has(stop) and ranks.has(line.place(stop).bank) }
-  prove has_no_repeats(stops)
+  prove is_distinct(stops)
   prove follows_ranks(line, ranks, stops)
   prove is_one_walk(line, stops)
   stops

@@ -3,9 +3,10 @@ import idmap { Id }
 import ./changeover { Changeover }
 import ./file_check { Verdict }
 import ./line { Slot }
+import ./lists { is_distinct }
 import ./notice { Notice }
 import ./order { Step }
-import ./route { has_no_repeats, route }
+import ./route { route }
 import ./splices { Splice, is_due, splices }
 
 pub type Walk {
@@ -23,7 +24,7 @@ pub type Walk {
   pub verdict: Verdict? = none,
 }
   // From the first step to the last, the warning takes in every short slot and no other.
-  claim has_no_repeats(@short_slots) and every slot: Id<Slot> {
+  claim is_distinct(@short_slots) and every slot: Id<Slot> {
     @short_slots.has(slot) == @changeover.kit.needs_warning(slot)
   }
 
