@@ -177,8 +177,8 @@ pub spec fn Kit.lacks_parts(self, slot: Id<Slot>, reel: Id<Reel>) -> Bool {
     and @line.parts_on(reel) + @line.parts_on_all(@standbys_of(slot)) < need.count
 }
 
-// Returns how many parts the run would lack with this reel in this slot, and then the slot's
-// standbys, or none if they have enough.
+// Counts the slot's standbys along with this reel, and returns how many parts the run would still
+// lack, or none if they hold enough.
 pub fn Kit.shortfall(self, slot: Id<Slot>, reel: Id<Reel>) -> Int? {
   require @line.fits(slot, reel)
 
@@ -188,7 +188,7 @@ pub fn Kit.shortfall(self, slot: Id<Slot>, reel: Id<Reel>) -> Int? {
     none => held >= need.count
   }
 
-  var lacking = try @line.shortfall(slot, reel)
+  var lacking = try @line.shortfall_alone(slot, reel)
   for standby in @standbys_of(slot) {
     lacking -= @line.reels.at(standby).quantity
     if lacking <= 0 { return none }

@@ -185,8 +185,8 @@ pub spec fn Line.parts_on(self, reel: Id<Reel>) -> Int { @reels.get(reel)?.quant
 
 pub spec fn Line.parts_on_all(self, reels: [Id<Reel>]) -> Int { reels.sum(reel => @parts_on(reel)) }
 
-// Returns how many parts the run would lack with this reel in this slot, or none if it has enough.
-pub fn Line.shortfall(self, slot: Id<Slot>, reel: Id<Reel>) -> Int? {
+// Returns how far this reel alone falls short of the slot's need, or none if it holds enough.
+pub fn Line.shortfall_alone(self, slot: Id<Slot>, reel: Id<Reel>) -> Int? {
   require @fits(slot, reel)
 
   claim @slots.at(slot).need is some(need) and match result {

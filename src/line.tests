@@ -23,7 +23,7 @@ test "a slot is ready only if its reel has exactly the right part" {
 test "a reel is short only if it has fewer parts than the run takes" {
   (quantity, lacking): (Size, Int?) = each((0, 100), (99, 1), (100, none), (101, none))
   (line, slot, reel) = line_holding(Reel { part: "R10K", quantity })
-  expect line.shortfall(slot, reel) == lacking
+  expect line.shortfall_alone(slot, reel) == lacking
 }
 
 test "a slot has one need and one reel, and a label has one reel" {

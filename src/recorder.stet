@@ -1,5 +1,5 @@
-// The stage after the run, in which the operator says how many boards were built, and sees what
-// that would change.
+// The last stage, after the run, in which the operator says how many boards were built, and sees
+// what that would change.
 import ./changeover { Changeover }
 import ./line { Positive }
 import ./names { trimmed }

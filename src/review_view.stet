@@ -10,7 +10,8 @@ pub fn show(edit review: Review, now: Duration) {
   ui.panel("Check the selection", height: :fill, padding: (1, 0), () => {
     slot_table(edit review)
     ui.separator()
-    verdict(review)
+    short_reels_warning(review.short_count)
+    readiness_line(review)
 
     // With nothing to take off, no scan is asked for, but the scanner may still repeat its last.
     is_shown = review.has_reels_to_take_off()
@@ -55,8 +56,13 @@ fn slot_cell(review: Review, row: Row, field: Size) {
   }
 }
 
-fn verdict(review: Review) {
-  widgets.short_reels_warning(review.short_count)
+fn short_reels_warning(count: Size) {
+  if count == 0 { return }
+  reels = count.with_noun("reel holds", "reels hold")
+  ui.label("{reels} too few parts for the run.", style: style_of(:warning))
+}
+
+fn readiness_line(review: Review) {
   first = review.obstacles.first()
     else return ui.label("Ready. Press Enter for the changeover order.", style: style_of(:good))
 

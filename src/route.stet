@@ -5,7 +5,7 @@ import ./banks {
   ranks_givers_first, source_of,
 }
 import ./kit { Kit }
-import ./line { Line, Place, Slot }
+import ./line { Line, Slot }
 import ./lists { is_distinct }
 
 // Once these stops leave a bank they never return to it, and within a bank they never go left.

@@ -19,7 +19,7 @@ test "the two files describe one line, whatever their spacing, columns and banks
   read_job(edit line, job_header + "A,3,R10K,4\n", 25)
   slot = line.slots.find(Place { bank: "A", number: 3 }) else panic("the slot was read")
   expect line.slots.at(slot).need == Need { part: "R10K", per_board: 4, count: 100 }
-  expect line.reel_in(slot) is some(reel) and line.shortfall(slot, reel) == 30
+  expect line.reel_in(slot) is some(reel) and line.shortfall_alone(slot, reel) == 30
 }
 
 test "a reel with no bank or slot is on the shelf" {
@@ -76,6 +76,6 @@ test "a reel is short by what all the boards take, less what it holds" (
   read_job(edit line, job, Int(boards) + 1)
 
   lacking = (Int(per_board) + 1) * (Int(boards) + 1) - Int(quantity)
-  shortfall = line.shortfall(slot_named(line, "A-1"), reel_named(line, "r1"))
+  shortfall = line.shortfall_alone(slot_named(line, "A-1"), reel_named(line, "r1"))
   expect shortfall == if lacking > 0 { some(lacking) } else { none }
 }

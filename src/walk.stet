@@ -1,4 +1,4 @@
-// The last stage, in which the operator follows the order and scans each step.
+// The third stage, in which the operator follows the order and scans each step.
 import idmap { Id }
 import ./changeover { Changeover }
 import ./file_check { Verdict }

@@ -76,7 +76,7 @@ fn step_cell(changeover: Changeover, row: Size, field: Size) {
 
 fn instruction(walk: Walk) {
   line = walk.changeover.kit.line
-  step = walk.changeover.next_step() else return verdict(walk)
+  step = walk.changeover.next_step() else return finished_line(walk)
   place = line.place(step.slot)
   reel = "{line.label(step.reel)} ({line.reels.at(step.reel).part})"
   ui.text("Bank {place.bank}, slot {place.number}: {verb(step.action)} {reel}", style: Style {
@@ -84,7 +84,7 @@ fn instruction(walk: Walk) {
   })
 }
 
-fn verdict(walk: Walk) {
+fn finished_line(walk: Walk) {
   match walk.verdict {
     none => ui.label("Finished. Checking the reels file.")
     some(:agrees) => ui.label("Finished. Every slot has the right part.", style: style_of(:good))

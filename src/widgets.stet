@@ -44,7 +44,8 @@ pub fn quantity_cell(line: Line, reel: Id<Reel>, style: Style) {
   ui.label(line.reels.at(reel).quantity.with_commas(), style: style, align: :right)
 }
 
-// Says where a reel comes from to fill this slot, and warns if it's too short for the run.
+// Says where a reel comes from to fill this slot, and warns if it's too short for the run. If
+// the slot's standbys make up for that, it needs a splice.
 pub fn source_cell(kit: Kit, slot: Id<Slot>, reel: Id<Reel>, style: Style) {
   line = kit.line
   source = match line.slot_of(reel) {
@@ -55,7 +56,7 @@ pub fn source_cell(kit: Kit, slot: Id<Slot>, reel: Id<Reel>, style: Style) {
 
   if kit.shortfall(slot, reel) is some(lacking) {
     ui.text("{source}, {lacking.with_commas()} short", style: style_of(:warning))
-  } else if line.shortfall(slot, reel) is not none {
+  } else if line.shortfall_alone(slot, reel) is not none {
     ui.text("{source}, needs a splice", style: style_of(:warning))
   } else {
     ui.text(source, style: style)
@@ -67,12 +68,6 @@ pub fn standby_cell(kit: Kit, reel: Id<Reel>, style: Style) {
   slot = kit.standby_slot(reel) else panic("the reel is a standby")
   position = kit.standbys_of(slot).find(reel) else panic("a standby's slot lists it")
   ui.text("standby {position + 1}", style: style)
-}
-
-pub fn short_reels_warning(count: Size) {
-  if count == 0 { return }
-  reels = count.with_noun("reel holds", "reels hold")
-  ui.label("{reels} too few parts for the run.", style: style_of(:warning))
 }
 
 // Returns a label once it has been entered. A barcode scanner types the label and then Enter. An
