@@ -59,7 +59,8 @@ pub fn Walk.scan(edit self, label: Str, now: Duration) {
   @selected = @changeover.done
 }
 
-fn Walk.confirmation(self, step: Step) -> Notice {
+// It's inline so that the proof of `scan` knows that the step has just been done.
+inline fn Walk.confirmation(self, step: Step) -> Notice {
   line = @changeover.kit.line
   label = line.label(step.reel)
   place = line.place(step.slot)
