@@ -27,3 +27,10 @@ test "Enter doesn't start a changeover that has an obstacle" {
   var bench = Bench.new(sample())
   expect bench.press("\t\r").contains("Check the selection")
 }
+
+test "the check screen says nothing of a blank, or of a scan that it didn't ask for" {
+  (picks, keys) = each(("A-1=r1", " \r"), ("", "r1\r"))
+  var bench = Bench.new(kit_of("r1,RES,50,A,2", "A,1,RES,1", picks))
+  screen = bench.press("\t")
+  expect bench.press(keys) == screen
+}
