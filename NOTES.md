@@ -33,15 +33,21 @@ None.
 ### Picking
 - Of the parts that match, the search lists reels that can be picked first. It's cleared once a part
   has no open slot, but not by Ctrl-S.
+- A search that's exactly a label lists that reel first. Enter on it clears the search, and picks it for
+  the first open slot that needs its part. If there's none, or the reel is already picked, is a standby
+  or stays, the screen says why and no pick changes.
 - "Which slot" and the "For slot" column take the slots as the files first mention them. The lists of
   slots that are still to pick or short, a scan and Ctrl-P take them by name.
-- For Ctrl-S, "Which slot" offers the first slot that's short.
-- Picking another reel in place of a slot's pick keeps the slot's standbys.
-- A reel that came off in this changeover is on the shelf, so it can be a standby.
+- A standby can't be a picked reel, and is for a slot that has one. A reel that came off in this
+  changeover is on the shelf, so it can be a standby. "Which slot" offers the first slot that's short.
+- Putting back a slot's pick puts back its standbys, but picking another reel in its place keeps them.
+- For Ctrl-P, a reel is free unless it's empty, picked, a standby or a shared feeder. Of equal reels, one
+  on the shelf goes first, and then the first in the reels file. Ctrl-P adds no standbys, ignores the
+  search and only works on the pick screen.
 - Ctrl-P doesn't look ahead. An earlier slot gets the fullest reel even if a later one then goes short,
   and a reel on the line is picked even if it has to come off beforehand.
-- Ctrl-P says that there's nothing to pick only if every slot has a reel. If slots are left and it finds
-  no reel for any, it warns that it picked 0.
+- Ctrl-P says how many reels it picked, even if that's 0. It says that there's nothing to pick only if
+  every slot has a reel.
 - Picks aren't saved, so after a restart the reels that weren't loaded yet are picked again.
 
 ### The order
@@ -59,16 +65,18 @@ None.
 
 ### Scans
 - Steps are scanned in order, and a scan can't be undone.
-- Neither a repeat nor a wrong scan starts the two seconds. The finished screen takes no scans, so it
-  says nothing of a repeat.
+- A step or a take-off on the check screen starts the two seconds, and a repeat or a wrong scan doesn't.
+  Both screens say when they ignore a repeat, but the finished screen takes no scans.
 - Once the check screen is ready, a scan that isn't a repeat opens the order, as Enter does, and ticks
   off nothing.
 
 ### Short reels
 - A short reel is a warning, and never stops a changeover, even if it's shared. No allowance is made
   for dropped parts.
-- The pick screen names four short slots and the changeover screen six, and both count the rest.
-- Two splices at one slot after the same number of boards are listed in the order they're used.
+- The pick screen names four short slots, after those still to pick, and the changeover screen six.
+  Both count the rest. The check screen marks them all, and each reel that needs a splice.
+- A slot's standbys are used in the order they were added. Splices are listed with the fewest boards
+  first, and two that tie at one slot in the order they're used.
 
 ### Names
 - Part numbers and labels have to match exactly, including case. Searching ignores case, and so do
@@ -88,13 +96,21 @@ None.
 - Each save, the finished screen and the exit check that the file still has the earlier scans. One
   that someone has undone or changed is reported as a failed save is, but isn't written again, since
   that could overrule a correction by hand.
+- A deleted row is never put back, and doesn't hold up other reels' scans. If its reel ends up on the
+  shelf, there's nothing to report. If it's loaded, that move alone is unsaved.
 - If a loaded reel's deleted row comes back, the next save writes its move. If the row of one that came
   off comes back with a slot, that's a scan that someone has undone.
-- The finished screen names the first six slots that differ. Its warning doesn't stop Ctrl-R, which has
-  checks of its own.
+- The finished screen names the first six slots whose reel or standby has another part, count or place
+  in the file. If the file can't be read or isn't valid, or a scan is unsaved or lost, it says that it
+  couldn't check. Neither stops Ctrl-R, which has checks of its own.
 
 ### Recording and exiting
-- The boards built are refused, as `--boards` is, if a slot would use too many parts to count.
+- If no number of boards is typed, the planned number is recorded. A number is refused, as `--boards`
+  is, if a slot would use too many parts to count.
+- The last of a slot's reels that gave a part ends up in the slot, and those before it go to the shelf
+  with 0. If the slot used more than they held, they all go to 0, with a warning.
+- Nothing is recorded if the file can't be saved, if a scan is unsaved or lost, or if the file now has
+  another part, count or place for a reel that would change. The screen says why, and Ctrl-R tries again.
 - If the disk fails so late that the file may have the recording, the screen says so. Confirming
   again, or quitting, finds out and never deducts twice.
 - The exit code is 0 after Ctrl-Q, even partway through, 130 after Ctrl-C and 2 for a bad command line.
