@@ -38,8 +38,8 @@ None.
   or stays, the screen says why and no pick changes.
 - "Which slot" and the "For slot" column take the slots as the files first mention them. The lists of
   slots that are still to pick or short, a scan and Ctrl-P take them by name.
-- A standby can't be a picked reel, and is for a slot that has one. A reel that came off in this
-  changeover is on the shelf, so it can be a standby. "Which slot" offers the first slot that's short.
+- A slot needs a reel before it can have a standby. A reel that came off in this changeover is on the
+  shelf, so it can be one. For Ctrl-S, "Which slot" offers the first slot that's short.
 - Putting back a slot's pick puts back its standbys, but picking another reel in its place keeps them.
 - For Ctrl-P, a reel is free unless it's empty, picked, a standby or a shared feeder. Of equal reels, one
   on the shelf goes first, and then the first in the reels file. Ctrl-P adds no standbys, ignores the
@@ -114,4 +114,4 @@ None.
 - If the disk fails so late that the file may have the recording, the screen says so. Confirming
   again, or quitting, finds out and never deducts twice.
 - The exit code is 0 after Ctrl-Q, even partway through, 130 after Ctrl-C and 2 for a bad command line.
-  It's 1 for a bad file, for moves to enter by hand, or for a recording that's still in doubt.
+  It's 1 for a bad file, no terminal, moves to enter by hand or a recording that's still in doubt.
